@@ -1,0 +1,15 @@
+# Notes
+
+## Open questions about the spec
+- **When are two names the same?** Names are compared byte for byte, so `a.txt` and `A.txt` can share a folder. A remote that ignores case or normalizes Unicode may see a collision that this library doesn't.
+- **Does the remote delete a folder that isn't empty?** It's assumed to, since one delete for a whole folder keeps the list short.
+- **Can the remote change by itself?** The spec has only local edits, so it's assumed to change only by the operations that are confirmed. There are no downloads or conflicts.
+
+## Rules that must always hold
+1. Running the list in order leaves the remote exactly like my folder.
+2. No operation ever lands on a name that's taken, in a folder that isn't there, or puts a folder inside itself.
+3. A file that I only moved or renamed is never uploaded again, even if I deleted the folder that it came from.
+4. Confirming an older upload never marks my newer contents as synced.
+5. A confirmation never undoes an edit of mine, and an edit never changes what's known of the remote.
+6. Work that cancels out costs nothing: the list has only what's still needed, and a temporary name only to break a cycle.
+7. An edit or a confirmation that's refused changes nothing.

@@ -1,0 +1,1 @@
+// Boils a long run of edits to a synced folder down to a short list of remote operations.
