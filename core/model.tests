@@ -1,0 +1,83 @@
+// A slow and obvious remote for the tests. It knows items by their whole paths, as a disk does, and
+// calls nothing of the library's.
+
+import random
+import ./tree { Id, Item, Kind, Operation }
+
+pub data Entry { id: Id, path: List<Text>, kind: Kind }
+pub data Model { entries: List<Entry> = [Entry { id: 0, path: [], kind: :folder }] }
+
+pub fn Model.entry(self, id: Id) -> Entry? { @entries.first_where(entry => entry.id == id) }
+
+// Returns false, and changes nothing, if a disk would refuse the operation.
+pub fn Model.apply(edit self, operation: Operation) -> Bool {
+  match operation {
+    :create(id, item) => {
+      path = @free_path(id, item.parent, item.name) else return false
+      if @entry(id) is not none { return false }
+      @entries.push(Entry { id, path, kind: item.kind })
+    }
+    :move(id, parent, name) => {
+      to = @free_path(id, parent, name) else return false
+      from = (@entry(id) else return false).path
+      if is_under(to[..to.size - 1], from) { return false }
+      for edit entry in @entries {
+        if is_under(entry.path, from) { entry.path = to + entry.path[from.size..] }
+      }
+    }
+    :upload(id, digest) => {
+      at = @entries.find_where(entry => entry.id == id and entry.kind != :folder) else return false
+      @entries[at].kind = :file(digest)
+    }
+    :delete(id) => {
+      top = (@entry(id) else return false).path
+      if top.is_empty() { return false }
+      @entries.retain(entry => not is_under(entry.path, top))
+    }
+  }
+
+  true
+}
+
+fn Model.free_path(self, id: Id, parent: Id, name: Text) -> List<Text>? {
+  folder = try @entry(parent)
+  if folder.kind != :folder or name is "" | "." | ".." { return none }
+  if name.bytes.any(byte => byte is '/' | 0) { return none }
+  path = folder.path + [name]
+  if @entries.any(entry => entry.path == path and entry.id != id) { none } else { path }
+}
+
+fn is_under(path: [Text], top: [Text]) -> Bool { path.first_items(top.size) == top }
+
+pub fn Model.items(self) -> Map<Id, Item> {
+  var items = Map<Id, Item>()
+  for entry in @entries {
+    name = entry.path.last() else continue
+    above = entry.path[..entry.path.size - 1]
+    parent = @entries.first_where(other => other.path == above) else panic("an entry has a folder")
+    items[entry.id] = Item { parent: parent.id, name, kind: entry.kind }
+  }
+
+  items
+}
+
+pub fn folder(parent: Id, name: Str) -> Item { Item { parent, name, kind: :folder } }
+
+pub fn file(parent: Id, name: Str, digest: Str = "v1") -> Item {
+  Item { parent, name, kind: :file(digest) }
+}
+
+// Draws an operation, which may not fit. There are few ids and names, so that they often meet.
+pub fn random_operation(edit rng: random.Rng, id_count: Int) -> Operation {
+  id = u64(rng.below(id_count + 1))
+  parent = if rng.below(3) == 0 { 0 } else { u64(rng.below(id_count + 1)) }
+  name = ["a", "b", "c"][rng.below(3)]
+  digest = "v{rng.below(3)}"
+  match rng.below(16) {
+    0..=3 => :create(id, folder(parent, name))
+    4..=5 => :create(id, file(parent, name, digest))
+    6..=12 => :move(id, parent, name)
+    13..=14 => :upload(id, digest)
+    else => :delete(id)
+  }
+}

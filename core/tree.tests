@@ -1,0 +1,64 @@
+import random
+import ./model { Model, file, folder, random_operation }
+
+// Has docs/, docs/old/, docs/old/cv and notes.
+fn sample() -> Tree {
+  var tree = Tree()
+  tree.apply(:create(1, folder(root, "docs")))
+  tree.apply(:create(2, folder(1, "old")))
+  tree.apply(:create(3, file(2, "cv")))
+  tree.apply(:create(4, file(root, "notes")))
+  tree
+}
+
+test "a folder takes along what's in it" {
+  var tree = sample()
+  tree.apply(:move(2, root, "archive"))
+  expect tree.path(3) == "archive/cv" and tree.path(root) == ""
+  tree.apply(:delete(2))
+  expect tree.items.keys().sorted() == [1, 4] and tree.path(3) is none
+}
+
+test "a refusal gives its reason" {
+  var tree = sample()
+  expect tree.apply(:create(4, file(root, "x"))) fails :id_in_use(4)
+  expect tree.apply(:create(root, file(1, "x"))) fails :id_in_use(0)
+  expect tree.apply(:create(5, file(4, "x"))) fails :no_such_folder(4)
+  expect tree.apply(:move(4, 1, "old")) fails :name_taken("old", 2)
+  expect tree.apply(:move(1, 2, "x")) fails :inside_itself(1)
+  expect tree.apply(:move(root, 1, "x")) fails :no_such_item(0)
+  expect tree.apply(:upload(1, "v2")) fails :no_such_file(1)
+  expect tree.apply(:delete(root)) fails :no_such_item(0)
+  expect tree.items == sample().items
+}
+
+test "a name can't lead out of its folder" {
+  var tree = sample()
+  name = each("", ".", "..", "a/b", "/", "a\u{0}b")
+  expect tree.apply(:create(5, file(root, name))) fails :invalid_name(_)
+  expect tree.apply(:move(4, root, name)) fails :invalid_name(_)
+}
+
+test "an odd name is still a name" {
+  var tree = sample()
+  name = each("...", " ", "Notes", "a\\b", "naïve\n")
+  tree.apply(:create(u64.max_value(), file(root, name)))
+  expect tree.path(u64.max_value()) == name
+}
+
+test "a tree accepts, refuses and changes as the model does" (seed: u64) {
+  var rng = random.new(seed), tree = Tree(), model = Model {}
+  for _ in 0..100 {
+    operation = random_operation(edit rng, 7)
+    is_accepted = {
+      tree.apply(operation)
+      true
+    } catch _ {
+      false
+    }
+
+    expect is_accepted == model.apply(operation)
+    expect tree.items == model.items()
+    for entry in model.entries { expect tree.path(entry.id) == entry.path.join("/") }
+  }
+}
