@@ -62,6 +62,26 @@ pub fn Tree.new() -> Tree {
   Tree { items: Map(), listings }
 }
 
+// Builds the tree that has exactly these items, or else says why no tree does.
+pub fn Tree.of(items: Map<Id, Item>) -> Tree fails Refusal {
+  var tree = Tree()
+  for id, _ in items {
+    if id == root { fail :id_in_use(root) }
+
+    // An item's folders may be listed after it, but have to be made before it.
+    var missing = List<Id>(), at = id
+    while not tree.items.has(at) and items.get(at) is some(item) and at != root {
+      if missing.size == items.size { fail :inside_itself(at) }
+      missing.push(at)
+      at = item.parent
+    }
+
+    for _, next in reverse missing { tree.create(next, items[next]) }
+  }
+
+  tree
+}
+
 // Returns the item that has this name in this folder.
 pub fn Tree.find(self, parent: Id, name: Str) -> Id? { (try @listings.get(parent)).get(name) }
 

@@ -62,3 +62,29 @@ test "a tree accepts, refuses and changes as the model does" (seed: u64) {
     for entry in model.entries { expect tree.path(entry.id) == entry.path.join("/") }
   }
 }
+
+test "a tree is rebuilt from its items in any order" (seed: u64) {
+  var rng = random.new(seed), model = Model {}
+  for _ in 0..60 { _ = model.apply(random_operation(edit rng, 7)) }
+
+  var pairs = model.items().into_list()
+  rng.shuffle(edit pairs)
+  tree = Tree.of(Map.of_pairs(pairs))
+  expect tree.items == model.items()
+  for entry in model.entries { expect tree.path(entry.id) == entry.path.join("/") }
+}
+
+test "items that aren't a tree are refused" {
+  expect Tree.of(Map.of_pairs([(1, file(9, "a"))])) fails :no_such_folder(9)
+  expect Tree.of(Map.of_pairs([(1, file(2, "a")), (2, file(root, "b"))])) fails :no_such_folder(2)
+  expect Tree.of(Map.of_pairs([(1, file(root, "a")), (2, file(root, "a"))])) fails :name_taken(
+    "a",
+    1,
+  )
+  expect Tree.of(Map.of_pairs([(1, file(root, ".."))])) fails :invalid_name("..")
+  expect Tree.of(Map.of_pairs([(1, file(root, "a")), (0, folder(root, "b"))])) fails :id_in_use(0)
+  expect Tree.of(Map.of_pairs([(1, folder(1, "a"))])) fails :inside_itself(1)
+
+  ring = Map<Id, Item>.of_pairs([(1, file(2, "a")), (2, folder(3, "b")), (3, folder(2, "c"))])
+  expect Tree.of(ring) fails :inside_itself(2)
+}
