@@ -1,5 +1,7 @@
 // Boils a long run of edits to a synced folder down to a short list of remote operations.
 
+import ./core/audit
+import ./core/planner
 import ./core/tree { Id, Item, Operation, Refusal, Tree }
 
 // A folder as the remote was last confirmed to have it, and as it is now on this machine. It keeps
@@ -38,6 +40,21 @@ export fn SyncedFolder.write(edit self, id: Id, digest: Str) fails Refusal {
 
 // Reports that a file is gone, or a folder and all that was in it.
 export fn SyncedFolder.delete(edit self, id: Id) fails Refusal { @current.apply(:delete(id)) }
+
+// Returns the operations that the remote still needs, to be run in order. You can stop after any of
+// them and ask again, once the outcome of each that you've started is known and confirmed.
+export fn SyncedFolder.plan(self) -> List<Operation> {
+  operations = planner.propose(@confirmed, @current)
+  if not audit.leads_to(@confirmed, operations, @current) {
+    panic("the planned operations don't lead to the current tree")
+  }
+
+  if operations.any(operation => audit.is_resent(operation, @confirmed, @current)) {
+    panic("a planned operation sends what the remote already has")
+  }
+
+  operations
+}
 
 // Records that the remote has carried out an operation, whatever was edited in the meantime.
 // Confirm each one once, in the order that the remote did them. If a file changed before you read

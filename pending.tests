@@ -60,3 +60,42 @@ test "pending work outlasts a restart" {
   restored = SyncedFolder.restore(synced.confirmed_items(), synced.current_items())
   expect restored.current_path(2) == "cv" and restored.confirmed_path(2) == "docs/cv"
 }
+
+test "work that cancels out needs no operations" {
+  var synced = synced_sample()
+  synced.create_folder(3, root, "scratch")
+  synced.create_file(4, 3, "draft", "v1")
+  synced.move_to(2, 3, "cv")
+  synced.write(2, "v2")
+  synced.move_to(2, 1, "cv")
+  synced.write(2, "v1")
+  synced.delete(3)
+  expect synced.plan() == []
+}
+
+test "a file that's deleted while it's being created is then deleted on the remote" {
+  var synced = synced_sample()
+  synced.create_file(3, root, "draft", "v1")
+  under_way = synced.plan()[0]
+  synced.delete(3)
+  synced.confirm(under_way)
+  expect synced.plan() == [:delete(3)]
+}
+
+test "a file that's edited and moved while it's being created gets just those changes" {
+  var synced = synced_sample()
+  synced.create_file(3, root, "draft", "v1")
+  under_way = synced.plan()[0]
+  synced.write(3, "v2")
+  synced.move_to(3, 1, "final")
+  synced.confirm(under_way)
+  expect synced.plan() == [:move(3, 1, "final"), :upload(3, "v2")]
+}
+
+test "an older upload that's confirmed after a newer one is uploaded over" {
+  var synced = synced_sample()
+  synced.write(2, "v3")
+  synced.confirm(:upload(2, "v3"))
+  synced.confirm(:upload(2, "v2"))
+  expect synced.plan() == [:upload(2, "v3")]
+}

@@ -173,7 +173,7 @@ fn Tree.check_place(self, id: Id, parent: Id, name: Str) fails Refusal {
 }
 
 // Says whether `id` is `top` or is somewhere under it.
-fn Tree.is_within(self, id: Id, top: Id) -> Bool {
+pub fn Tree.is_within(self, id: Id, top: Id) -> Bool {
   var at = id
   while at != top {
     item = @items.get(at) else return false
