@@ -13,3 +13,9 @@
 5. A confirmation never undoes an edit of mine, and an edit never changes what's known of the remote.
 6. Work that cancels out costs nothing: the list has only what's still needed, and a temporary name only to break a cycle.
 7. An edit or a confirmation that's refused changes nothing.
+
+## Other rules
+- The list depends only on the two trees, and not on the order of the edits or on a restart.
+- A temporary name is `.pending-ID`, in the item's own folder. If either tree has that name there, it gets `-2`, `-3` and so on.
+- Deletes come last, unless one frees a name or an id that another operation needs.
+- A file whose digest is back to the confirmed one isn't uploaded.

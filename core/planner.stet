@@ -27,8 +27,11 @@ type Planner {
 // seldom lost an old file without having gained the new one.
 pub fn propose(confirmed: Tree, current: Tree) -> List<Operation> {
   var planner = Planner { goal: current, remote: confirmed }
-  changed = differing_ids(current, confirmed)
   stale = differing_ids(confirmed, current)
+
+  // Work from the top down. A folder that moves early into one that has yet to move can trap it.
+  var changed = differing_ids(current, confirmed)
+  changed.sort_by_int(id => current.depth(id))
 
   for id in stale { planner.note_if_stranded(id) }
   for id in changed { planner.finish(:place(id)) }

@@ -88,3 +88,10 @@ test "a deleted file's id goes to the folder that its neighbor moves to" {
     [(2, folder(root, "b")), (3, file(2, "keep"))],
   ) == [:delete(2), :create(2, folder(root, "b")), :move(3, 2, "keep"), :delete(1)]
 }
+
+test "a folder waits to enter one that has yet to move" {
+  expect plan(
+    [(1, folder(root, "a")), (2, folder(root, "b")), (3, folder(1, "c"))],
+    [(1, folder(2, "a")), (2, folder(3, "c")), (3, folder(root, "b"))],
+  ) == [:move(2, 3, "c"), :move(3, root, "b"), :move(1, 2, "a")]
+}

@@ -100,6 +100,17 @@ pub fn Tree.path(self, id: Id) -> Text? {
   names.join("/")
 }
 
+// Counts the folders that an item is in, including the root.
+pub fn Tree.depth(self, id: Id) -> Int {
+  var depth = 0, at = id
+  while @items.get(at) is some(item) {
+    depth += 1
+    at = item.parent
+  }
+
+  depth
+}
+
 // Carries out an operation, or else refuses it and changes nothing.
 pub fn Tree.apply(edit self, operation: Operation) fails Refusal {
   match operation {
