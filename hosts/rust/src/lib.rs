@@ -1,0 +1,175 @@
+//! A small sync client. It keeps the disk work, and the library decides what the remote needs.
+//!
+//! A second directory stands in for the remote. In place of a file watcher, the client makes each
+//! local edit itself, and reports it by inode number.
+
+use std::fs::{self, File};
+use std::hash::{DefaultHasher, Hasher};
+use std::io::Write;
+use std::os::unix::fs::MetadataExt;
+use std::path::{Path, PathBuf};
+use std::sync::atomic::{AtomicUsize, Ordering};
+
+use stet_pending::{Item, Kind, Operation, SyncedFolder, ROOT};
+
+pub type Result<T> = std::result::Result<T, Box<dyn std::error::Error>>;
+
+pub struct Client {
+    pub folder: SyncedFolder,
+    pub local: PathBuf,
+    pub remote: PathBuf,
+    scratch: PathBuf,
+}
+
+impl Client {
+    /// Starts with two empty temporary directories, which are removed when the client is dropped.
+    pub fn new() -> Result<Client> {
+        static COUNT: AtomicUsize = AtomicUsize::new(0);
+        let number = COUNT.fetch_add(1, Ordering::Relaxed);
+        let scratch = std::env::temp_dir().join(format!("mirror-{}-{number}", std::process::id()));
+        let (local, remote) = (scratch.join("local"), scratch.join("remote"));
+        for directory in [&scratch, &local, &remote] {
+            fs::create_dir(directory)?;
+        }
+        Ok(Client { folder: SyncedFolder::new()?, local, remote, scratch })
+    }
+
+    pub fn make_folder(&mut self, path: &str) -> Result<()> {
+        fs::create_dir(self.local.join(path))?;
+        let (parent, name) = self.place(path)?;
+        Ok(self.folder.create_folder(self.id(path)?, parent, name)?)
+    }
+
+    pub fn save(&mut self, path: &str, contents: &str) -> Result<()> {
+        let is_new = !self.local.join(path).exists();
+        fs::write(self.local.join(path), contents)?;
+        let (id, digest) = (self.id(path)?, digest(contents.as_bytes()));
+        if is_new {
+            let (parent, name) = self.place(path)?;
+            Ok(self.folder.create_file(id, parent, name, &digest)?)
+        } else {
+            Ok(self.folder.write(id, &digest)?)
+        }
+    }
+
+    pub fn rename(&mut self, from: &str, to: &str) -> Result<()> {
+        let id = self.id(from)?;
+        let replaced = if self.local.join(to).exists() { Some(self.id(to)?) } else { None };
+        fs::rename(self.local.join(from), self.local.join(to))?;
+        if let Some(other) = replaced.filter(|&other| other != id) {
+            self.folder.delete(other)?;
+        }
+        let (parent, name) = self.place(to)?;
+        Ok(self.folder.move_to(id, parent, name)?)
+    }
+
+    pub fn remove(&mut self, path: &str) -> Result<()> {
+        let id = self.id(path)?;
+        remove_all(&self.local.join(path))?;
+        Ok(self.folder.delete(id)?)
+    }
+
+    /// Brings the remote up to date, and returns a line for each operation that it took.
+    pub fn sync(&mut self) -> Result<Vec<String>> {
+        let mut log = Vec::new();
+        for operation in self.folder.plan()? {
+            log.push(self.describe(&operation)?);
+            let done = self.send(&operation)?.ok_or("a file went without being reported")?;
+            self.folder.confirm(&done)?;
+        }
+        Ok(log)
+    }
+
+    /// Carries out an operation on the remote, and returns what to confirm. That has the digest of
+    /// the bytes that were really sent, since the file may have changed after the plan was made.
+    /// If the file is gone, it does nothing and returns None, and it's time for a new plan.
+    pub fn send(&self, operation: &Operation) -> Result<Option<Operation>> {
+        match operation {
+            Operation::Create { id, item } => {
+                let path = self.remote_path(item.parent)?.join(&item.name);
+                if item.kind == Kind::Folder {
+                    fs::create_dir(path)?;
+                } else {
+                    let Some(bytes) = self.read(*id)? else { return Ok(None) };
+                    File::create_new(path)?.write_all(&bytes)?;
+                    let item = Item { kind: Kind::File(digest(&bytes)), ..item.clone() };
+                    return Ok(Some(Operation::Create { id: *id, item }));
+                }
+            }
+            Operation::Move { id, parent, name } => {
+                let to = self.remote_path(*parent)?.join(name);
+                if to.exists() {
+                    return Err(format!("{} is taken", to.display()).into());
+                }
+                fs::rename(self.remote_path(*id)?, to)?;
+            }
+            Operation::Upload { id, .. } => {
+                let Some(bytes) = self.read(*id)? else { return Ok(None) };
+                fs::write(self.remote_path(*id)?, &bytes)?;
+                return Ok(Some(Operation::Upload { id: *id, digest: digest(&bytes) }));
+            }
+            Operation::Delete { id } => remove_all(&self.remote_path(*id)?)?,
+        }
+        Ok(Some(operation.clone()))
+    }
+
+    fn describe(&self, operation: &Operation) -> Result<String> {
+        let path = |id: &u64| self.confirmed_path(*id);
+        Ok(match operation {
+            Operation::Create { item, .. } => {
+                format!("create {}", path(&item.parent)?.join(&item.name).display())
+            }
+            Operation::Move { id, parent, name } => {
+                format!("move {} to {}", path(id)?.display(), path(parent)?.join(name).display())
+            }
+            Operation::Upload { id, .. } => format!("upload {}", path(id)?.display()),
+            Operation::Delete { id } => format!("delete {}", path(id)?.display()),
+        })
+    }
+
+    fn id(&self, path: &str) -> Result<u64> {
+        Ok(if path.is_empty() { ROOT } else { fs::metadata(self.local.join(path))?.ino() })
+    }
+
+    fn place<'a>(&self, path: &'a str) -> Result<(u64, &'a str)> {
+        let (parent, name) = path.rsplit_once('/').unwrap_or(("", path));
+        Ok((self.id(parent)?, name))
+    }
+
+    /// Reads a file from wherever it is now. Its inode may since have gone to a folder.
+    fn read(&self, id: u64) -> Result<Option<Vec<u8>>> {
+        let path = self.folder.current_path(id)?.map(|path| self.local.join(path));
+        Ok(path.filter(|path| !path.is_dir()).map(fs::read).transpose()?)
+    }
+
+    fn confirmed_path(&self, id: u64) -> Result<PathBuf> {
+        Ok(self.folder.confirmed_path(id)?.ok_or("the remote has no such item")?.into())
+    }
+
+    fn remote_path(&self, id: u64) -> Result<PathBuf> {
+        Ok(self.remote.join(self.confirmed_path(id)?))
+    }
+}
+
+impl Drop for Client {
+    fn drop(&mut self) {
+        if let Err(error) = fs::remove_dir_all(&self.scratch) {
+            eprintln!("couldn't remove {}: {error}", self.scratch.display());
+        }
+    }
+}
+
+/// A real client would use a hash such as SHA-256. This one is short, but needs no other crate.
+fn digest(bytes: &[u8]) -> String {
+    let mut hasher = DefaultHasher::new();
+    hasher.write(bytes);
+    format!("{:016x}", hasher.finish())
+}
+
+fn remove_all(path: &Path) -> std::io::Result<()> {
+    if path.is_dir() {
+        fs::remove_dir_all(path)
+    } else {
+        fs::remove_file(path)
+    }
+}
