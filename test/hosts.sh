@@ -4,5 +4,5 @@ set -eu
 
 stet build --lib rust pending.stet -o dist/rust
 export CARGO_TARGET_DIR=dist/target
-cargo test --offline --quiet --manifest-path hosts/rust/Cargo.toml
-cargo run --offline --quiet --manifest-path hosts/rust/Cargo.toml
+cargo test --offline --release --quiet --manifest-path hosts/rust/Cargo.toml
+cargo run --offline --release --quiet --manifest-path hosts/rust/Cargo.toml

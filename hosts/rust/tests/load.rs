@@ -1,0 +1,124 @@
+//! Large folders, long chains and several threads. Pass --nocapture to see the times.
+
+use std::collections::BTreeMap;
+use std::sync::Mutex;
+use std::thread;
+use std::time::Instant;
+
+use mirror::Result;
+use stet_pending::{Item, Kind, Operation, SyncedFolder, ROOT};
+
+type Items = BTreeMap<u64, Item>;
+
+fn file(parent: u64, name: impl ToString) -> Item {
+    Item { parent, name: name.to_string(), kind: Kind::File("0".repeat(64)) }
+}
+
+fn folder(parent: u64, name: impl ToString) -> Item {
+    Item { parent, name: name.to_string(), kind: Kind::Folder }
+}
+
+/// Confirms a whole plan, and returns how many operations it had.
+fn sync(title: &str, before: &Items, after: &Items) -> Result<usize> {
+    let mut synced = SyncedFolder::restore(before, after)?;
+    let start = Instant::now();
+    let plan = synced.plan()?;
+    println!("{title}: {} operations, planned in {:.2?}", plan.len(), start.elapsed());
+    for operation in &plan {
+        synced.confirm(operation)?;
+    }
+    assert!(synced.is_synced()?);
+    Ok(plan.len())
+}
+
+#[test]
+fn a_million_files() -> Result<()> {
+    let mut items = Items::from([(1, folder(ROOT, "all"))]);
+    items.extend((2..1002).map(|id| (id, folder(1, id))));
+    items.extend((2000..1_002_000).map(|id| (id, file(2 + id % 1000, id))));
+    let mut renamed = items.clone();
+    renamed.insert(1, folder(ROOT, "everything"));
+
+    assert_eq!(sync("first sync", &Items::new(), &items)?, items.len());
+    assert_eq!(sync("nothing to do", &items, &items)?, 0);
+    assert_eq!(sync("one rename", &items, &renamed)?, 1);
+    assert_eq!(sync("all deleted", &items, &Items::new())?, 1);
+    Ok(())
+}
+
+#[test]
+fn long_chains_and_many_cycles() -> Result<()> {
+    const COUNT: u64 = 200_000;
+    let named = |name: fn(u64) -> u64| (0..COUNT).map(|n| (n + 1, file(ROOT, name(n)))).collect();
+    let before = named(|n| n);
+    assert_eq!(sync("one chain", &before, &named(|n| n + 1))?, 200_000);
+    assert_eq!(sync("one ring", &before, &named(|n| (n + 1) % COUNT))?, 200_001);
+    assert_eq!(sync("swapped pairs", &before, &named(|n| n ^ 1))?, 300_000);
+    Ok(())
+}
+
+#[test]
+fn deep_folders() -> Result<()> {
+    const DEPTH: u64 = 5_000;
+    let nested: Items = (1..=DEPTH).map(|id| (id, folder(id - 1, "a"))).collect();
+    let inverted = (1..=DEPTH).map(|id| (id, folder((id + 1) % (DEPTH + 1), "a"))).collect();
+    assert!(sync("inside out", &nested, &inverted)? <= 2 * 5_000);
+    assert_eq!(sync("all deleted", &nested, &Items::new())?, 1);
+    Ok(())
+}
+
+#[test]
+fn a_million_edits_boil_down_to_one_operation() -> Result<()> {
+    let mut synced = SyncedFolder::new()?;
+    synced.create_file(1, ROOT, "draft", "0")?;
+    let start = Instant::now();
+    for round in 1..=250_000 {
+        synced.create_folder(1 + round, ROOT, "scratch")?;
+        synced.write(1, &round.to_string())?;
+        synced.move_to(1, ROOT, &format!("draft {round}"))?;
+        synced.delete(1 + round)?;
+    }
+    println!("a million edits: {:.2?}", start.elapsed());
+    let item = Item { kind: Kind::File("250000".into()), ..file(ROOT, "draft 250000") };
+    assert_eq!(synced.plan()?, [Operation::Create { id: 1, item }]);
+    Ok(())
+}
+
+#[test]
+fn threads_edit_while_another_confirms() -> Result<()> {
+    let synced = Mutex::new(SyncedFolder::new()?);
+    let lock = || synced.lock().unwrap();
+    let mut uploaded = BTreeMap::new();
+    let mut sync_once = || {
+        let plan = lock().plan().unwrap();
+        for operation in plan {
+            if let Operation::Create { id, item: Item { kind: Kind::File(digest), .. } }
+            | Operation::Upload { id, digest } = &operation
+            {
+                uploaded.insert(*id, digest.clone());
+            }
+            thread::yield_now();
+            lock().confirm(&operation).unwrap();
+        }
+    };
+
+    thread::scope(|scope| {
+        let editors = [1, 2, 3].map(|id| {
+            scope.spawn(move || {
+                lock().create_file(id, ROOT, &id.to_string(), "0").unwrap();
+                for version in 1..=20_000 {
+                    lock().write(id, &version.to_string()).unwrap();
+                    lock().move_to(id, ROOT, &format!("{id}-{version}")).unwrap();
+                }
+            })
+        });
+        while !editors.iter().all(|editor| editor.is_finished()) {
+            sync_once();
+        }
+    });
+
+    sync_once();
+    assert!(lock().is_synced()?);
+    assert_eq!(uploaded, BTreeMap::from([1, 2, 3].map(|id| (id, "20000".to_string()))));
+    Ok(())
+}
