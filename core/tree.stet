@@ -1,5 +1,8 @@
 // A tree of files and folders, and the four operations that change one.
 
+// A panic in an edit would close the caller's handle, and lose both trees.
+must only panic explicitly
+
 // The identity of a file or a folder, which stays the same when it's moved or edited.
 pub type Id = u64
 
@@ -54,9 +57,101 @@ pub type Tree {
   pub readonly items: Map<Id, Item>,
   // What's in each folder, by name. The root and empty folders have an entry too.
   listings: Map<Id, Map<Text, Id>>,
+  ranks: ProofOnly<Ranks> = proof_only(Ranks.flat),
+}
+  // No two items in a folder have the same name.
+  claim every id, item in @items {
+    every other_id, other in @items {
+      if item.parent == other.parent and item.name == other.name { id == other_id }
+    }
+  }
+  // Every item is in a folder, under a name that's safe in a path.
+  claim every id, item in @items {
+    id != root and is_folder(@items, item.parent) and is_valid_name(item.name)
+  }
+  // No folder is inside itself, since an item ranks above the folder that it's in.
+  claim every id, item in @items { rank(@ranks, id) > rank(@ranks, item.parent) }
+  // The listings agree with the items.
+  claim every id: Id { @listings.has(id) == is_folder(@items, id) }
+  claim every id, item in @items {
+    @listings.get(item.parent) is some(listing) and listing.get(item.name) == id
+  }
+  claim every parent, listing in @listings {
+    every name, id in listing {
+      @items.get(id) is some(item) and item.parent == parent and item.name == name
+    }
+  }
+
+pub spec fn is_folder(items: Map<Id, Item>, id: Id) -> Bool {
+  id == root or (items.get(id) is some(item) and item.kind is :folder)
+}
+
+// A number for each id, which only proofs use. It's kept as a history of raises, since the numbers
+// in a map would have a limit.
+spec type Ranks = flat | raised(before: Ranks, ids: SpecSet<Id>, amount: Int)
+
+spec fn rank(ranks: Ranks, id: Id) -> Int {
+  claim result >= 0
+
+  match ranks {
+    :flat => 0
+    :raised(before, ids, amount) => rank(before, id) + if ids.has(id) { max(amount, 0) } else { 0 }
+  }
+}
+
+// Says whether `id` is `top` or is somewhere under it.
+pub spec fn Tree.lies_within(self, id: Id, top: Id) -> Bool {
+  decreases rank(@ranks, id)
+
+  id == top or (@items.get(id) is some(item) and @lies_within(item.parent, top))
+}
+
+// Says whether item `id` could have this name in this folder.
+pub spec fn Tree.has_room(self, id: Id, parent: Id, name: Str) -> Bool {
+  is_valid_name(name) and is_folder(@items, parent) and every other_id, other in @items {
+    if other.parent == parent and other.name == name { other_id == id }
+  }
+}
+
+// Says whether an operation makes sense in this tree.
+pub spec fn Tree.allows(self, operation: Operation) -> Bool {
+  match operation {
+    :create(id, item) => id != root and not @items.has(id) and @has_room(id, item.parent, item.name)
+    :move(id, parent, name) => {
+      @items.has(id) and @has_room(id, parent, name) and not @lies_within(parent, id)
+    }
+    :upload(id, _) => @items.get(id) is some(item) and item.kind is :file(_)
+    :delete(id) => @items.has(id)
+  }
+}
+
+// Returns what the item `id` is once an operation has been carried out.
+pub spec fn Tree.item_after(self, operation: Operation, id: Id) -> Item? {
+  item = @items.get(id)
+  match operation {
+    :create(target, created) => if id == target { created } else { item }
+    :move(target, parent, name) => if id == target {
+      Item { ..try item, parent, name }
+    } else {
+      item
+    }
+    :upload(target, digest) => if id == target {
+      Item { ..try item, kind: :file(digest) }
+    } else {
+      item
+    }
+    :delete(target) => if @lies_within(id, target) { none } else { item }
+  }
+}
+
+// Says whether this tree is exactly what an operation makes of an earlier one.
+pub spec fn Tree.follows(self, before: Tree, operation: Operation) -> Bool {
+  every id: Id { @items.get(id) == before.item_after(operation, id) }
 }
 
 pub fn Tree.new() -> Tree {
+  claim result.items.is_empty()
+
   var listings = Map<Id, Map<Text, Id>>()
   listings[root] = Map()
   Tree { items: Map(), listings }
@@ -64,19 +159,34 @@ pub fn Tree.new() -> Tree {
 
 // Builds the tree that has exactly these items, or else says why no tree does.
 pub fn Tree.of(items: Map<Id, Item>) -> Tree fails Refusal {
+  claim if succeeds { result.items == items }
+
   var tree = Tree()
   for id, _ in items {
+    invariant every made, item in tree.items { items.get(made) == item }
+    invariant every other, _ in items { _rest.has(other) or tree.items.has(other) }
+
     if id == root { fail :id_in_use(root) }
 
     // An item's folders may be listed after it, but have to be made before it.
     var missing = List<Id>(), at = id
     while not tree.items.has(at) and items.get(at) is some(item) and at != root {
+      invariant every each in missing { items.has(each) }
+      invariant if missing.is_empty() { at == id } else { missing[0] == id }
+
       if missing.size == items.size { fail :inside_itself(at) }
       missing.push(at)
       at = item.parent
     }
 
-    for _, next in reverse missing { tree.create(next, items[next]) }
+    spec before = tree
+    for index, next in reverse missing {
+      invariant every made, item in tree.items { items.get(made) == item }
+      invariant every made, _ in before.items { tree.items.has(made) }
+      invariant index == missing.size or tree.items.has(missing[index])
+
+      tree.create(next, items[next])
+    }
   }
 
   tree
@@ -113,6 +223,10 @@ pub fn Tree.depth(self, id: Id) -> Int {
 
 // Carries out an operation, or else refuses it and changes nothing.
 pub fn Tree.apply(edit self, operation: Operation) fails Refusal {
+  claim succeeds == (old self).allows(operation)
+  claim if succeeds { @follows(old self, operation) } else { identical(self, old self) }
+  claim never panics
+
   match operation {
     :create(id, item) => @create(id, item)
     :move(id, parent, name) => @move(id, parent, name)
@@ -122,25 +236,38 @@ pub fn Tree.apply(edit self, operation: Operation) fails Refusal {
 }
 
 fn Tree.create(edit self, id: Id, item: Item) fails Refusal {
+  claim succeeds == (old self).allows(:create(id, item))
+  claim if succeeds { @follows(old self, :create(id, item)) } else { identical(self, old self) }
+
   if id == root or @items.has(id) { fail :id_in_use(id) }
   @check_place(id, item.parent, item.name)
 
   @items[id] = item
   @listings[item.parent][item.name] = id
   if item.kind is :folder { @listings[id] = Map() }
+  @ranks = proof_only(:raised(@ranks, SpecSet<Id>().with_key(id), rank(@ranks, item.parent) + 1))
 }
 
 fn Tree.move(edit self, id: Id, parent: Id, name: Str) fails Refusal {
+  spec operation = Operation.move(id, parent, name)
+  claim succeeds == (old self).allows(operation)
+  claim if succeeds { @follows(old self, operation) } else { identical(self, old self) }
+
   item = @items.get(id) else fail :no_such_item(id)
   @check_place(id, parent, name)
   if @is_within(parent, id) { fail :inside_itself(id) }
 
+  spec moved = SpecSet.of(@items.keys()).filter(other => @lies_within(other, id))
+  @ranks = proof_only(:raised(@ranks, moved, rank(@ranks, parent) + 1))
   @listings[item.parent].swap_remove(item.name)
   @listings[parent][name] = id
   @items[id] = Item { parent, name, kind: item.kind }
 }
 
 fn Tree.write(edit self, id: Id, digest: Str) fails Refusal {
+  claim succeeds == (old self).allows(:upload(id, digest))
+  claim if succeeds { @follows(old self, :upload(id, digest)) } else { identical(self, old self) }
+
   edit item = @items.get(id) else fail :no_such_file(id)
   if item.kind is :folder { fail :no_such_file(id) }
   item.kind = :file(digest)
@@ -148,10 +275,16 @@ fn Tree.write(edit self, id: Id, digest: Str) fails Refusal {
 
 // Empties a folder from the bottom up. It loops, since a host's stack may be too small to recurse.
 fn Tree.delete(edit self, id: Id) fails Refusal {
+  claim succeeds == (old self).allows(:delete(id))
+  claim if succeeds { @follows(old self, :delete(id)) } else { identical(self, old self) }
+
   if not @items.has(id) { fail :no_such_item(id) }
 
   var at = id
   loop {
+    invariant @items.has(at) and @items.has(id) and (old self).lies_within(at, id)
+    invariant @is_pruned_from(old self, id)
+
     if @any_child(at) is some(child) {
       at = child
       continue
@@ -159,17 +292,53 @@ fn Tree.delete(edit self, id: Id) fails Refusal {
 
     parent = @items[at].parent
     @remove_leaf(at)
-    if at == id { return }
+    if at == id {
+      prove every other: Id {
+        if (old self).lies_within(other, id) { not @items.has(other) }
+      } by {
+        nothing_is_left(old self, self, id, other)
+      }
+
+      return
+    }
+
     at = parent
   }
 }
 
+// Says whether this tree is an earlier one, less some of what lay within `top`.
+spec fn Tree.is_pruned_from(self, before: Tree, top: Id) -> Bool {
+  every id: Id {
+    @items.get(id) == before.items.get(id) or (not @items.has(id) and before.lies_within(id, top))
+  }
+}
+
+proof fn nothing_is_left(before: Tree, after: Tree, top: Id, id: Id) {
+  require top != root and not after.items.has(top) and after.is_pruned_from(before, top)
+  claim if before.lies_within(id, top) { id != root and not after.items.has(id) }
+  decreases rank(before.ranks, id)
+
+  if before.items.get(id) is some(item) { nothing_is_left(before, after, top, item.parent) }
+}
+
 fn Tree.any_child(self, id: Id) -> Id? {
+  claim if result is some(child) {
+    @items.get(child) is some(item) and item.parent == id
+  } else {
+    every _, item in @items { item.parent != id }
+  }
+
   listing = try @listings.get(id)
   if listing.is_empty() { none } else { listing.value_at(listing.size - 1) }
 }
 
 fn Tree.remove_leaf(edit self, id: Id) {
+  require @items.has(id)
+  proved require every _, item in @items { item.parent != id }
+  claim every other: Id {
+    @items.get(other) == if other == id { none } else { (old @items).get(other) }
+  }
+
   item = @items[id]
   @listings[item.parent].swap_remove(item.name)
   @listings.swap_remove(id)
@@ -178,6 +347,8 @@ fn Tree.remove_leaf(edit self, id: Id) {
 
 // Fails unless item `id` could have this name in this folder.
 fn Tree.check_place(self, id: Id, parent: Id, name: Str) fails Refusal {
+  claim succeeds == @has_room(id, parent, name)
+
   if not is_valid_name(name) { fail :invalid_name(name) }
   if not @has_folder(parent) { fail :no_such_folder(parent) }
   if @find(parent, name) is some(holder) and holder != id { fail :name_taken(name, holder) }
@@ -185,8 +356,12 @@ fn Tree.check_place(self, id: Id, parent: Id, name: Str) fails Refusal {
 
 // Says whether `id` is `top` or is somewhere under it.
 pub fn Tree.is_within(self, id: Id, top: Id) -> Bool {
+  claim result == @lies_within(id, top)
+
   var at = id
   while at != top {
+    invariant @lies_within(at, top) == @lies_within(id, top)
+
     item = @items.get(at) else return false
     at = item.parent
   }
