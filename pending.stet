@@ -7,43 +7,104 @@ import ./core/tree { Id, Item, Operation, Refusal, Tree }
 // A folder as the remote was last confirmed to have it, and as it is now on this machine. It keeps
 // no log of edits, so its size depends only on how many items there are.
 pub type SyncedFolder { confirmed: Tree, current: Tree }
+  // Only a confirmation changes what's known of the remote.
+  claim every method except [confirm] { identical(@confirmed, old @confirmed) }
+
+// Says whether a call carried out an operation if it made sense, and otherwise changed nothing.
+spec fn is_outcome(before: Tree, operation: Operation, is_accepted: Bool, after: Tree) -> Bool {
+  is_accepted == before.allows(operation)
+    and if is_accepted { after.follows(before, operation) } else { identical(after, before) }
+}
+
+spec fn has_contents(tree: Tree, id: Id, digest: Str) -> Bool {
+  tree.items.get(id) is some(item) and item.kind is :file(held) and held == digest
+}
+
+spec fn sends(operation: Operation, id: Id, digest: Str) -> Bool {
+  match operation {
+    :create(target, item) => target == id and item.kind is :file(sent) and sent == digest
+    :upload(target, sent) => target == id and sent == digest
+    :move(_, _, _) | :delete(_) => false
+  }
+}
 
 // Returns a folder that's empty, both here and on the remote.
-export fn SyncedFolder.new() -> SyncedFolder { SyncedFolder { confirmed: Tree(), current: Tree() } }
+export fn SyncedFolder.new() -> SyncedFolder {
+  claim result.confirmed.items.is_empty() and result.current.items.is_empty()
+
+  SyncedFolder { confirmed: Tree(), current: Tree() }
+}
 
 // Picks up from what `confirmed_items` and `current_items` returned, or from a scan of each side.
 export fn SyncedFolder.restore(confirmed: Map<Id, Item>, current: Map<Id, Item>) -> SyncedFolder
     fails Refusal {
+  claim if succeeds {
+    result.confirmed_items() == confirmed and result.current_items() == current
+  }
+
   SyncedFolder { confirmed: Tree.of(confirmed), current: Tree.of(current) }
 }
 
 // Reports a new, empty folder.
 export fn SyncedFolder.create_folder(edit self, id: Id, parent: Id, name: Str) fails Refusal {
+  claim is_outcome(
+    old @current,
+    :create(id, Item { parent, name, kind: :folder }),
+    succeeds,
+    @current,
+  )
+
   @current.apply(:create(id, Item { parent, name, kind: :folder }))
 }
 
 // Reports a new file.
 export fn SyncedFolder.create_file(edit self, id: Id, parent: Id, name: Str, digest: Str)
     fails Refusal {
+  claim is_outcome(
+    old @current,
+    :create(id, Item { parent, name, kind: :file(digest) }),
+    succeeds,
+    @current,
+  )
+
   @current.apply(:create(id, Item { parent, name, kind: :file(digest) }))
 }
 
 // Reports a move or a rename. If it replaced another item, report that one's deletion first.
 export fn SyncedFolder.move_to(edit self, id: Id, parent: Id, name: Str) fails Refusal {
+  claim is_outcome(old @current, :move(id, parent, name), succeeds, @current)
+
   @current.apply(:move(id, parent, name))
 }
 
 // Reports that a file has new contents.
 export fn SyncedFolder.write(edit self, id: Id, digest: Str) fails Refusal {
+  claim is_outcome(old @current, :upload(id, digest), succeeds, @current)
+
   @current.apply(:upload(id, digest))
 }
 
 // Reports that a file is gone, or a folder and all that was in it.
-export fn SyncedFolder.delete(edit self, id: Id) fails Refusal { @current.apply(:delete(id)) }
+export fn SyncedFolder.delete(edit self, id: Id) fails Refusal {
+  claim is_outcome(old @current, :delete(id), succeeds, @current)
+
+  @current.apply(:delete(id))
+}
 
 // Returns the operations that the remote still needs, to be run in order. You can stop after any of
 // them and ask again, once the outcome of each that you've started is known and confirmed.
 export fn SyncedFolder.plan(self) -> List<Operation> {
+  claim audit.turns_into(@confirmed, result, @current)
+
+  // A file whose contents the remote already has is never sent, wherever it has moved to.
+  claim every id, item in @current.items {
+    if item.kind is :file(digest) and has_contents(@confirmed, id, digest) {
+      every operation in result {
+        every any_digest: Text { not sends(operation, id, any_digest) }
+      }
+    }
+  }
+
   operations = planner.propose(@confirmed, @current)
   if not audit.leads_to(@confirmed, operations, @current) {
     panic("the planned operations don't lead to the current tree")
@@ -60,6 +121,16 @@ export fn SyncedFolder.plan(self) -> List<Operation> {
 // Confirm each one once, in the order that the remote did them. If a file changed before you read
 // it, confirm the digest of the bytes that you really sent.
 export fn SyncedFolder.confirm(edit self, operation: Operation) fails Refusal {
+  claim is_outcome(old @confirmed, operation, succeeds, @confirmed)
+  claim identical(@current, old @current)
+
+  // Confirming contents that a file no longer has never marks it as synced.
+  claim every id: Id, digest: Text {
+    if succeeds and sends(operation, id, digest) and not has_contents(@current, id, digest) {
+      not @is_uploaded(id) and not @is_synced()
+    }
+  }
+
   @confirmed.apply(operation)
 }
 
@@ -69,6 +140,11 @@ export fn SyncedFolder.is_synced(self) -> Bool { @confirmed.items == @current.it
 // Says whether the remote is known to have the contents that a file has now, under whatever name.
 // It's false for an id that isn't a file here.
 export fn SyncedFolder.is_uploaded(self, id: Id) -> Bool {
+  claim result
+    == (@current.items.get(id) is some(item)
+      and item.kind is :file(digest)
+      and has_contents(@confirmed, id, digest))
+
   @current.items.get(id) is some(here)
     and here.kind is :file(_)
     and @confirmed.items.get(id) is some(there)

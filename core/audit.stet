@@ -2,13 +2,39 @@
 
 import ./tree { Operation, Tree }
 
+// The tree that each operation of a list finds, and then the one that the last leaves.
+pub spec data Run { trees: List<Tree> }
+
+pub spec fn Run.carries_out(self, operations: [Operation]) -> Bool {
+  @trees.size == operations.size + 1 and every at, operation in operations {
+    @trees[at].allows(operation) and @trees[at + 1].follows(@trees[at], operation)
+  }
+}
+
 // Says whether each operation fits in its turn, and the last one leaves exactly the current tree.
+pub spec fn turns_into(confirmed: Tree, operations: [Operation], current: Tree) -> Bool {
+  any run: Run {
+    run.carries_out(operations)
+      and identical(run.trees[0], confirmed)
+      and run.trees[operations.size].items == current.items
+  }
+}
+
+// Tries the operations on a copy of the confirmed tree.
 pub fn leads_to(confirmed: Tree, operations: [Operation], current: Tree) -> Bool {
+  claim if result { turns_into(confirmed, operations, current) }
+
   var remote = copy confirmed
-  for operation in operations {
+  spec var run = Run { trees: [confirmed] }
+  for at, operation in operations {
+    invariant run.carries_out(operations[..at])
+    invariant identical(run.trees[0], confirmed) and identical(run.trees[at], remote)
+
     remote.apply(operation) catch _ { return false }
+    spec run = Run { trees: run.trees + [remote] }
   }
 
+  prove run.carries_out(operations)
   remote.items == current.items
 }
 
