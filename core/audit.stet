@@ -27,6 +27,7 @@ pub fn leads_to(confirmed: Tree, operations: [Operation], current: Tree) -> Bool
   var remote = copy confirmed
   spec var run = Run { trees: [confirmed] }
   for at, operation in operations {
+    // The run so far is the one that the claim says exists.
     invariant run.carries_out(operations[..at])
     invariant identical(run.trees[0], confirmed) and identical(run.trees[at], remote)
 
