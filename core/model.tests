@@ -49,6 +49,10 @@ fn Model.free_path(self, id: Id, parent: Id, name: Text) -> List<Text>? {
 
 fn is_under(path: [Text], top: [Text]) -> Bool { path.first_items(top.size) == top }
 
+pub fn Model.is_within(self, id: Id, top: Id) -> Bool {
+  @entry(id) is some(inner) and @entry(top) is some(outer) and is_under(inner.path, outer.path)
+}
+
 pub fn Model.items(self) -> Map<Id, Item> {
   var items = Map<Id, Item>()
   for entry in @entries {

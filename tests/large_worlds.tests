@@ -1,0 +1,38 @@
+// Plans the way between two drawn trees. They're larger than the small worlds, and have less in
+// common than the two trees of a session, so their waits are long and tangled.
+
+import random
+import /core/model { Model }
+import /core/tree { Id, Item, Kind }
+import /pending { SyncedFolder }
+import ./judge { expect_right }
+
+// Draws a tree of most of the items 1 to `count`. A few are files, so an id may change its type.
+fn random_tree(edit rng: random.Rng, count: Int, names: [Text]) -> Model {
+  var ids = List.filled_by(count, at => Id(at + 1)), tree = Model {}
+  rng.shuffle(edit ids)
+  for id in ids {
+    if rng.below(10) == 0 { continue }
+    kind: Kind = if rng.below(6) == 0 { :file("v{rng.below(2)}") } else { :folder }
+    for _ in 0..10 {
+      parent = tree.entries[rng.below(tree.entries.size)].id
+      if tree.apply(:create(id, Item { parent, name: names[rng.below(names.size)], kind })) {
+        break
+      }
+    }
+  }
+
+  tree
+}
+
+test "two drawn trees of up to twenty items" (seed: u64) {
+  set_time_limit(120s)
+  var rng = random.new(seed)
+  for _ in 0..200 {
+    count = 5 + rng.below(16)
+    names: List<Text> = if rng.below(2) == 0 { ["a", "b"] } else { ["a", "b", "c"] }
+    remote = random_tree(edit rng, count, names)
+    goal = random_tree(edit rng, count, names).items()
+    expect_right(remote, SyncedFolder.restore(remote.items(), goal).plan(), goal)
+  }
+}
