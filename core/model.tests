@@ -49,6 +49,11 @@ fn Model.free_path(self, id: Id, parent: Id, name: Text) -> List<Text>? {
 
 fn is_under(path: [Text], top: [Text]) -> Bool { path.first_items(top.size) == top }
 
+pub fn Model.holder(self, parent: Id, name: Text) -> Id? {
+  path = (try @entry(parent)).path + [name]
+  @entries.first_where(entry => entry.path == path)?.id
+}
+
 pub fn Model.is_within(self, id: Id, top: Id) -> Bool {
   @entry(id) is some(inner) and @entry(top) is some(outer) and is_under(inner.path, outer.path)
 }

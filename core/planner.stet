@@ -12,7 +12,30 @@ type Task = place(Id) | remove(Id)
 // An item that holds the name or the id that a task needs, and that could give it up early.
 type Obstacle = name_holder(Id) | id_holder(Id)
 
-type Wait { task: Task, needs: Task, obstacle: Obstacle? = none }
+// A folder is trapped while its new parent is inside it, and waits for a folder between the two to
+// move out. That's the only kind of wait that a third task can end.
+type Wait { task: Task, needs: Task, obstacle: Obstacle? = none, is_trapped: Bool = false }
+
+// Tasks that each wait for the next. It's a list, since it can be as long as the folder is large.
+type Chain {
+  waits: List<Wait> = [],
+  tasks: Set<Task> = Set(),
+  // The waits of trapped folders, so that they can be checked without going through the rest.
+  traps: List<Wait> = [],
+}
+
+fn Chain.push(edit self, wait: Wait) {
+  @waits.push(wait)
+  @tasks.add(wait.task)
+  if wait.is_trapped { @traps.push(wait) }
+}
+
+fn Chain.pop(edit self) -> Wait? {
+  wait = try @waits.pop()
+  @tasks.swap_remove(wait.task)
+  if wait.is_trapped { _ = @traps.pop() }
+  wait
+}
 
 type Planner {
   goal: read Tree,
@@ -81,33 +104,44 @@ fn Planner.is_placed(self, id: Id) -> Bool {
   @remote.find(here.parent, here.name) == id and @is_kept(id)
 }
 
-// Runs a task, after all that it waits for. The waits are kept in a list, since a chain of them can
-// be as long as the folder is large.
+// Runs a task, after all that it waits for.
 fn Planner.finish(edit self, first: Task) {
   if first is :place(id) and @is_placed(id) { return }
 
-  var task = first, waits = List<Wait>(), waiting = Set<Task>()
+  var task = first, chain = Chain {}
   loop {
     wait = @find_wait(task) else {
       @run(task)
-      task = (waits.pop() else return).task
-      waiting.swap_remove(task)
+      task = (chain.pop() else return).task
       continue
     }
 
-    waits.push(wait)
-    waiting.add(task)
-    task = if waiting.has(wait.needs) { @break_cycle(edit waits, edit waiting) } else { wait.needs }
+    chain.push(wait)
+    if not chain.tasks.has(wait.needs) {
+      task = wait.needs
+    } else if chain.traps.all(trap => @is_still_trapped(trap)) {
+      task = @break_cycle(edit chain)
+    } else {
+      // A wait has ended, so this may not be a cycle at all. Find the waits again.
+      task = first
+      chain = Chain {}
+    }
   }
 }
 
-// Clears the last obstacle on the cycle that `waits` ends with, and returns the task that it held
+fn Planner.is_still_trapped(self, wait: Wait) -> Bool {
+  wait.task is :place(id)
+    and wait.needs is :place(between)
+    and @remote.is_within(@goal.items[id].parent, between)
+    and @remote.is_within(between, id)
+}
+
+// Clears the last obstacle on the cycle that a chain ends with, and returns the task that it held
 // up. Every cycle has one: a removal is only waited for as an obstacle, and otherwise an item only
 // waits for a folder that's above it in the goal.
-fn Planner.break_cycle(edit self, edit waits: List<Wait>, edit waiting: Set<Task>) -> Task {
+fn Planner.break_cycle(edit self, edit chain: Chain) -> Task {
   loop {
-    wait = waits.pop() else panic("every cycle of waits has an obstacle")
-    waiting.swap_remove(wait.task)
+    wait = chain.pop() else panic("every cycle of waits has an obstacle")
     match wait.obstacle else continue {
       :name_holder(id) => @step_aside(id)
       :id_holder(id) => @perform(:delete(id))
@@ -137,7 +171,7 @@ fn Planner.wait_to_place(self, id: Id) -> Wait? {
   }
 
   if @remote.has_folder(id) and @remote.is_within(here.parent, id) {
-    return Wait { task, needs: :place(@nearest_to_move(here.parent)) }
+    return Wait { task, needs: :place(@nearest_to_move(here.parent)), is_trapped: true }
   }
 
   holder = try @remote.find(here.parent, here.name)

@@ -95,3 +95,32 @@ test "a folder waits to enter one that has yet to move" {
     [(1, folder(2, "a")), (2, folder(3, "c")), (3, folder(root, "b"))],
   ) == [:move(2, 3, "c"), :move(3, root, "b"), :move(1, 2, "a")]
 }
+
+// Folder 7 waits for 3 to move out of it. But 2 moves first and takes 3 along, which frees 7.
+test "a wait that has ended doesn't count toward a cycle" {
+  before: List<(Id, Item)> = [
+    (7, folder(root, "a")),
+    (5, folder(7, "b")),
+    (2, folder(5, "a")),
+    (3, folder(2, "b")),
+    (4, folder(root, "b")),
+    (6, folder(4, "a")),
+    (1, folder(4, "b")),
+  ]
+  after: List<(Id, Item)> = [
+    (1, folder(root, "a")),
+    (2, folder(1, "b")),
+    (3, folder(root, "b")),
+    (7, folder(3, "b")),
+    (6, folder(7, "b")),
+  ]
+  expect plan(before, after) == [
+    :move(2, 1, "b"),
+    :delete(5),
+    :move(6, 7, "b"),
+    :move(7, 3, "b"),
+    :move(1, root, "a"),
+    :delete(4),
+    :move(3, root, "b"),
+  ]
+}

@@ -12,6 +12,10 @@ pub fn expect_right(remote: Model, plan: [Operation], goal: Map<Id, Item>) {
   var after = copy remote
   for at, operation in plan {
     if operation is :delete(id) { expect is_delete_due(id, after, plan[at + 1..]) }
+    if operation is :move(id, _, _) and is_temporary(operation) {
+      expect is_on_cycle(id, after, plan[at + 1..].filter(each => not is_temporary(each)))
+    }
+
     expect after.apply(operation)
   }
 
@@ -39,15 +43,61 @@ pub fn expect_right(remote: Model, plan: [Operation], goal: Map<Id, Item>) {
 // Deletes come last, unless one frees a name or an id that a later operation needs.
 fn is_delete_due(id: Id, remote: Model, later: [Operation]) -> Bool {
   if later.all(operation => operation is :delete(_)) { return true }
-  doomed = remote.items()[id]
-  later.any(operation => match operation {
-    :create(made, item) => is_at(doomed, item.parent, item.name) or remote.is_within(made, id)
-    :move(_, parent, name) => is_at(doomed, parent, name)
-    :upload(_, _) | :delete(_) => false
-  })
+  later.any(operation => waits_for(operation, :delete(id), remote))
 }
 
-fn is_at(item: Item, parent: Id, name: Str) -> Bool { item.parent == parent and item.name == name }
+// Says whether an item can't leave its name until some operation has run that needs that name.
+fn is_on_cycle(id: Id, remote: Model, later: [Operation]) -> Bool {
+  holder = remote.items()[id]
+  var awaited = later.filter(operation => takes_away(operation, id)), next = 0
+  while next < awaited.size {
+    for other in later {
+      if waits_for(awaited[next], other, remote) { awaited.push_unique(other) }
+    }
+
+    next += 1
+  }
+
+  awaited.any(operation => destination(operation) == (holder.parent, holder.name))
+}
+
+// Says whether an operation is held up, as the remote is now, by something that another one
+// changes.
+fn waits_for(operation: Operation, other: Operation, remote: Model) -> Bool {
+  // A folder can't be deleted with an item in it that's to stay.
+  if operation is :delete(id) {
+    return other is :move(kept, _, _) and remote.is_within(kept, id)
+  }
+
+  (parent, name) = destination(operation) else return false
+  if remote.holder(parent, name) is some(holder) and takes_away(other, holder) { return true }
+  match other {
+    :create(made, _) => made == parent
+    :delete(top) => operation is :create(id, _) and remote.is_within(id, top)
+
+    // A folder can't move into itself, so something between it and its new parent has to leave.
+    :move(between, _, _) => operation is :move(id, _, _)
+      and between != id
+      and remote.is_within(parent, between)
+      and remote.is_within(between, id)
+    :upload(_, _) => false
+  }
+}
+
+fn takes_away(operation: Operation, id: Id) -> Bool {
+  match operation {
+    :move(target, _, _) | :delete(target) => target == id
+    :create(_, _) | :upload(_, _) => false
+  }
+}
+
+fn destination(operation: Operation) -> (Id, Text)? {
+  match operation {
+    :create(_, item) => (item.parent, item.name)
+    :move(_, parent, name) => (parent, name)
+    :upload(_, _) | :delete(_) => none
+  }
+}
 
 // The operations that no list can do without, in no useful order.
 fn differences(start: Map<Id, Item>, goal: Map<Id, Item>) -> List<Operation> {
@@ -87,4 +137,13 @@ test "a delete may only come early for an operation that needs it" {
   expect is_delete_due(1, remote, [:create(2, folder(0, "c"))])
   expect not is_delete_due(1, remote, [:move(3, 0, "c"), :create(4, file(3, "a"))])
   expect not is_delete_due(1, remote, [:delete(3), :upload(4, "v2")])
+}
+
+test "a swap is a cycle, and a chain of renames isn't" {
+  var remote = Model {}
+  expect remote.apply(:create(1, file(0, "a"))) and remote.apply(:create(2, file(0, "b")))
+  expect is_on_cycle(1, remote, [:move(1, 0, "b"), :move(2, 0, "a")])
+  expect not is_on_cycle(1, remote, [:move(1, 0, "c"), :move(2, 0, "a")])
+  expect not is_on_cycle(1, remote, [:move(1, 0, "b"), :move(2, 0, "c")])
+  expect not is_on_cycle(1, remote, [:delete(1), :move(2, 0, "a")])
 }
