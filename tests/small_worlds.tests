@@ -50,7 +50,11 @@ fn has_inversion(start: Map<Id, Item>, goal: Map<Id, Item>) -> Bool {
   not links.is_empty()
 }
 
-fn try_every_pair(starts: [Model], ends: [Model]) {
+// Returns how many temporary names some other order of the same operations could have done without.
+// The judge has seen that each was on a cycle, but folders that are turned inside out can leave a
+// choice of orders, and the planner doesn't search for the best.
+fn try_every_pair(starts: [Model], ends: [Model]) -> Int {
+  var avoidable = 0
   goals = ends.map(tree => tree.items())
   for remote in starts {
     start = remote.items()
@@ -58,25 +62,29 @@ fn try_every_pair(starts: [Model], ends: [Model]) {
       plan = SyncedFolder.restore(start, goal).plan()
       expect_right(remote, plan, goal)
 
-      // No order of the other operations could do without a temporary name that was used.
       for skipped, operation in plan {
-        if not is_temporary(operation) or has_inversion(start, goal) { continue }
-        expect not fits_in_some_order(remote, plan[..skipped] + plan[skipped + 1..], goal)
+        if not is_temporary(operation) { continue }
+        if fits_in_some_order(remote, plan[..skipped] + plan[skipped + 1..], goal) {
+          expect has_inversion(start, goal)
+          avoidable += 1
+        }
       }
     }
   }
+
+  avoidable
 }
 
 test "every two trees of up to three files and folders" {
   set_time_limit(120s)
   trees = all_trees(3, [:folder, :file("v1")])
   expect trees.size == 325
-  try_every_pair(trees, trees)
+  expect try_every_pair(trees, trees) == 48
 }
 
 test "every two trees of up to four folders" {
   set_time_limit(300s)
   trees = all_trees(4, [:folder])
   expect trees.size == 1413
-  try_every_pair(trees, trees)
+  expect try_every_pair(trees, trees) == 33_216
 }
