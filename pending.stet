@@ -135,7 +135,16 @@ export fn SyncedFolder.confirm(edit self, operation: Operation) fails Refusal {
 }
 
 // Says whether the remote is known to have exactly what's here.
-export fn SyncedFolder.is_synced(self) -> Bool { @confirmed.items == @current.items }
+export fn SyncedFolder.is_synced(self) -> Bool {
+  claim result == every id: Id { @confirmed.items.get(id) == @current.items.get(id) }
+
+  // "Up to date" is never shown while a file here has contents that the remote lacks.
+  claim every id, item in @current.items {
+    if result and item.kind is :file(digest) { has_contents(@confirmed, id, digest) }
+  }
+
+  @confirmed.items == @current.items
+}
 
 // Says whether the remote is known to have the contents that a file has now, under whatever name.
 // It's false for an id that isn't a file here.

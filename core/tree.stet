@@ -67,7 +67,7 @@ pub type Tree {
   }
   // Every item is in a folder, under a name that's safe in a path.
   claim every id, item in @items {
-    id != root and is_folder(@items, item.parent) and is_valid_name(item.name)
+    id != root and is_folder(@items, item.parent) and is_one_step(item.name)
   }
   // No folder is inside itself, since an item ranks above the folder that it's in.
   claim every id, item in @items { rank(@ranks, id) > rank(@ranks, item.parent) }
@@ -84,6 +84,13 @@ pub type Tree {
 
 pub spec fn is_folder(items: Map<Id, Item>, id: Id) -> Bool {
   id == root or (items.get(id) is some(item) and item.kind is :folder)
+}
+
+// Says whether a name, as a path, leads exactly one step down: it has no byte that divides or ends
+// a path, and it isn't just zero, one or two dots. The code has its own test, `is_valid_name`.
+pub spec fn is_one_step(name: [u8]) -> Bool {
+  (every byte in name { byte != '/' and byte != 0 })
+    and (name.size > 2 or any byte in name { byte != '.' })
 }
 
 // A number for each id, which only proofs use. It's kept as a history of raises, since the numbers
@@ -108,7 +115,7 @@ pub spec fn Tree.lies_within(self, id: Id, top: Id) -> Bool {
 
 // Says whether item `id` could have this name in this folder.
 pub spec fn Tree.has_room(self, id: Id, parent: Id, name: Str) -> Bool {
-  is_valid_name(name) and is_folder(@items, parent) and every other_id, other in @items {
+  is_one_step(name) and is_folder(@items, parent) and every other_id, other in @items {
     if other.parent == parent and other.name == name { other_id == id }
   }
 }
@@ -371,5 +378,7 @@ pub fn Tree.is_within(self, id: Id, top: Id) -> Bool {
 
 // Any other name would make a path that leads somewhere else, or that a system call cuts short.
 fn is_valid_name(name: Str) -> Bool {
+  claim result == is_one_step(name)
+
   name != "" and name != "." and name != ".." and not name.has('/') and not name.has(0)
 }
