@@ -2,7 +2,7 @@
 
 import ./core/audit
 import ./core/planner
-import ./core/tree { Id, Item, Operation, Refusal, Tree }
+import ./core/tree { Id, Item, Operation, Refusal, Tree, is_tree, same_items_make_a_tree }
 
 // A folder as the remote was last confirmed to have it, and as it is now on this machine. It keeps
 // no log of edits, so its size depends only on how many items there are.
@@ -42,7 +42,28 @@ export fn SyncedFolder.restore(confirmed: Map<Id, Item>, current: Map<Id, Item>)
     result.confirmed_items() == confirmed and result.current_items() == current
   }
 
+  claim if is_tree(confirmed) and is_tree(current) { succeeds }
+  claim never panics
+  claim terminates
+
   SyncedFolder { confirmed: Tree.of(confirmed), current: Tree.of(current) }
+}
+
+// A client can always restart: whatever state it saves is accepted, and comes back the same.
+pub proof fn saved_state_is_restored(
+  saved: SyncedFolder,
+  confirmed: Map<Id, Item>,
+  current: Map<Id, Item>,
+) {
+  // The items may be read back in another order.
+  require confirmed == saved.confirmed_items() and current == saved.current_items()
+
+  spec restored = SyncedFolder.restore(confirmed, current)
+  claim restored.confirmed.items == saved.confirmed.items
+  claim restored.current.items == saved.current.items
+
+  same_items_make_a_tree(saved.confirmed, confirmed)
+  same_items_make_a_tree(saved.current, current)
 }
 
 // Reports a new, empty folder.

@@ -3,6 +3,8 @@
 // A panic in an edit would close the caller's handle, and lose both trees.
 must only panic explicitly
 
+import ./counting { subset_is_smaller }
+
 // The identity of a file or a folder, which stays the same when it's moved or edited.
 pub type Id = u64
 
@@ -93,6 +95,27 @@ pub spec fn is_one_step(name: [u8]) -> Bool {
     and (name.size > 2 or any byte in name { byte != '.' })
 }
 
+// Says whether some items make a real tree.
+pub spec fn is_tree(items: Map<Id, Item>) -> Bool {
+  every id, item in items {
+    id != root
+      and is_one_step(item.name)
+      and is_folder(items, item.parent)
+      and reaches_root(items, id, items.size)
+      and every other_id, other in items {
+        if item.parent == other.parent and item.name == other.name { id == other_id }
+      }
+  }
+}
+
+// Says whether going up from an item gets to the root within so many steps.
+spec fn reaches_root(items: Map<Id, Item>, id: Id, steps: Int) -> Bool {
+  decreases max(steps, 0)
+
+  id == root
+    or (steps > 0 and items.get(id) is some(item) and reaches_root(items, item.parent, steps - 1))
+}
+
 // A number for each id, which only proofs use. It's kept as a history of raises, since the numbers
 // in a map would have a limit.
 spec type Ranks = flat | raised(before: Ranks, ids: SpecSet<Id>, amount: Int)
@@ -103,6 +126,44 @@ spec fn rank(ranks: Ranks, id: Id) -> Int {
   match ranks {
     :flat => 0
     :raised(before, ids, amount) => rank(before, id) + if ids.has(id) { max(amount, 0) } else { 0 }
+  }
+}
+
+// The items that rank no higher than this one, which include it and the folders that it's in.
+spec fn Tree.ranked_up_to(self, id: Id) -> SpecSet<Id> {
+  SpecSet.of(@items.keys()).filter(other => rank(@ranks, other) <= rank(@ranks, id))
+}
+
+proof fn parent_ranks_lower(tree: Tree, id: Id) {
+  require tree.items.has(id)
+  claim tree.ranked_up_to(tree.items[id].parent).size() < tree.ranked_up_to(id).size()
+  claim tree.ranked_up_to(id).size() <= tree.items.size
+
+  prove tree.ranked_up_to(id).has(id) and not tree.ranked_up_to(tree.items[id].parent).has(id)
+
+  subset_is_smaller(tree.ranked_up_to(tree.items[id].parent), tree.ranked_up_to(id))
+  pigeonhole(tree.ranked_up_to(id).keys(), key => key, tree.items.keys())
+}
+
+proof fn item_reaches_root(tree: Tree, items: Map<Id, Item>, id: Id, steps: Int) {
+  require items == tree.items
+  require id == root or (tree.items.has(id) and steps >= tree.ranked_up_to(id).size())
+  claim reaches_root(items, id, steps)
+  decreases rank(tree.ranks, id)
+
+  if tree.items.get(id) is some(item) {
+    parent_ranks_lower(tree, id)
+    item_reaches_root(tree, items, item.parent, steps - 1)
+  }
+}
+
+pub proof fn same_items_make_a_tree(tree: Tree, items: Map<Id, Item>) {
+  require items == tree.items
+  claim is_tree(items)
+
+  prove every id, _ in items { reaches_root(items, id, items.size) } by {
+    parent_ranks_lower(tree, id)
+    item_reaches_root(tree, items, id, items.size)
   }
 }
 
@@ -167,6 +228,9 @@ pub fn Tree.new() -> Tree {
 // Builds the tree that has exactly these items, or else says why no tree does.
 pub fn Tree.of(items: Map<Id, Item>) -> Tree fails Refusal {
   claim if succeeds { result.items == items }
+  claim if is_tree(items) { succeeds }
+  claim never panics
+  claim terminates
 
   var tree = Tree()
   for id, _ in items {
@@ -180,6 +244,15 @@ pub fn Tree.of(items: Map<Id, Item>) -> Tree fails Refusal {
     while not tree.items.has(at) and items.get(at) is some(item) and at != root {
       invariant every each in missing { items.has(each) }
       invariant if missing.is_empty() { at == id } else { missing[0] == id }
+      invariant every i, each in missing {
+        each != root
+          and not tree.items.has(each)
+          and items[each].parent == if i + 1 < missing.size { missing[i + 1] } else { at }
+      }
+
+      invariant if is_tree(items) { reaches_root(items, at, items.size - missing.size) }
+      invariant missing.size <= items.size
+      decreases items.size - missing.size
 
       if missing.size == items.size { fail :inside_itself(at) }
       missing.push(at)
@@ -191,6 +264,7 @@ pub fn Tree.of(items: Map<Id, Item>) -> Tree fails Refusal {
       invariant every made, item in tree.items { items.get(made) == item }
       invariant every made, _ in before.items { tree.items.has(made) }
       invariant index == missing.size or tree.items.has(missing[index])
+      invariant every i in 0..index { not tree.items.has(missing[i]) }
 
       tree.create(next, items[next])
     }
@@ -206,8 +280,12 @@ pub fn Tree.has_folder(self, id: Id) -> Bool { @listings.has(id) }
 
 // Returns the names from the root down to an item, joined by slashes.
 pub fn Tree.path(self, id: Id) -> Text? {
+  claim terminates
+
   var names = List<Str>(), at = id
   while at != root {
+    decreases rank(@ranks, at)
+
     item = try @items.get(at)
     names.push(item.name)
     at = item.parent
@@ -219,8 +297,15 @@ pub fn Tree.path(self, id: Id) -> Text? {
 
 // Counts the folders that an item is in, including the root.
 pub fn Tree.depth(self, id: Id) -> Int {
+  claim never panics
+  claim terminates
+
+  proof same_items_make_a_tree(self, @items)
   var depth = 0, at = id
   while @items.get(at) is some(item) {
+    invariant depth >= 0 and (not @items.has(at) or reaches_root(@items, at, @items.size - depth))
+    decreases rank(@ranks, at)
+
     depth += 1
     at = item.parent
   }
@@ -233,6 +318,7 @@ pub fn Tree.apply(edit self, operation: Operation) fails Refusal {
   claim succeeds == (old self).allows(operation)
   claim if succeeds { @follows(old self, operation) } else { identical(self, old self) }
   claim never panics
+  claim terminates
 
   match operation {
     :create(id, item) => @create(id, item)
@@ -291,8 +377,11 @@ fn Tree.delete(edit self, id: Id) fails Refusal {
   loop {
     invariant @items.has(at) and @items.has(id) and (old self).lies_within(at, id)
     invariant @is_pruned_from(old self, id)
+    decreases (@items.size, @items.size - @ranked_up_to(at).size())
 
+    proof parent_ranks_lower(self, at)
     if @any_child(at) is some(child) {
+      proof parent_ranks_lower(self, child)
       at = child
       continue
     }
@@ -346,6 +435,8 @@ fn Tree.remove_leaf(edit self, id: Id) {
     @items.get(other) == if other == id { none } else { (old @items).get(other) }
   }
 
+  claim @items.size < old @items.size
+
   item = @items[id]
   @listings[item.parent].swap_remove(item.name)
   @listings.swap_remove(id)
@@ -364,10 +455,12 @@ fn Tree.check_place(self, id: Id, parent: Id, name: Str) fails Refusal {
 // Says whether `id` is `top` or is somewhere under it.
 pub fn Tree.is_within(self, id: Id, top: Id) -> Bool {
   claim result == @lies_within(id, top)
+  claim terminates
 
   var at = id
   while at != top {
     invariant @lies_within(at, top) == @lies_within(id, top)
+    decreases rank(@ranks, at)
 
     item = @items.get(at) else return false
     at = item.parent
