@@ -4,10 +4,8 @@
 // can't run yet waits for the task that's in its way. When the waits form a cycle, one item steps
 // aside under a temporary name.
 
+import ./gap { Task }
 import ./tree { Id, Item, Operation, Tree }
-
-// `place` creates an item or moves it to where it belongs. `remove` deletes one.
-type Task = place(Id) | remove(Id)
 
 // An item that holds the name or the id that a task needs, and that could give it up early.
 type Obstacle = name_holder(Id) | id_holder(Id)

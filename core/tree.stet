@@ -129,6 +129,9 @@ spec fn rank(ranks: Ranks, id: Id) -> Int {
   }
 }
 
+// A number that's lower for a folder than for what's in it.
+pub spec fn Tree.rank_of(self, id: Id) -> Int { rank(@ranks, id) }
+
 // The items that rank no higher than this one, which include it and the folders that it's in.
 spec fn Tree.ranked_up_to(self, id: Id) -> SpecSet<Id> {
   SpecSet.of(@items.keys()).filter(other => rank(@ranks, other) <= rank(@ranks, id))

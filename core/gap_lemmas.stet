@@ -1,0 +1,154 @@
+// Every operation that's called for narrows the gap, and undoes nothing that was done.
+
+part of gap
+
+// The highest folder that's reached from an item by going up through doomed folders.
+pub spec fn Gap.doomed_top(self, id: Id) -> Id {
+  claim if @dooms(id) { @is_doomed_top(result) and @remote.lies_within(id, result) }
+  claim result == id or is_folder(@remote.items, result)
+  decreases @remote.rank_of(id)
+
+  if @remote.items.get(id) is some(item) and @dooms(item.parent) {
+    @doomed_top(item.parent)
+  } else {
+    id
+  }
+}
+
+// Says whether an item has to be moved out before the doomed folder `top` can be deleted.
+pub spec fn Gap.is_stranded(self, id: Id, top: Id) -> Bool {
+  @keeps(id) and @dooms(@remote.items[id].parent) and @doomed_top(@remote.items[id].parent) == top
+}
+
+// Once nothing is stranded in a doomed folder, all that's in it is doomed.
+pub proof fn only_doomed_remain(gap: Gap, top: Id, id: Id) {
+  require gap.is_doomed_top(top), every other: Id { not gap.is_stranded(other, top) }
+  claim if gap.remote.lies_within(id, top) { gap.dooms(id) and gap.doomed_top(id) == top }
+  decreases gap.remote.rank_of(id)
+
+  prove not gap.is_stranded(id, top)
+
+  if gap.remote.items.get(id) is some(item) { only_doomed_remain(gap, top, item.parent) }
+}
+
+// Says whether what was done in an earlier gap is still done, and what's left is in the same
+// folder.
+pub spec fn Gap.is_narrowed_from(self, before: Gap) -> Bool {
+  identical(@goal, before.goal) and every id: Id {
+    @has_not_slipped(before, id)
+      and if @dooms(id) { @doomed_top(id) == before.doomed_top(id) } else { true }
+  }
+}
+
+spec fn Gap.has_not_slipped(self, before: Gap, id: Id) -> Bool {
+  (@keeps(id) or not before.keeps(id))
+    and (@has_placed(id) or not before.has_placed(id))
+    and (@has_sent(id) or not before.has_sent(id))
+    and (not @remote.items.has(id)
+      or @has_placed(id)
+      or (before.remote.items.has(id)
+        and before.remote.items[id].parent == @remote.items[id].parent
+        and is_folder(before.remote.items, id) == is_folder(@remote.items, id)))
+}
+
+// Says whether this gap is what an operation that was called for has made of an earlier one.
+pub spec fn Gap.follows(self, before: Gap, operation: Operation) -> Bool {
+  identical(@goal, before.goal)
+    and before.calls_for(operation)
+    and before.remote.allows(operation)
+    and @remote.follows(before.remote, operation)
+}
+
+pub proof fn operation_narrows(before: Gap, operation: Operation, after: Gap) {
+  require after.follows(before, operation)
+  claim after.is_narrowed_from(before)
+
+  prove every id: Id { after.has_not_slipped(before, id) } by {
+    prove after.remote.items.get(id) == before.remote.item_after(operation, id)
+    cases operation
+  }
+
+  prove every id: Id {
+    if after.dooms(id) { after.doomed_top(id) == before.doomed_top(id) }
+  } by {
+    doomed_top_stays(before, after, id)
+  }
+}
+
+proof fn doomed_top_stays(before: Gap, after: Gap, id: Id) {
+  require identical(after.goal, before.goal),
+    every other: Id { after.has_not_slipped(before, other) }
+  claim if after.dooms(id) { after.doomed_top(id) == before.doomed_top(id) }
+  decreases after.remote.rank_of(id)
+
+  if after.remote.items.get(id) is some(item) {
+    prove after.has_not_slipped(before, id) and after.has_not_slipped(before, item.parent)
+    doomed_top_stays(before, after, item.parent)
+  }
+}
+
+pub proof fn narrowing_adds_up(first: Gap, second: Gap, third: Gap) {
+  require second.is_narrowed_from(first), third.is_narrowed_from(second)
+  claim third.is_narrowed_from(first)
+}
+
+// How many differences are left. A name that's in the way counts as one of its own.
+pub spec fn Gap.width(self) -> Int {
+  claim result >= 0
+
+  @unplaced().size() + @unsent().size() + @blocked().size() + @doomed().size()
+}
+
+spec fn Gap.unplaced(self) -> SpecSet<Id> { ids(@goal).filter(id => not @has_placed(id)) }
+spec fn Gap.unsent(self) -> SpecSet<Id> { ids(@goal).filter(id => not @has_sent(id)) }
+spec fn Gap.blocked(self) -> SpecSet<Id> { ids(@goal).filter(id => @is_blocked(id)) }
+spec fn Gap.doomed(self) -> SpecSet<Id> { ids(@remote).filter(id => @dooms(id)) }
+
+spec fn Gap.is_blocked(self, id: Id) -> Bool {
+  any holder: Id { @is_in_way(holder, id) }
+}
+
+spec fn ids(tree: Tree) -> SpecSet<Id> { SpecSet.of(tree.items.keys()) }
+
+// So no list of operations that are called for goes on forever.
+pub proof fn operation_lessens_width(before: Gap, operation: Operation, after: Gap) {
+  require after.follows(before, operation)
+  claim after.width() < before.width()
+
+  operation_narrows(before, operation, after)
+  prove every id: Id, holder: Id {
+    if after.is_in_way(holder, id) { before.is_in_way(holder, id) }
+  } by {
+    prove after.remote.items.get(holder) == before.remote.item_after(operation, holder)
+    cases operation
+  }
+
+  subset_is_smaller(after.unplaced(), before.unplaced())
+  subset_is_smaller(after.unsent(), before.unsent())
+  subset_is_smaller(after.blocked(), before.blocked())
+  subset_is_smaller(after.doomed(), before.doomed())
+
+  id = target(operation)
+  prove after.remote.items.get(id) == before.remote.item_after(operation, id)
+  if operation is :delete(_) {
+    prove before.doomed().has(id) and not after.doomed().has(id)
+  } else if operation is :upload(_, _) {
+    prove before.unsent().has(id) and not after.unsent().has(id)
+  } else if operation is :move(_, parent, name) and before.may_step_aside(id, parent, name) {
+    prove every other, _ in before.goal.items {
+      if before.is_in_way(id, other) { after.blocked().size() < before.blocked().size() }
+    } by {
+      prove not after.is_blocked(other)
+      prove before.blocked().has(other) and not after.blocked().has(other)
+    }
+  } else {
+    prove before.unplaced().has(id) and not after.unplaced().has(id)
+  }
+}
+
+// The item that an operation names.
+pub spec fn target(operation: Operation) -> Id {
+  match operation {
+    :create(id, _) | :move(id, _, _) | :upload(id, _) | :delete(id) => id
+  }
+}
