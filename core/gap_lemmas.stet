@@ -152,3 +152,12 @@ pub spec fn target(operation: Operation) -> Id {
     :create(id, _) | :move(id, _, _) | :upload(id, _) | :delete(id) => id
   }
 }
+
+pub proof fn ring_is_cycle(gap: Gap, tasks: [Task], a: Task, b: Task) {
+  require gap.is_cycle(tasks), tasks.has(a), tasks.has(b)
+  claim gap.are_on_cycle(a, b)
+
+  ring = Ring { tasks }
+  prove gap.is_cycle(ring.tasks) and ring.tasks.has(a) and ring.tasks.has(b)
+  unfold gap.are_on_cycle(a, b)
+}

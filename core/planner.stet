@@ -4,36 +4,9 @@
 // can't run yet waits for the task that's in its way. When the waits form a cycle, one item steps
 // aside under a temporary name.
 
+import ./chain { Chain, Obstacle, Wait }
 import ./gap { Task }
 import ./tree { Id, Item, Operation, Tree }
-
-// An item that holds the name or the id that a task needs, and that could give it up early.
-type Obstacle = name_holder(Id) | id_holder(Id)
-
-// A folder is trapped while its new parent is inside it, and waits for a folder between the two to
-// move out. That's the only kind of wait that a third task can end.
-type Wait { task: Task, needs: Task, obstacle: Obstacle? = none, is_trapped: Bool = false }
-
-// Tasks that each wait for the next. It's a list, since it can be as long as the folder is large.
-type Chain {
-  waits: List<Wait> = [],
-  tasks: Set<Task> = Set(),
-  // The waits of trapped folders, so that they can be checked without going through the rest.
-  traps: List<Wait> = [],
-}
-
-fn Chain.push(edit self, wait: Wait) {
-  @waits.push(wait)
-  @tasks.add(wait.task)
-  if wait.is_trapped { @traps.push(wait) }
-}
-
-fn Chain.pop(edit self) -> Wait? {
-  wait = try @waits.pop()
-  @tasks.swap_remove(wait.task)
-  if wait.is_trapped { _ = @traps.pop() }
-  wait
-}
 
 type Planner {
   goal: read Tree,
@@ -106,7 +79,7 @@ fn Planner.is_placed(self, id: Id) -> Bool {
 fn Planner.finish(edit self, first: Task) {
   if first is :place(id) and @is_placed(id) { return }
 
-  var task = first, chain = Chain {}
+  var task = first, chain = Chain()
   loop {
     wait = @find_wait(task) else {
       @run(task)
@@ -115,14 +88,14 @@ fn Planner.finish(edit self, first: Task) {
     }
 
     chain.push(wait)
-    if not chain.tasks.has(wait.needs) {
+    if not chain.has(wait.needs) {
       task = wait.needs
     } else if chain.traps.all(trap => @is_still_trapped(trap)) {
       task = @break_cycle(edit chain)
     } else {
       // A wait has ended, so this may not be a cycle at all. Find the waits again.
       task = first
-      chain = Chain {}
+      chain = Chain()
     }
   }
 }

@@ -177,6 +177,14 @@ pub spec fn Tree.lies_within(self, id: Id, top: Id) -> Bool {
   id == top or (@items.get(id) is some(item) and @lies_within(item.parent, top))
 }
 
+pub proof fn file_holds_nothing(tree: Tree, file: Id, id: Id) {
+  require not is_folder(tree.items, file)
+  claim tree.lies_within(id, file) == (id == file)
+  decreases rank(tree.ranks, id)
+
+  if tree.items.get(id) is some(item) { file_holds_nothing(tree, file, item.parent) }
+}
+
 // Says whether item `id` could have this name in this folder.
 pub spec fn Tree.has_room(self, id: Id, parent: Id, name: Str) -> Bool {
   is_one_step(name) and is_folder(@items, parent) and every other_id, other in @items {

@@ -1,0 +1,119 @@
+// The tasks that are waiting, and why. Each waits for the one after it.
+
+part chain_lemmas
+
+import ./gap { Gap, Task, is_at, only_doomed_remain, operation_narrows, ring_is_cycle }
+import ./tree { Id, Operation, file_holds_nothing, is_folder }
+
+// An item that holds the name or the id that a task needs, and that could give it up early.
+pub type Obstacle = name_holder(Id) | id_holder(Id)
+
+// A folder is trapped while its new parent is inside it, and waits for a folder between the two to
+// move out. That's the only kind of wait that a third task can end.
+pub data Wait { task: Task, needs: Task, obstacle: Obstacle? = none, is_trapped: Bool = false }
+
+// The waits are kept in a list, since a chain of them can be as long as the folder is large.
+pub type Chain {
+  pub readonly waits: List<Wait>,
+  tasks: Set<Task>,
+  // The waits of trapped folders, so that they can be checked without going through the rest.
+  pub readonly traps: List<Wait>,
+}
+  claim every at in 1..@waits.size { @waits[at - 1].needs == @waits[at].task }
+  claim every at in 0..@waits.size {
+    every earlier in 0..at { @waits[earlier].task != @waits[at].task }
+  }
+  claim every task: Task {
+    @tasks.has(task) == any wait in @waits { wait.task == task }
+  }
+  claim @traps == @waits.filter(wait => wait.is_trapped)
+
+pub fn Chain.new() -> Chain {
+  claim result.waits.is_empty()
+
+  Chain { waits: [], tasks: Set(), traps: [] }
+}
+
+pub fn Chain.has(self, task: Task) -> Bool {
+  claim result == any wait in @waits { wait.task == task }
+
+  @tasks.has(task)
+}
+
+// Says whether a task is the one to take up next: the last wait needs it, and it isn't waiting.
+pub spec fn Chain.leads_to(self, task: Task) -> Bool {
+  (@waits.is_empty() or @waits[@waits.size - 1].needs == task)
+    and every wait in @waits { wait.task != task }
+}
+
+pub fn Chain.push(edit self, wait: Wait) {
+  proved require @leads_to(wait.task)
+  claim @waits == old @waits + [wait]
+
+  @waits.push(wait)
+  @tasks.add(wait.task)
+  if wait.is_trapped { @traps.push(wait) }
+}
+
+pub fn Chain.pop(edit self) -> Wait? {
+  claim if result is some(wait) {
+    old @waits == @waits + [wait] and @leads_to(wait.task)
+  } else {
+    (old @waits).is_empty() and @waits.is_empty()
+  }
+
+  wait = try @waits.pop()
+  @tasks.swap_remove(wait.task)
+  if wait.is_trapped { _ = @traps.pop() }
+  wait
+}
+
+// Says whether a wait has the reason that it gives. A trapped folder may since have been freed.
+pub spec fn is_founded(wait: Wait, gap: Gap) -> Bool {
+  gap.is_pending(wait.task) and gap.is_pending(wait.needs) and match (wait.task, wait.needs) {
+    (:place(id), :place(first)) => if wait.obstacle is some(obstacle) {
+      obstacle == :name_holder(first)
+        and gap.keeps(first)
+        and gap.is_in_way(first, id)
+        and not wait.is_trapped
+    } else {
+      is_folder(gap.goal.items, first)
+        and gap.goal.rank_of(first) < gap.goal.rank_of(id)
+        and if wait.is_trapped {
+          gap.keeps(id) and gap.changes_folder(first)
+        } else {
+          gap.lacks_folder(id, first)
+        }
+    }
+    (:place(id), :remove(top)) => not wait.is_trapped
+      and if wait.obstacle is some(:name_holder(holder)) {
+        holder == top and gap.is_in_way(top, id)
+      } else {
+        gap.dooms(id)
+          and gap.doomed_top(id) == top
+          and if is_folder(gap.remote.items, id) {
+            wait.obstacle is none
+          } else {
+            wait.obstacle == :id_holder(id)
+          }
+      }
+    (:remove(top), :place(id)) =>
+      wait.obstacle is none and not wait.is_trapped and gap.is_stranded(id, top)
+    (:remove(_), :remove(_)) => false
+  }
+}
+
+pub spec fn has_ended(wait: Wait, gap: Gap) -> Bool {
+  wait.is_trapped
+    and wait.task is :place(id)
+    and wait.needs is :place(between)
+    and not gap.is_trapped(id, between)
+}
+
+pub spec fn Chain.is_founded_in(self, gap: Gap) -> Bool {
+  every wait in @waits { is_founded(wait, gap) }
+}
+
+pub spec fn Chain.has_ended_wait(self, gap: Gap) -> Bool {
+  any wait in @waits { has_ended(wait, gap) }
+}
