@@ -161,3 +161,35 @@ pub proof fn ring_is_cycle(gap: Gap, tasks: [Task], a: Task, b: Task) {
   prove gap.is_cycle(ring.tasks) and ring.tasks.has(a) and ring.tasks.has(b)
   unfold gap.are_on_cycle(a, b)
 }
+
+pub proof fn list_starts(start: Tree, goal: Tree) {
+  claim is_all_needed(start, [], start, goal)
+
+  prove is_needed_run(Run { trees: [start] }, start, [], start, goal)
+
+  unfold is_all_needed(start, [], start, goal)
+}
+
+pub proof fn list_grows(
+  start: Tree,
+  operations: [Operation],
+  before: Gap,
+  operation: Operation,
+  after: Gap,
+) {
+  require is_all_needed(start, operations, before.remote, before.goal),
+    after.follows(before, operation)
+  claim is_all_needed(start, operations + [operation], after.remote, after.goal)
+
+  unfold is_all_needed(start, operations, before.remote, before.goal)
+  unfold is_all_needed(start, operations + [operation], after.remote, after.goal)
+  prove every run: Run {
+    if is_needed_run(run, start, operations, before.remote, before.goal) {
+      is_all_needed(start, operations + [operation], after.remote, after.goal)
+    }
+  } by {
+    longer = Run { trees: run.trees + [after.remote] }
+    prove longer.carries_out(operations + [operation])
+    prove is_needed_run(longer, start, operations + [operation], after.remote, after.goal)
+  }
+}

@@ -4,11 +4,23 @@
 // can't run yet waits for the task that's in its way. When the waits form a cycle, one item steps
 // aside under a temporary name.
 
-import ./chain { Chain, Obstacle, Wait }
-import ./gap { Task }
-import ./tree { Id, Item, Operation, Tree }
+part planner_lemmas
+
+import ./chain {
+  Chain, Obstacle, Wait, chain_has_cycle, chain_is_bounded, chain_outlasts_obstacle,
+  chain_outlasts_task, completes, has_ended, is_founded, is_lower, plain_wait_goes_lower,
+}
+import ./gap {
+  Gap, Task, is_all_needed, is_at, list_grows, list_starts, narrowing_adds_up, only_doomed_remain,
+  operation_lessens_width, operation_narrows,
+}
+import ./tree {
+  Id, Item, Operation, Tree, file_holds_nothing, is_folder, is_one_step, parent_holds_too,
+  parent_is_outside,
+}
 
 type Planner {
+  start: ProofOnly<Tree>,
   goal: read Tree,
   // The remote as it will be after `operations`.
   remote: Tree,
@@ -16,29 +28,109 @@ type Planner {
   // For each folder that's to be deleted, the items that may still have to be moved out first.
   to_rescue: Map<Id, List<Id>> = Map(),
 }
+  claim is_all_needed(@start, @operations, @remote, @goal)
+  claim every top, ids in @to_rescue {
+    every id in ids { @gap().has_placed(id) or @gap().is_stranded(id, top) }
+  }
+  // No step undoes an earlier one, or loses track of an item that has to be rescued.
+  claim every method {
+    identical(@start, old @start) and @gap().is_narrowed_from((old self).gap())
+  }
+  claim every method except [note_if_stranded] {
+    if (old self).knows_all_stranded() { @knows_all_stranded() }
+  }
+
+spec fn Planner.gap(self) -> Gap { Gap { remote: @remote, goal: @goal } }
+
+spec fn Planner.knows_if_stranded(self, id: Id) -> Bool {
+  every top: Id {
+    if @gap().is_stranded(id, top) { @to_rescue.get(top) is some(ids) and ids.has(id) }
+  }
+}
+
+spec fn Planner.knows_all_stranded(self) -> Bool {
+  every id: Id { @knows_if_stranded(id) }
+}
 
 // Deletes come last unless they free a name or an id. So if the run is cut short, the remote has
 // seldom lost an old file without having gained the new one.
 pub fn propose(confirmed: Tree, current: Tree) -> List<Operation> {
-  var planner = Planner { goal: current, remote: confirmed }
+  claim any end: Tree {
+    is_all_needed(confirmed, result, end, current) and end.items == current.items
+  }
+
+  claim never panics
+  claim terminates
+
+  proof list_starts(confirmed, current)
+  var planner = Planner { start: proof_only(confirmed), goal: current, remote: confirmed }
+  spec first = planner.gap()
   stale = differing_ids(confirmed, current)
 
   // Work from the top down. A folder that moves early into one that has yet to move can trap it.
   var changed = differing_ids(current, confirmed)
   changed.sort_by_int(id => current.depth(id))
 
-  for id in stale { planner.note_if_stranded(id) }
-  for id in changed { planner.finish(:place(id)) }
-  for id in changed { planner.upload_if_edited(id) }
-  for id in stale {
+  for at, id in stale {
+    invariant identical(planner.start, confirmed) and identical(planner.gap(), first)
+    invariant every done in stale[..at] { planner.knows_if_stranded(done) }
+
+    planner.note_if_stranded(id)
+  }
+
+  prove every id: Id { planner.knows_if_stranded(id) } by {
+    prove stale.has(id) or not confirmed.items.has(id) or first.has_placed(id)
+  }
+
+  for at, id in changed {
+    invariant identical(planner.start, confirmed) and planner.gap().is_narrowed_from(first)
+    invariant planner.knows_all_stranded()
+    invariant every done in changed[..at] { planner.gap().has_placed(done) }
+
+    planner.finish(:place(id))
+  }
+
+  prove every id, _ in current.items { planner.gap().has_placed(id) } by {
+    prove changed.has(id) or first.has_placed(id)
+  }
+
+  for at, id in changed {
+    invariant identical(planner.start, confirmed) and planner.gap().is_narrowed_from(first)
+    invariant planner.knows_all_stranded()
+    invariant every other, _ in current.items { planner.gap().has_placed(other) }
+    invariant every done in changed[..at] { planner.gap().has_sent(done) }
+
+    planner.upload_if_edited(id)
+  }
+
+  prove every id, _ in current.items { planner.gap().has_sent(id) } by {
+    prove changed.has(id) or first.has_sent(id)
+  }
+
+  for at, id in stale {
+    invariant identical(planner.start, confirmed) and planner.gap().is_narrowed_from(first)
+    invariant planner.knows_all_stranded() and planner.gap().has_whole_goal()
+    invariant every done in stale[..at] { not planner.gap().dooms(done) }
+
     if planner.is_doomed(id) { planner.finish(planner.task_that_removes(id)) }
   }
+
+  prove every id: Id { planner.remote.items.get(id) == current.items.get(id) } by {
+    prove stale.has(id) or not first.dooms(id)
+    prove not planner.gap().dooms(id)
+  }
+
+  prove is_all_needed(confirmed, planner.operations, planner.remote, current)
+  prove planner.remote.items == current.items
 
   planner.operations
 }
 
 // The ids are sorted, so that the list depends on the two trees and not on the order of the edits.
 fn differing_ids(tree: Tree, other: Tree) -> List<Id> {
+  claim every id in result { tree.items.has(id) }
+  claim every id, item in tree.items { other.items.get(id) == item or result.has(id) }
+
   tree.items.filter_map((id, item) => if other.items.get(id) == item { none } else { id }).sorted()
 }
 
@@ -47,6 +139,8 @@ fn is_same_type(a: Item, b: Item) -> Bool { (a.kind is :folder) == (b.kind is :f
 
 // Says whether the remote has an item that's to stay, though perhaps not where it is.
 fn Planner.is_kept(self, id: Id) -> Bool {
+  claim result == @gap().keeps(id)
+
   @remote.items.get(id) is some(there)
     and @goal.items.get(id) is some(here)
     and is_same_type(there, here)
@@ -56,14 +150,33 @@ fn Planner.is_doomed(self, id: Id) -> Bool { @remote.items.has(id) and not @is_k
 
 // A doomed item goes with the highest doomed folder that it's in, so that one delete does for all.
 fn Planner.doomed_top(self, id: Id) -> Id {
+  proved require @gap().dooms(id)
+  claim result == @gap().doomed_top(id)
+
   var top = id
-  while @is_doomed(@remote.items[top].parent) { top = @remote.items[top].parent }
+  while @is_doomed(@remote.items[top].parent) {
+    invariant @gap().dooms(top) and @gap().doomed_top(top) == @gap().doomed_top(id)
+    decreases @remote.rank_of(top)
+
+    top = @remote.items[top].parent
+  }
+
   top
 }
 
-fn Planner.task_that_removes(self, id: Id) -> Task { :remove(@doomed_top(id)) }
+fn Planner.task_that_removes(self, id: Id) -> Task {
+  proved require @gap().dooms(id)
+
+  :remove(@doomed_top(id))
+}
 
 fn Planner.note_if_stranded(edit self, id: Id) {
+  proved require @remote.items.has(id)
+  claim identical(@gap(), (old self).gap()) and @knows_if_stranded(id)
+  claim every other: Id {
+    if (old self).knows_if_stranded(other) { @knows_if_stranded(other) }
+  }
+
   parent = @remote.items[id].parent
   if @is_kept(id) and @is_doomed(parent) {
     @to_rescue.get_or_insert(@doomed_top(parent), []).push(id)
@@ -71,58 +184,153 @@ fn Planner.note_if_stranded(edit self, id: Id) {
 }
 
 fn Planner.is_placed(self, id: Id) -> Bool {
+  proved require @goal.items.has(id)
+  claim result == @gap().has_placed(id)
+
   here = @goal.items[id]
   @remote.find(here.parent, here.name) == id and @is_kept(id)
 }
 
 // Runs a task, after all that it waits for.
 fn Planner.finish(edit self, first: Task) {
+  proved require @knows_all_stranded()
+  proved require match first {
+    :place(id) => @goal.items.has(id)
+    :remove(id) => @gap().is_doomed_top(id) and @gap().has_whole_goal()
+  }
+
+  claim not @gap().is_pending(first)
+
   if first is :place(id) and @is_placed(id) { return }
 
   var task = first, chain = Chain()
   loop {
+    invariant identical(@start, old @start) and @gap().is_narrowed_from((old self).gap())
+    invariant @knows_all_stranded() and @gap().is_pending(task)
+    invariant chain.is_founded_in(@gap()) and chain.leads_to(task)
+    invariant first == if chain.waits.is_empty() { task } else { chain.waits[0].task }
+
+    // Each pass narrows the gap, or drops a wait that has ended, or makes the chain longer.
+    decreases (
+      @gap().width(),
+      Int(chain.has_ended_wait(@gap())),
+      @goal.items.size + @remote.items.size - chain.waits.size,
+    )
+
+    spec before = @gap()
+    proof chain_is_bounded(chain, before)
     wait = @find_wait(task) else {
+      prove if task is :remove(id) { before.is_time_to_delete(id) } by {
+        if chain.waits.last() is some(last) { prove is_founded(last, before) }
+      }
+
       @run(task)
+      proof chain_outlasts_task(chain, task, before, @operations[@operations.size - 1], @gap())
+      proof narrowing_adds_up((old self).gap(), before, @gap())
       task = (chain.pop() else return).task
       continue
     }
 
     chain.push(wait)
+    proof chain_is_bounded(chain, before)
     if not chain.has(wait.needs) {
       task = wait.needs
-    } else if chain.traps.all(trap => @is_still_trapped(trap)) {
+    } else if not @has_ended_wait(chain) {
       task = @break_cycle(edit chain)
+      proof narrowing_adds_up((old self).gap(), before, @gap())
     } else {
-      // A wait has ended, so this may not be a cycle at all. Find the waits again.
+      // This may not be a cycle at all, so find the waits again.
       task = first
       chain = Chain()
     }
   }
 }
 
-fn Planner.is_still_trapped(self, wait: Wait) -> Bool {
-  wait.task is :place(id)
-    and wait.needs is :place(between)
-    and @remote.is_within(@goal.items[id].parent, between)
-    and @remote.is_within(between, id)
+fn Planner.has_ended_wait(self, chain: Chain) -> Bool {
+  proved require chain.is_founded_in(@gap())
+  claim result == chain.has_ended_wait(@gap())
+
+  for trap in chain.traps {
+    if trap.task is :place(id) and trap.needs is :place(between) {
+      if not @remote.is_within(@goal.items[id].parent, between) { return true }
+      if not @remote.is_within(between, id) { return true }
+    }
+  }
+
+  false
 }
 
 // Clears the last obstacle on the cycle that a chain ends with, and returns the task that it held
 // up. Every cycle has one: a removal is only waited for as an obstacle, and otherwise an item only
 // waits for a folder that's above it in the goal.
 fn Planner.break_cycle(edit self, edit chain: Chain) -> Task {
+  proved require chain.is_founded_in(@gap()) and not chain.has_ended_wait(@gap())
+  proved require chain.waits.last() is some(last)
+    and any wait in chain.waits { wait.task == last.needs }
+  claim chain.is_founded_in(@gap()) and chain.leads_to(result) and @gap().is_pending(result)
+  claim (old chain).waits[0].task
+    == if chain.waits.is_empty() { result } else { chain.waits[0].task }
+  claim @gap().width() < (old self).gap().width()
+
+  spec before = @gap()
+  spec whole = chain
+  spec needed = whole.waits[whole.waits.size - 1].needs
+  spec from = whole.waits.find_where(wait => wait.task == needed) else 0
   loop {
+    invariant identical(self, old self)
+    invariant 0 <= from < chain.waits.size <= whole.waits.size
+      and chain.waits == whole.waits[..chain.waits.size]
+    invariant chain.waits.size == whole.waits.size
+      or is_lower(needed, chain.waits[chain.waits.size - 1].needs, before)
+    decreases chain.waits.size
+
     wait = chain.pop() else panic("every cycle of waits has an obstacle")
+    prove wait == whole.waits[chain.waits.size] and is_founded(wait, before)
+    prove chain.is_founded_in(before)
+    proof if wait.obstacle is none { plain_wait_goes_lower(wait, before) }
+    proof chain_has_cycle(whole, before, from, chain.waits.size)
     match wait.obstacle else continue {
       :name_holder(id) => @step_aside(id)
-      :id_holder(id) => @perform(:delete(id))
+      :id_holder(id) => {
+        prove every other: Id { @remote.lies_within(other, id) == (other == id) } by {
+          file_holds_nothing(@remote, id, other)
+        }
+
+        prove before.needs_gone(id, id)
+        @perform(:delete(id))
+      }
     }
 
+    proof chain_outlasts_obstacle(chain, wait, before, @operations[@operations.size - 1], @gap())
     return wait.task
   }
 }
 
+// Says whether nothing holds a task up.
+spec fn Planner.is_ready(self, task: Task) -> Bool {
+  match task {
+    :place(id) => {
+      @goal.items.get(id) is some(here)
+        and not @gap().dooms(id)
+        and @remote.has_room(id, here.parent, here.name)
+        and not @remote.lies_within(here.parent, id)
+    }
+    :remove(id) => every other: Id { not @gap().is_stranded(other, id) }
+  }
+}
+
+spec fn Planner.is_answer(self, found: Wait?, task: Task) -> Bool {
+  if found is some(wait) {
+    wait.task == task and is_founded(wait, @gap()) and not has_ended(wait, @gap())
+  } else {
+    @is_ready(task)
+  }
+}
+
 fn Planner.find_wait(edit self, task: Task) -> Wait? {
+  proved require @gap().is_pending(task) and @knows_all_stranded()
+  claim identical(@gap(), (old self).gap()) and @is_answer(result, task)
+
   match task {
     :place(id) => @wait_to_place(id)
     :remove(id) => Wait { task, needs: :place(try @next_to_rescue(id)) }
@@ -131,6 +339,9 @@ fn Planner.find_wait(edit self, task: Task) -> Wait? {
 
 // The name is looked at last, so that an item only steps aside for one that's ready to take over.
 fn Planner.wait_to_place(self, id: Id) -> Wait? {
+  proved require @gap().is_pending(:place(id))
+  claim @is_answer(result, :place(id))
+
   task = Task.place(id)
   here = @goal.items[id]
   if not @remote.has_folder(here.parent) { return Wait { task, needs: :place(here.parent) } }
@@ -142,57 +353,146 @@ fn Planner.wait_to_place(self, id: Id) -> Wait? {
   }
 
   if @remote.has_folder(id) and @remote.is_within(here.parent, id) {
-    return Wait { task, needs: :place(@nearest_to_move(here.parent)), is_trapped: true }
+    return Wait {
+      task,
+      needs: :place(@nearest_to_move(here.parent, proof_only(id))),
+      is_trapped: true,
+    }
   }
 
+  proof if not is_folder(@remote.items, id) { file_holds_nothing(@remote, id, here.parent) }
   holder = try @remote.find(here.parent, here.name)
   needs = if @is_doomed(holder) { Task.remove(holder) } else { Task.place(holder) }
   Wait { task, needs, obstacle: :name_holder(holder) }
 }
 
-// Returns the first folder, from this one upward, that belongs in a different parent.
-fn Planner.nearest_to_move(self, folder: Id) -> Id {
+// Returns the first folder, from this one upward, that belongs in a different parent. There's one
+// below the folder that's trapped, or else the goal would have that inside itself.
+fn Planner.nearest_to_move(self, folder: Id, trapped: ProofOnly<Id>) -> Id {
+  proved require @gap().keeps(trapped) and @goal.items[trapped].parent == folder
+  proved require is_folder(@remote.items, folder) and @remote.lies_within(folder, trapped)
+  claim @gap().is_trapped(trapped, result)
+  claim is_folder(@goal.items, result) and @goal.rank_of(result) < @goal.rank_of(trapped)
+
   var at = folder
-  while @remote.items[at].parent == @goal.items[at].parent { at = @remote.items[at].parent }
+  while @remote.items[at].parent == @goal.items[at].parent {
+    invariant @gap().keeps(at) and is_folder(@goal.items, at)
+    invariant @remote.lies_within(folder, at) and @remote.lies_within(at, trapped)
+    invariant @goal.rank_of(at) < @goal.rank_of(trapped)
+    decreases @goal.rank_of(at)
+
+    proof parent_holds_too(@remote, folder, at)
+    at = @remote.items[at].parent
+  }
+
   at
 }
 
 fn Planner.next_to_rescue(edit self, folder: Id) -> Id? {
+  proved require @knows_all_stranded()
+  claim identical(@gap(), (old self).gap())
+  claim if result is some(id) { @gap().is_stranded(id, folder) } else { @is_ready(:remove(folder)) }
+
   loop {
+    invariant identical(@start, old @start) and identical(@gap(), (old self).gap())
+    invariant @knows_all_stranded()
+    decreases if @to_rescue.get(folder) is some(ids) { ids.size } else { 0 }
+
     id = try (try @to_rescue.get(folder)).last()
     if not @is_placed(id) { return id }
     _ = @to_rescue[folder].pop()
   }
 }
 
+// Says whether exactly one operation has been added since an earlier state.
+spec fn Planner.has_stepped_from(self, before: Planner) -> Bool {
+  @operations.last() is some(operation)
+    and @gap().follows(before.gap(), operation)
+    and @gap().width() < before.gap().width()
+}
+
 fn Planner.run(edit self, task: Task) {
+  proved require @gap().is_pending(task) and @is_ready(task)
+  proved require if task is :remove(id) { @gap().is_time_to_delete(id) }
+  claim @has_stepped_from(old self) and not @gap().is_pending(task)
+  claim completes(@operations[@operations.size - 1], task, (old self).gap())
+
   match task {
     :place(id) => {
       here = @goal.items[id]
       @perform(if @is_kept(id) { :move(id, here.parent, here.name) } else { :create(id, here) })
     }
-    :remove(id) => @perform(:delete(id))
+    :remove(id) => {
+      prove every other: Id {
+        if @remote.lies_within(other, id) { @gap().dooms(other) }
+      } by {
+        only_doomed_remain(@gap(), id, other)
+      }
+
+      @perform(:delete(id))
+    }
   }
 }
 
 // The name is free in the goal too, so the item is never in the way again, even in a later list.
 fn Planner.step_aside(edit self, id: Id) {
+  proved require any other, _ in @goal.items {
+    @gap().is_in_way(id, other) and @gap().are_on_cycle(:place(other), @gap().task_that_clears(id))
+  }
+
+  claim @has_stepped_from(old self)
+  claim @operations.last() is some(:move(moved, parent, name))
+    and moved == id
+    and (old self).gap().may_step_aside(id, parent, name)
+
   parent = @remote.items[id].parent
+  name = temporary_name(id, parent, @remote, @goal)
+  proof parent_is_outside(@remote, id)
+  @perform(:move(id, parent, name))
+}
+
+fn temporary_name(id: Id, parent: Id, remote: Tree, goal: Tree) -> Text {
+  claim is_one_step(result)
+  claim every other: Id {
+    not is_at(remote, other, parent, result) and not is_at(goal, other, parent, result)
+  }
+
   var name = ".pending-{id}", attempt = 1
-  while @remote.find(parent, name) is not none or @goal.find(parent, name) is not none {
+  while remote.find(parent, name) is not none or goal.find(parent, name) is not none {
+    invariant attempt >= 1 and name == name_to_try(id, attempt)
+    invariant every earlier in 1..attempt { all_names(remote, goal).has(name_to_try(id, earlier)) }
+    decreases remote.items.size + goal.items.size + 1 - attempt
+
+    proof name_is_listed(remote, goal, parent, name)
+    proof names_run_out(id, attempt, all_names(remote, goal))
     attempt += 1
     name = ".pending-{id}-{attempt}"
   }
 
-  @perform(:move(id, parent, name))
+  proof name_to_try_is_valid(id, attempt)
+  name
 }
 
 fn Planner.upload_if_edited(edit self, id: Id) {
+  proved require @gap().has_placed(id)
+  claim @gap().has_sent(id)
+
   kind = @goal.items[id].kind
   if kind is :file(digest) and @remote.items[id].kind != kind { @perform(:upload(id, digest)) }
 }
 
+// Every operation is added here, so each is proved to fit and to be called for.
 fn Planner.perform(edit self, take operation: Operation) {
+  proved require @remote.allows(operation) and @gap().calls_for(operation)
+  claim @has_stepped_from(old self) and @operations.last() == operation
+
   @remote.apply(operation) catch refusal { panic("a planned operation doesn't fit: {refusal}") }
+  spec after = Gap { remote: @remote, goal: @goal }
+  proof {
+    operation_narrows((old self).gap(), operation, after)
+    operation_lessens_width((old self).gap(), operation, after)
+    list_grows(@start, @operations, (old self).gap(), operation, after)
+  }
+
   @operations.push(operation)
 }

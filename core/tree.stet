@@ -172,9 +172,23 @@ pub proof fn same_items_make_a_tree(tree: Tree, items: Map<Id, Item>) {
 
 // Says whether `id` is `top` or is somewhere under it.
 pub spec fn Tree.lies_within(self, id: Id, top: Id) -> Bool {
+  claim if result { rank(@ranks, id) >= rank(@ranks, top) }
   decreases rank(@ranks, id)
 
   id == top or (@items.get(id) is some(item) and @lies_within(item.parent, top))
+}
+
+pub proof fn parent_holds_too(tree: Tree, id: Id, top: Id) {
+  require tree.items.has(top)
+  claim if tree.lies_within(id, top) { tree.lies_within(id, tree.items[top].parent) }
+  decreases rank(tree.ranks, id)
+
+  if tree.items.get(id) is some(item) { parent_holds_too(tree, item.parent, top) }
+}
+
+pub proof fn parent_is_outside(tree: Tree, id: Id) {
+  require tree.items.has(id)
+  claim not tree.lies_within(tree.items[id].parent, id)
 }
 
 pub proof fn file_holds_nothing(tree: Tree, file: Id, id: Id) {
@@ -285,9 +299,21 @@ pub fn Tree.of(items: Map<Id, Item>) -> Tree fails Refusal {
 }
 
 // Returns the item that has this name in this folder.
-pub fn Tree.find(self, parent: Id, name: Str) -> Id? { (try @listings.get(parent)).get(name) }
+pub fn Tree.find(self, parent: Id, name: Str) -> Id? {
+  claim if result is some(id) {
+    @items.get(id) is some(item) and item.parent == parent and item.name == name
+  } else {
+    every _, item in @items { item.parent != parent or item.name != name }
+  }
 
-pub fn Tree.has_folder(self, id: Id) -> Bool { @listings.has(id) }
+  (try @listings.get(parent)).get(name)
+}
+
+pub fn Tree.has_folder(self, id: Id) -> Bool {
+  claim result == is_folder(@items, id)
+
+  @listings.has(id)
+}
 
 // Returns the names from the root down to an item, joined by slashes.
 pub fn Tree.path(self, id: Id) -> Text? {
