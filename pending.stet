@@ -1,6 +1,7 @@
 // Boils a long run of edits to a synced folder down to a short list of remote operations.
 
 import ./core/audit
+import ./core/gap { Gap }
 import ./core/planner
 import ./core/tree { Id, Item, Operation, Refusal, Tree, is_tree, same_items_make_a_tree }
 
@@ -115,7 +116,19 @@ export fn SyncedFolder.delete(edit self, id: Id) fails Refusal {
 // Returns the operations that the remote still needs, to be run in order. You can stop after any of
 // them and ask again, once the outcome of each that you've started is known and confirmed.
 export fn SyncedFolder.plan(self) -> List<Operation> {
+  claim never panics
+  claim terminates
   claim audit.turns_into(@confirmed, result, @current)
+
+  // Each operation mends a difference that's still there, or breaks a cycle, and deletes come last
+  // unless one frees a name or an id.
+  claim gap.is_lean(@confirmed, result, @current)
+
+  // Work that cancels out costs nothing.
+  claim result.is_empty() == @is_synced()
+  claim every operation in result {
+    @confirmed.items.get(gap.target(operation)) != @current.items.get(gap.target(operation))
+  }
 
   // A file whose contents the remote already has is never sent, wherever it has moved to.
   claim every id, item in @current.items {
@@ -127,6 +140,12 @@ export fn SyncedFolder.plan(self) -> List<Operation> {
   }
 
   operations = planner.propose(@confirmed, @current)
+  proof gap.lean_list_is_right(@confirmed, operations, @current)
+  prove operations.is_empty()
+    or not Gap { remote: @confirmed, goal: @current }.is_redone_by(operations[0])
+
+  // The audit is proved to pass. It stays as a second line of defense, since a build that isn't a
+  // release skips the proofs, and a bad list can destroy files.
   if not audit.leads_to(@confirmed, operations, @current) {
     panic("the planned operations don't lead to the current tree")
   }

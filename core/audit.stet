@@ -1,6 +1,6 @@
 // Says whether a list of operations is right, knowing nothing of how it was made.
 
-import ./tree { Operation, Tree }
+import ./tree { Operation, Tree, same_items_act_alike }
 
 // The tree that each operation of a list finds, and then the one that the last leaves.
 pub spec data Run { trees: List<Tree> }
@@ -22,7 +22,8 @@ pub spec fn turns_into(confirmed: Tree, operations: [Operation], current: Tree) 
 
 // Tries the operations on a copy of the confirmed tree.
 pub fn leads_to(confirmed: Tree, operations: [Operation], current: Tree) -> Bool {
-  claim if result { turns_into(confirmed, operations, current) }
+  claim result == turns_into(confirmed, operations, current)
+  claim never panics
 
   var remote = copy confirmed
   spec var run = Run { trees: [confirmed] }
@@ -30,6 +31,21 @@ pub fn leads_to(confirmed: Tree, operations: [Operation], current: Tree) -> Bool
     // The run so far is the one that the claim says exists.
     invariant run.carries_out(operations[..at])
     invariant identical(run.trees[0], confirmed) and identical(run.trees[at], remote)
+
+    // Any other run has the same items, so a good list is never turned down.
+    invariant every other: Run {
+      if other.carries_out(operations) and identical(other.trees[0], confirmed) {
+        other.trees[at].items == remote.items
+      }
+    }
+
+    prove every other: Run {
+      if other.carries_out(operations) and identical(other.trees[0], confirmed) {
+        remote.allows(operation) and other.trees[at + 1].follows(remote, operation)
+      }
+    } by {
+      same_items_act_alike(other.trees[at], remote, operation)
+    }
 
     remote.apply(operation) catch _ { return false }
     spec run = Run { trees: run.trees + [remote] }

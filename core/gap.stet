@@ -3,7 +3,7 @@
 
 part gap_lemmas
 
-import ./audit { Run }
+import ./audit { Run, turns_into }
 import ./counting { subset_is_smaller }
 import ./tree { Id, Item, Operation, Tree, is_folder }
 
@@ -12,6 +12,13 @@ pub type Task = place(Id) | remove(Id)
 
 // The remote as it is at some point in a list, and the tree that it should end up as.
 pub spec data Gap { remote: Tree, goal: Tree }
+
+// Says whether a list gets all the way, with each operation called for when its turn comes.
+pub spec fn is_lean(confirmed: Tree, operations: [Operation], current: Tree) -> Bool {
+  any end: Tree {
+    is_all_needed(confirmed, operations, end, current) and end.items == current.items
+  }
+}
 
 // Says whether a list takes `start` to `end`, with each operation called for when its turn comes.
 pub spec fn is_all_needed(start: Tree, operations: [Operation], end: Tree, goal: Tree) -> Bool {

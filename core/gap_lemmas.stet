@@ -193,3 +193,53 @@ pub proof fn list_grows(
     prove is_needed_run(longer, start, operations + [operation], after.remote, after.goal)
   }
 }
+
+// Says whether an operation would redo something that's the same on both sides.
+pub spec fn Gap.is_redone_by(self, operation: Operation) -> Bool {
+  id = target(operation)
+  @remote.items.get(id) == @goal.items.get(id)
+    or (@has_sent(id) and (operation is :create(_, _) or operation is :upload(_, _)))
+}
+
+// A lean list is a right one, and leaves alone all that was right when it began.
+pub proof fn lean_list_is_right(confirmed: Tree, operations: [Operation], current: Tree) {
+  require is_lean(confirmed, operations, current)
+
+  spec first = Gap { remote: confirmed, goal: current }
+  claim turns_into(confirmed, operations, current)
+  claim every operation in operations { not first.is_redone_by(operation) }
+
+  prove every end: Tree, run: Run {
+    if is_needed_run(run, confirmed, operations, end, current) {
+      every operation in operations { not first.is_redone_by(operation) }
+    }
+  } by {
+    run_redoes_nothing(run, confirmed, operations, end, current, operations.size)
+  }
+}
+
+proof fn run_redoes_nothing(
+  run: Run,
+  start: Tree,
+  operations: [Operation],
+  end: Tree,
+  goal: Tree,
+  count: Int,
+) {
+  require is_needed_run(run, start, operations, end, goal), 0 <= count <= operations.size
+
+  spec first = Gap { remote: start, goal }
+  claim Gap { remote: run.trees[count], goal }.is_narrowed_from(first)
+  claim every at in 0..count { not first.is_redone_by(operations[at]) }
+
+  decreases count
+
+  if count == 0 { return }
+  run_redoes_nothing(run, start, operations, end, goal, count - 1)
+  before = Gap { remote: run.trees[count - 1], goal }
+  after = Gap { remote: run.trees[count], goal }
+  operation_narrows(before, operations[count - 1], after)
+  narrowing_adds_up(first, before, after)
+  prove before.has_not_slipped(first, target(operations[count - 1]))
+  prove not first.is_redone_by(operations[count - 1])
+}

@@ -11,8 +11,8 @@ import ./chain {
   chain_outlasts_task, completes, has_ended, is_founded, is_lower, plain_wait_goes_lower,
 }
 import ./gap {
-  Gap, Task, is_all_needed, is_at, list_grows, list_starts, narrowing_adds_up, only_doomed_remain,
-  operation_lessens_width, operation_narrows,
+  Gap, Task, is_all_needed, is_at, is_lean, list_grows, list_starts, narrowing_adds_up,
+  only_doomed_remain, operation_lessens_width, operation_narrows,
 }
 import ./tree {
   Id, Item, Operation, Tree, file_holds_nothing, is_folder, is_one_step, parent_holds_too,
@@ -55,10 +55,7 @@ spec fn Planner.knows_all_stranded(self) -> Bool {
 // Deletes come last unless they free a name or an id. So if the run is cut short, the remote has
 // seldom lost an old file without having gained the new one.
 pub fn propose(confirmed: Tree, current: Tree) -> List<Operation> {
-  claim any end: Tree {
-    is_all_needed(confirmed, result, end, current) and end.items == current.items
-  }
-
+  claim is_lean(confirmed, result, current)
   claim never panics
   claim terminates
 

@@ -242,6 +242,25 @@ pub spec fn Tree.follows(self, before: Tree, operation: Operation) -> Bool {
   every id: Id { @items.get(id) == before.item_after(operation, id) }
 }
 
+// What an operation does depends only on the items, and not on how the tree came to have them.
+pub proof fn same_items_act_alike(a: Tree, b: Tree, operation: Operation) {
+  require a.items == b.items
+  claim a.allows(operation) == b.allows(operation)
+  claim every id: Id { a.item_after(operation, id) == b.item_after(operation, id) }
+
+  prove every id: Id, top: Id { a.lies_within(id, top) == b.lies_within(id, top) } by {
+    same_items_nest_alike(a, b, id, top)
+  }
+}
+
+proof fn same_items_nest_alike(a: Tree, b: Tree, id: Id, top: Id) {
+  require a.items == b.items
+  claim a.lies_within(id, top) == b.lies_within(id, top)
+  decreases rank(a.ranks, id)
+
+  if a.items.get(id) is some(item) { same_items_nest_alike(a, b, item.parent, top) }
+}
+
 pub fn Tree.new() -> Tree {
   claim result.items.is_empty()
 
