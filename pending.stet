@@ -1,5 +1,9 @@
 // Boils a long run of edits to a synced folder down to a short list of remote operations.
 
+// No call aborts or hangs, including any that's added later.
+must not panic
+must terminate
+
 import ./core/audit
 import ./core/gap { Gap }
 import ./core/planner

@@ -113,7 +113,7 @@ pub spec fn Gap.waits_for(self, task: Task, other: Task) -> Bool {
       @is_in_way(first, id) or @lacks_folder(id, first) or @is_trapped(id, first)
     }
     (:place(id), :remove(doomed)) => @needs_gone(id, doomed)
-    (:remove(doomed), :place(id)) => @keeps(id) and @remote.lies_within(id, doomed)
+    (:remove(doomed), :place(id)) => @is_stranded(id, doomed)
     (:remove(_), :remove(_)) => false
   }
 }
@@ -169,6 +169,24 @@ pub spec fn Gap.is_doomed_top(self, id: Id) -> Bool {
   @dooms(id) and not @dooms(@remote.items[id].parent)
 }
 
+// The highest folder that's reached from an item by going up through doomed folders.
+pub spec fn Gap.doomed_top(self, id: Id) -> Id {
+  claim if @dooms(id) { @is_doomed_top(result) and @remote.lies_within(id, result) }
+  claim result == id or is_folder(@remote.items, result)
+  decreases @remote.rank_of(id)
+
+  if @remote.items.get(id) is some(item) and @dooms(item.parent) {
+    @doomed_top(item.parent)
+  } else {
+    id
+  }
+}
+
+// Says whether an item has to be moved out before the doomed folder `top` can be deleted.
+pub spec fn Gap.is_stranded(self, id: Id, top: Id) -> Bool {
+  @keeps(id) and @dooms(@remote.items[id].parent) and @doomed_top(@remote.items[id].parent) == top
+}
+
 pub spec fn Gap.has_placed(self, id: Id) -> Bool {
   @keeps(id) and is_at(@remote, id, @goal.items[id].parent, @goal.items[id].name)
 }
@@ -184,4 +202,11 @@ pub spec fn Gap.has_whole_goal(self) -> Bool {
 
 pub spec fn is_at(tree: Tree, id: Id, parent: Id, name: [u8]) -> Bool {
   tree.items.get(id) is some(item) and item.parent == parent and item.name == name
+}
+
+// The item that an operation names.
+pub spec fn target(operation: Operation) -> Id {
+  match operation {
+    :create(id, _) | :move(id, _, _) | :upload(id, _) | :delete(id) => id
+  }
 }

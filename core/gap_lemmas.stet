@@ -2,24 +2,6 @@
 
 part of gap
 
-// The highest folder that's reached from an item by going up through doomed folders.
-pub spec fn Gap.doomed_top(self, id: Id) -> Id {
-  claim if @dooms(id) { @is_doomed_top(result) and @remote.lies_within(id, result) }
-  claim result == id or is_folder(@remote.items, result)
-  decreases @remote.rank_of(id)
-
-  if @remote.items.get(id) is some(item) and @dooms(item.parent) {
-    @doomed_top(item.parent)
-  } else {
-    id
-  }
-}
-
-// Says whether an item has to be moved out before the doomed folder `top` can be deleted.
-pub spec fn Gap.is_stranded(self, id: Id, top: Id) -> Bool {
-  @keeps(id) and @dooms(@remote.items[id].parent) and @doomed_top(@remote.items[id].parent) == top
-}
-
 // Once nothing is stranded in a doomed folder, all that's in it is doomed.
 pub proof fn only_doomed_remain(gap: Gap, top: Id, id: Id) {
   require gap.is_doomed_top(top), every other: Id { not gap.is_stranded(other, top) }
@@ -143,13 +125,6 @@ pub proof fn operation_lessens_width(before: Gap, operation: Operation, after: G
     }
   } else {
     prove before.unplaced().has(id) and not after.unplaced().has(id)
-  }
-}
-
-// The item that an operation names.
-pub spec fn target(operation: Operation) -> Id {
-  match operation {
-    :create(id, _) | :move(id, _, _) | :upload(id, _) | :delete(id) => id
   }
 }
 
