@@ -205,10 +205,18 @@ export fn SyncedFolder.is_uploaded(self, id: Id) -> Bool {
 }
 
 // Returns where an item is on this machine, such as "docs/cv.pdf". The root's path is empty.
-export fn SyncedFolder.current_path(self, id: Id) -> Text? { @current.path(id) }
+export fn SyncedFolder.current_path(self, id: Id) -> Text? {
+  claim @current.is_path_to(id, result)
+
+  @current.path(id)
+}
 
 // Returns where an item is on the remote, after the operations that have been confirmed.
-export fn SyncedFolder.confirmed_path(self, id: Id) -> Text? { @confirmed.path(id) }
+export fn SyncedFolder.confirmed_path(self, id: Id) -> Text? {
+  claim @confirmed.is_path_to(id, result)
+
+  @confirmed.path(id)
+}
 
 // Returns all that's on this machine, apart from the root.
 export fn SyncedFolder.current_items(self) -> Map<Id, Item> { @current.items }

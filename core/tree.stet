@@ -334,12 +334,29 @@ pub fn Tree.has_folder(self, id: Id) -> Bool {
   @listings.has(id)
 }
 
+// The names that lead from the root down to an item.
+spec fn Tree.names_down_to(self, id: Id) -> [[u8]] {
+  decreases rank(@ranks, id)
+
+  item = @items.get(id) else return []
+  @names_down_to(item.parent) + [item.name.bytes]
+}
+
+// Says whether this is the path to an item, or is none for an id that the tree doesn't have.
+pub spec fn Tree.is_path_to(self, id: Id, path: Text?) -> Bool {
+  is_there = id == root or @items.has(id)
+  if path is some(text) { is_there and text == @names_down_to(id).join("/") } else { not is_there }
+}
+
 // Returns the names from the root down to an item, joined by slashes.
 pub fn Tree.path(self, id: Id) -> Text? {
+  claim @is_path_to(id, result)
   claim terminates
 
   var names = List<Str>(), at = id
   while at != root {
+    invariant at == id or (@items.has(id) and is_folder(@items, at))
+    invariant @names_down_to(at) + names.reversed() == @names_down_to(id)
     decreases rank(@ranks, at)
 
     item = try @items.get(at)
