@@ -36,3 +36,17 @@ test "two drawn trees of up to twenty items" (seed: u64) {
     expect_right(remote, SyncedFolder.restore(remote.items(), goal).plan(), goal)
   }
 }
+
+fn shuffled(edit rng: random.Rng, items: Map<Id, Item>) -> Map<Id, Item> {
+  var pairs = items.map((id, item) => (id, item))
+  rng.shuffle(edit pairs)
+  Map.of_pairs(pairs)
+}
+
+test "the list doesn't depend on the order that the items came in" (seed: u64) {
+  var rng = random.new(seed)
+  start = random_tree(edit rng, 20, ["a", "b"]).items()
+  goal = random_tree(edit rng, 20, ["a", "b"]).items()
+  reordered = SyncedFolder.restore(shuffled(edit rng, start), shuffled(edit rng, goal))
+  expect reordered.plan() == SyncedFolder.restore(start, goal).plan()
+}
