@@ -5,7 +5,7 @@ must not panic
 must terminate
 
 import ./core/audit
-import ./core/gap { Gap }
+import ./core/gap
 import ./core/planner
 import ./core/tree { Id, Item, Operation, Refusal, Tree, is_tree, same_items_make_a_tree }
 
@@ -145,8 +145,6 @@ export fn SyncedFolder.plan(self) -> List<Operation> {
 
   operations = planner.propose(@confirmed, @current)
   proof gap.lean_list_is_right(@confirmed, operations, @current)
-  prove operations.is_empty()
-    or not Gap { remote: @confirmed, goal: @current }.is_redone_by(operations[0])
 
   // The audit is proved to pass. It stays as a second line of defense, since a build that isn't a
   // release skips the proofs, and a bad list can destroy files.

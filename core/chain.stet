@@ -2,7 +2,7 @@
 
 part chain_lemmas
 
-import ./gap { Gap, Task, is_at, only_doomed_remain, operation_narrows, ring_is_cycle }
+import ./gap { Gap, Task, is_at, only_doomed_remain, operation_narrows }
 import ./tree { Id, Operation, file_holds_nothing, is_folder }
 
 // An item that holds the name or the id that a task needs, and that could give it up early.

@@ -11,7 +11,6 @@ pub proof fn chain_is_bounded(chain: Chain, gap: Gap) {
   removals = gap.remote.items.keys().map(id => Task.remove(id))
   prove every wait in chain.waits { (places + removals).has(wait.task) } by {
     prove gap.is_pending(wait.task)
-    cases wait.task
   }
 
   pigeonhole(chain.waits, wait => wait.task, places + removals)
@@ -47,24 +46,9 @@ pub proof fn chain_has_cycle(chain: Chain, gap: Gap, from: Int, at: Int) {
   claim gap.are_on_cycle(chain.waits[at].task, chain.waits[at].needs)
 
   ring = chain.waits[from..].map(wait => wait.task)
-  prove every wait in chain.waits { gap.waits_for(wait.task, wait.needs) } by {
-    wait_is_real(wait, gap)
-  }
-
-  prove every i in 0..ring.size {
-    ring[i] == chain.waits[from + i].task
-      and ring[if i + 1 < ring.size { i + 1 } else { 0 }] == chain.waits[from + i].needs
-  }
+  prove every wait in chain.waits { gap.waits_for(wait.task, wait.needs) }
 
   prove gap.is_cycle(ring)
-  prove ring[at - from] == chain.waits[at].task
-  prove ring.has(chain.waits[at].needs)
-  ring_is_cycle(gap, ring, chain.waits[at].task, chain.waits[at].needs)
-}
-
-pub proof fn wait_is_real(wait: Wait, gap: Gap) {
-  require is_founded(wait, gap), not has_ended(wait, gap)
-  claim gap.waits_for(wait.task, wait.needs)
 }
 
 // Says whether an operation is the one that finishes a task.
@@ -95,7 +79,6 @@ pub proof fn chain_outlasts_task(
   prove every at, wait in chain.waits {
     after.is_pending(wait.task) and (at == chain.waits.size - 1 or is_founded(wait, after))
   } by {
-    prove at == chain.waits.size - 1 or wait.needs == chain.waits[at + 1].task
     wait_outlasts_task(wait, task, before, operation, after)
   }
 }

@@ -8,8 +8,6 @@ pub proof fn only_doomed_remain(gap: Gap, top: Id, id: Id) {
   claim if gap.remote.lies_within(id, top) { gap.dooms(id) and gap.doomed_top(id) == top }
   decreases gap.remote.rank_of(id)
 
-  prove not gap.is_stranded(id, top)
-
   if gap.remote.items.get(id) is some(item) { only_doomed_remain(gap, top, item.parent) }
 }
 
@@ -45,10 +43,7 @@ pub proof fn operation_narrows(before: Gap, operation: Operation, after: Gap) {
   require after.follows(before, operation)
   claim after.is_narrowed_from(before)
 
-  prove every id: Id { after.has_not_slipped(before, id) } by {
-    prove after.remote.items.get(id) == before.remote.item_after(operation, id)
-    cases operation
-  }
+  prove every id: Id { after.has_not_slipped(before, id) }
 
   prove every id: Id {
     if after.dooms(id) { after.doomed_top(id) == before.doomed_top(id) }
@@ -67,11 +62,6 @@ proof fn doomed_top_stays(before: Gap, after: Gap, id: Id) {
     prove after.has_not_slipped(before, id) and after.has_not_slipped(before, item.parent)
     doomed_top_stays(before, after, item.parent)
   }
-}
-
-pub proof fn narrowing_adds_up(first: Gap, second: Gap, third: Gap) {
-  require second.is_narrowed_from(first), third.is_narrowed_from(second)
-  claim third.is_narrowed_from(first)
 }
 
 // How many differences are left. A name that's in the way counts as one of its own.
@@ -128,21 +118,10 @@ pub proof fn operation_lessens_width(before: Gap, operation: Operation, after: G
   }
 }
 
-pub proof fn ring_is_cycle(gap: Gap, tasks: [Task], a: Task, b: Task) {
-  require gap.is_cycle(tasks), tasks.has(a), tasks.has(b)
-  claim gap.are_on_cycle(a, b)
-
-  ring = Ring { tasks }
-  prove gap.is_cycle(ring.tasks) and ring.tasks.has(a) and ring.tasks.has(b)
-  unfold gap.are_on_cycle(a, b)
-}
-
 pub proof fn list_starts(start: Tree, goal: Tree) {
   claim is_all_needed(start, [], start, goal)
 
   prove is_needed_run(Run { trees: [start] }, start, [], start, goal)
-
-  unfold is_all_needed(start, [], start, goal)
 }
 
 pub proof fn list_grows(
@@ -156,8 +135,6 @@ pub proof fn list_grows(
     after.follows(before, operation)
   claim is_all_needed(start, operations + [operation], after.remote, after.goal)
 
-  unfold is_all_needed(start, operations, before.remote, before.goal)
-  unfold is_all_needed(start, operations + [operation], after.remote, after.goal)
   prove every run: Run {
     if is_needed_run(run, start, operations, before.remote, before.goal) {
       is_all_needed(start, operations + [operation], after.remote, after.goal)
@@ -165,7 +142,6 @@ pub proof fn list_grows(
   } by {
     longer = Run { trees: run.trees + [after.remote] }
     prove longer.carries_out(operations + [operation])
-    prove is_needed_run(longer, start, operations + [operation], after.remote, after.goal)
   }
 }
 
@@ -214,7 +190,6 @@ proof fn run_redoes_nothing(
   before = Gap { remote: run.trees[count - 1], goal }
   after = Gap { remote: run.trees[count], goal }
   operation_narrows(before, operations[count - 1], after)
-  narrowing_adds_up(first, before, after)
   prove before.has_not_slipped(first, target(operations[count - 1]))
   prove not first.is_redone_by(operations[count - 1])
 }

@@ -11,8 +11,8 @@ import ./chain {
   chain_outlasts_task, completes, has_ended, is_founded, is_lower, plain_wait_goes_lower,
 }
 import ./gap {
-  Gap, Task, is_all_needed, is_at, is_lean, list_grows, list_starts, narrowing_adds_up,
-  only_doomed_remain, operation_lessens_width, operation_narrows,
+  Gap, Task, is_all_needed, is_at, is_lean, list_grows, list_starts, only_doomed_remain,
+  operation_lessens_width, operation_narrows,
 }
 import ./tree {
   Id, Item, Operation, Tree, file_holds_nothing, is_folder, is_one_step, parent_holds_too,
@@ -203,6 +203,8 @@ fn Planner.finish(edit self, first: Task) {
   var task = first, chain = Chain()
   loop {
     invariant identical(@start, old @start) and @gap().is_narrowed_from((old self).gap())
+
+    // The task in hand is never one that's done already, so running it always makes progress.
     invariant @knows_all_stranded() and @gap().is_pending(task)
     invariant chain.is_founded_in(@gap()) and chain.leads_to(task)
     invariant first == if chain.waits.is_empty() { task } else { chain.waits[0].task }
@@ -223,18 +225,15 @@ fn Planner.finish(edit self, first: Task) {
 
       @run(task)
       proof chain_outlasts_task(chain, task, before, @operations[@operations.size - 1], @gap())
-      proof narrowing_adds_up((old self).gap(), before, @gap())
       task = (chain.pop() else return).task
       continue
     }
 
     chain.push(wait)
-    proof chain_is_bounded(chain, before)
     if not chain.has(wait.needs) {
       task = wait.needs
     } else if not @has_ended_wait(chain) {
       task = @break_cycle(edit chain)
-      proof narrowing_adds_up((old self).gap(), before, @gap())
     } else {
       // This may not be a cycle at all, so find the waits again.
       task = first
@@ -274,7 +273,8 @@ fn Planner.break_cycle(edit self, edit chain: Chain) -> Task {
   spec needed = whole.waits[whole.waits.size - 1].needs
   spec from = whole.waits.find_where(wait => wait.task == needed) else 0
   loop {
-    invariant identical(self, old self)
+    // The waits that were passed over each lead to a lower task, so they can't be the whole cycle,
+    // which starts at `from`.
     invariant 0 <= from < chain.waits.size <= whole.waits.size
       and chain.waits == whole.waits[..chain.waits.size]
     invariant chain.waits.size == whole.waits.size
@@ -460,13 +460,11 @@ fn temporary_name(id: Id, parent: Id, remote: Tree, goal: Tree) -> Text {
     invariant every earlier in 1..attempt { all_names(remote, goal).has(name_to_try(id, earlier)) }
     decreases remote.items.size + goal.items.size + 1 - attempt
 
-    proof name_is_listed(remote, goal, parent, name)
     proof names_run_out(id, attempt, all_names(remote, goal))
     attempt += 1
     name = ".pending-{id}-{attempt}"
   }
 
-  proof name_to_try_is_valid(id, attempt)
   name
 }
 

@@ -6,8 +6,6 @@ spec fn name_to_try(id: Id, attempt: Int) -> [u8] {
   ".pending-" + signed_decimal(id) + if attempt == 1 { "" } else { "-" + signed_decimal(attempt) }
 }
 
-proof fn name_to_try_is_valid(id: Id, attempt: Int) { claim is_one_step(name_to_try(id, attempt)) }
-
 spec fn all_names(remote: Tree, goal: Tree) -> [[u8]] {
   claim result.size == remote.items.size + goal.items.size
 
@@ -15,14 +13,6 @@ spec fn all_names(remote: Tree, goal: Tree) -> [[u8]] {
 }
 
 spec fn names(tree: Tree) -> [[u8]] { tree.items.entry_list().map(entry => entry.value.name.bytes) }
-
-proof fn name_is_listed(remote: Tree, goal: Tree, parent: Id, name: [u8]) {
-  require any id: Id {
-    is_at(remote, id, parent, name) or is_at(goal, id, parent, name)
-  }
-
-  claim all_names(remote, goal).has(name)
-}
 
 // Each attempt has a different name, so no more of them can fail than there are names.
 proof fn names_run_out(id: Id, attempts: Int, taken: [[u8]]) {
@@ -35,9 +25,4 @@ proof fn names_run_out(id: Id, attempts: Int, taken: [[u8]]) {
 proof fn names_differ(id: Id, a: Int, b: Int) {
   about name_to_try(id, a), name_to_try(id, b)
   claim a == b or name_to_try(id, a) != name_to_try(id, b)
-
-  prefix = (".pending-" + signed_decimal(id) + "-").size
-  distinct_ints_print_differently(a, b)
-  prove if a != 1 { name_to_try(id, a)[prefix..] == signed_decimal(a) }
-  prove if b != 1 { name_to_try(id, b)[prefix..] == signed_decimal(b) }
 }

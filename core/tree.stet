@@ -142,10 +142,7 @@ proof fn parent_ranks_lower(tree: Tree, id: Id) {
   claim tree.ranked_up_to(tree.items[id].parent).size() < tree.ranked_up_to(id).size()
   claim tree.ranked_up_to(id).size() <= tree.items.size
 
-  prove tree.ranked_up_to(id).has(id) and not tree.ranked_up_to(tree.items[id].parent).has(id)
-
   subset_is_smaller(tree.ranked_up_to(tree.items[id].parent), tree.ranked_up_to(id))
-  pigeonhole(tree.ranked_up_to(id).keys(), key => key, tree.items.keys())
 }
 
 proof fn item_reaches_root(tree: Tree, items: Map<Id, Item>, id: Id, steps: Int) {
@@ -165,7 +162,6 @@ pub proof fn same_items_make_a_tree(tree: Tree, items: Map<Id, Item>) {
   claim is_tree(items)
 
   prove every id, _ in items { reaches_root(items, id, items.size) } by {
-    parent_ranks_lower(tree, id)
     item_reaches_root(tree, items, id, items.size)
   }
 }
@@ -278,6 +274,7 @@ pub fn Tree.of(items: Map<Id, Item>) -> Tree fails Refusal {
 
   var tree = Tree()
   for id, _ in items {
+    // The tree has only items that were given, and all of those that have had their turn.
     invariant every made, item in tree.items { items.get(made) == item }
     invariant every other, _ in items { _rest.has(other) or tree.items.has(other) }
 
@@ -295,7 +292,6 @@ pub fn Tree.of(items: Map<Id, Item>) -> Tree fails Refusal {
       }
 
       invariant if is_tree(items) { reaches_root(items, at, items.size - missing.size) }
-      invariant missing.size <= items.size
       decreases items.size - missing.size
 
       if missing.size == items.size { fail :inside_itself(at) }
