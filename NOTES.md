@@ -4,6 +4,7 @@
 - **When are two names the same?** Names are compared byte for byte, so `a.txt` and `A.txt` can share a folder. A remote that ignores case or normalizes Unicode may see a collision that this library doesn't.
 - **Does the remote delete a folder that isn't empty?** It's assumed to, since one delete for a whole folder keeps the list short.
 - **Can the remote change by itself?** The spec has only local edits, so it's assumed to change only by the operations that are confirmed. There are no downloads or conflicts.
+- **Does the list have to be the shortest?** The spec says "short", so the planner doesn't search. Each temporary name breaks a real cycle, but when folders are turned inside out, another order can sometimes avoid that cycle and save a move.
 
 ## Rules that must always hold
 1. Running the list in order leaves the remote exactly like my folder.
@@ -13,6 +14,7 @@
 5. A confirmation never undoes an edit of mine, and an edit never changes what's known of the remote.
 6. Work that cancels out costs nothing: the list has only what's still needed, and a temporary name only to break a cycle.
 7. An edit or a confirmation that's refused changes nothing.
+8. My folder never gets stuck: there's a list for any two trees, and any state that was saved can be restored.
 
 ## Other rules
 - The list depends only on the two trees, and not on the order of the edits or on a restart.
