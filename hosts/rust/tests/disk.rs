@@ -1,9 +1,12 @@
 //! Runs the client on real directories, so that the file system judges each operation.
 
+mod dice;
+
 use std::collections::BTreeMap;
 use std::fs;
 use std::path::{Path, PathBuf};
 
+use dice::Dice;
 use mirror::{Client, Result};
 use stet_pending::{stet, Refusal, ROOT};
 
@@ -60,28 +63,19 @@ fn a_refusal_is_an_error_that_leaves_the_folder_usable() -> Result<()> {
     Ok(())
 }
 
-struct Dice(u64);
-
-impl Dice {
-    fn below(&mut self, limit: u64) -> u64 {
-        self.0 = self.0.wrapping_mul(6364136223846793005).wrapping_add(1442695040888963407);
-        (self.0 >> 33) % limit
-    }
-
-    fn path(&mut self) -> String {
-        let names = (0..=self.below(3)).map(|_| ["a", "b", "c"][self.below(3) as usize]);
-        names.collect::<Vec<_>>().join("/")
-    }
+fn random_path(dice: &mut Dice) -> String {
+    let names = (0..=dice.below(3)).map(|_| ["a", "b", "c"][dice.below(3) as usize]);
+    names.collect::<Vec<_>>().join("/")
 }
 
 /// The disk refuses many of these edits, but the library has to accept all that the disk does.
 fn edit_at_random(client: &mut Client, dice: &mut Dice) {
     for _ in 0..dice.below(25) {
-        let path = dice.path();
+        let path = random_path(dice);
         let outcome = match dice.below(12) {
             0..=2 => client.make_folder(&path),
             3..=4 => client.save(&path, &dice.below(3).to_string()),
-            5..=10 => client.rename(&path, &dice.path()),
+            5..=10 => client.rename(&path, &random_path(dice)),
             _ => client.remove(&path),
         };
         if let Err(error) = outcome {

@@ -1,8 +1,11 @@
 //! The time to plan should grow with the number of items, and not with its square.
 
+mod dice;
+
 use std::collections::BTreeMap;
 use std::time::Instant;
 
+use dice::Dice;
 use mirror::Result;
 use stet_pending::{Item, Kind, SyncedFolder, ROOT};
 
@@ -12,23 +15,25 @@ fn folder(parent: u64, name: impl ToString) -> Item {
     Item { parent, name: name.to_string(), kind: Kind::Folder }
 }
 
+/// A plan usually costs 2 to 5.
+const MOST_COST: f64 = 20.0;
+
 /// Returns how many times as long `plan` takes as `restore`, which visits each item once. That's
-/// much the same on any machine. It's the best of three tries, since the machine may be busy.
+/// much the same on any machine. A high cost is measured up to three times, in case it was busy.
 fn cost_of_plan(before: &Items, after: &Items) -> Result<f64> {
-    let (mut restoring, mut planning) = (f64::MAX, f64::MAX);
+    let mut cost = f64::MAX;
     for _ in 0..3 {
         let start = Instant::now();
         let synced = SyncedFolder::restore(before, after)?;
-        restoring = restoring.min(start.elapsed().as_secs_f64());
-        let start = Instant::now();
+        let restoring = start.elapsed();
         synced.plan()?;
-        planning = planning.min(start.elapsed().as_secs_f64());
+        cost = cost.min((start.elapsed() - restoring).div_duration_f64(restoring));
+        if cost < MOST_COST {
+            break;
+        }
     }
-    Ok(planning / restoring)
+    Ok(cost)
 }
-
-/// A plan usually costs 2 to 5.
-const MOST_COST: f64 = 20.0;
 
 /// Each numbered folder changes places with its subfolder, which takes the next number. Inside,
 /// two items are gathered into a new folder that takes the name of one of them.
@@ -44,5 +49,51 @@ fn a_chain_of_folders_that_are_each_turned_inside_out() -> Result<()> {
     }
     let cost = cost_of_plan(&before, &after)?;
     assert!(cost < MOST_COST, "the plan cost {cost:.0}");
+    Ok(())
+}
+
+const PATTERN_SIZE: u64 = 8;
+
+/// Draws a tree of the items 1 to `PATTERN_SIZE`, with `top` and then `second` at its top. Each
+/// folder has only two names to offer, so that items often need each other's.
+fn random_pattern(dice: &mut Dice, top: u64, second: u64) -> Items {
+    let mut items = Items::from([(top, folder(ROOT, "")), (second, folder(top, "a"))]);
+    let mut free = vec![(top, "b"), (second, "a"), (second, "b")];
+    let mut ids: Vec<u64> = (1..=PATTERN_SIZE).filter(|id| !items.contains_key(id)).collect();
+    while ids.len() > 1 {
+        let id = ids.swap_remove(dice.below(ids.len() as u64) as usize);
+        let (parent, name) = free.swap_remove(dice.below(free.len().min(3) as u64) as usize);
+        items.insert(id, folder(parent, name));
+        free.extend([(id, "a"), (id, "b")]);
+    }
+    items
+}
+
+/// Puts copies of a pattern side by side, and names the top of each for its number.
+fn repeat(pattern: &Items, copies: u64, name: impl Fn(u64) -> u64) -> Items {
+    let mut items = Items::new();
+    for number in 0..copies {
+        let offset = number * PATTERN_SIZE;
+        items.extend(pattern.iter().map(|(id, item)| match item.parent {
+            ROOT => (id + offset, folder(ROOT, name(number))),
+            parent => (id + offset, folder(parent + offset, &item.name)),
+        }));
+    }
+    items
+}
+
+/// Each copy needs the name of the next, so whatever a pattern waits for is on one long chain.
+#[test]
+fn any_small_change_that_is_repeated_along_a_chain_or_a_ring() -> Result<()> {
+    const COPIES: u64 = 8_000;
+    for seed in 0..40 {
+        let mut dice = Dice(seed);
+        let (top, second) = [(1, 2), (2, 1), (2, 3), (3, 1)][dice.below(4) as usize];
+        let names = COPIES + dice.below(2);
+        let before = repeat(&random_pattern(&mut dice, 1, 2), COPIES, |n| n);
+        let after = repeat(&random_pattern(&mut dice, top, second), COPIES, |n| (n + 1) % names);
+        let cost = cost_of_plan(&before, &after)?;
+        assert!(cost < MOST_COST, "with seed {seed}, the plan cost {cost:.0}");
+    }
     Ok(())
 }
