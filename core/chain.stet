@@ -15,29 +15,36 @@ pub data Wait { task: Task, needs: Task, obstacle: Obstacle? = none, is_trapped:
 // The waits are kept in a list, since a chain of them can be as long as the folder is large.
 pub type Chain {
   pub readonly waits: List<Wait>,
-  tasks: Set<Task>,
-  // The waits of trapped folders, so that they can be checked without going through the rest.
-  pub readonly traps: List<Wait>,
+  positions: Map<Task, Size>,
+  // Where the waits of trapped folders are, so that they can be checked without the rest.
+  pub readonly traps: List<Size>,
 }
   claim every at in 1..@waits.size { @waits[at - 1].needs == @waits[at].task }
   claim every at in 0..@waits.size {
     every earlier in 0..at { @waits[earlier].task != @waits[at].task }
   }
-  claim every task: Task {
-    @tasks.has(task) == any wait in @waits { wait.task == task }
+  claim every at, wait in @waits { @positions.get(wait.task) == at }
+  claim every task, at in @positions { at < @waits.size and @waits[at].task == task }
+  claim every index, at in @traps {
+    at < @waits.size and every earlier in 0..index { @traps[earlier] < at }
   }
-  claim @traps == @waits.filter(wait => wait.is_trapped)
+  claim every at, wait in @waits { wait.is_trapped == @traps.has(at) }
 
 pub fn Chain.new() -> Chain {
   claim result.waits.is_empty()
 
-  Chain { waits: [], tasks: Set(), traps: [] }
+  Chain { waits: [], positions: Map(), traps: [] }
 }
 
-pub fn Chain.has(self, task: Task) -> Bool {
-  claim result == any wait in @waits { wait.task == task }
+// Returns where a task is in the chain, if it's waiting.
+pub fn Chain.find(self, task: Task) -> Size? {
+  claim if result is some(at) {
+    at < @waits.size and @waits[at].task == task
+  } else {
+    every wait in @waits { wait.task != task }
+  }
 
-  @tasks.has(task)
+  @positions.get(task)
 }
 
 // Says whether a task is the one to take up next: the last wait needs it, and it isn't waiting.
@@ -50,9 +57,9 @@ pub fn Chain.push(edit self, wait: Wait) {
   proved require @leads_to(wait.task)
   claim @waits == old @waits + [wait]
 
+  @positions[wait.task] = @waits.size
+  if wait.is_trapped { @traps.push(@waits.size) }
   @waits.push(wait)
-  @tasks.add(wait.task)
-  if wait.is_trapped { @traps.push(wait) }
 }
 
 pub fn Chain.pop(edit self) -> Wait? {
@@ -63,9 +70,23 @@ pub fn Chain.pop(edit self) -> Wait? {
   }
 
   wait = try @waits.pop()
-  @tasks.swap_remove(wait.task)
+  @positions.swap_remove(wait.task)
   if wait.is_trapped { _ = @traps.pop() }
   wait
+}
+
+// Drops a wait and all that come after it, and returns the task that it held up.
+pub fn Chain.back_up_to(edit self, at: Size) -> Task {
+  proved require at < @waits.size
+  claim @waits == (old @waits)[..at] and result == (old @waits)[at].task and @leads_to(result)
+
+  loop {
+    invariant at < @waits.size <= (old @waits).size and @waits == (old @waits)[..@waits.size]
+    decreases @waits.size
+
+    wait = @pop() else panic("the chain has the wait that it backs up to")
+    if @waits.size == at { return wait.task }
+  }
 }
 
 // Says whether a wait has the reason that it gives. A trapped folder may since have been freed.
@@ -114,6 +135,11 @@ pub spec fn Chain.is_founded_in(self, gap: Gap) -> Bool {
   every wait in @waits { is_founded(wait, gap) }
 }
 
-pub spec fn Chain.has_ended_wait(self, gap: Gap) -> Bool {
-  any wait in @waits { has_ended(wait, gap) }
+// Says whether every wait from a position on still holds its task up.
+pub spec fn Chain.holds_from(self, from: Int, gap: Gap) -> Bool {
+  every at, wait in @waits { at < from or not has_ended(wait, gap) }
+}
+
+pub spec fn count_ended(waits: [Wait], gap: Gap) -> Int {
+  waits.count(wait => has_ended(wait, gap))
 }

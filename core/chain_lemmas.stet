@@ -16,6 +16,17 @@ pub proof fn chain_is_bounded(chain: Chain, gap: Gap) {
   pigeonhole(chain.waits, wait => wait.task, places + removals)
 }
 
+pub proof fn ended_count_stays(waits: [Wait], wait: Wait, gap: Gap) {
+  require not has_ended(wait, gap)
+  claim count_ended(waits + [wait], gap) == count_ended(waits, gap)
+}
+
+// So the planner can't keep backing up without getting anywhere.
+pub proof fn ended_count_falls(waits: [Wait], at: Int, gap: Gap) {
+  require 0 <= at < waits.size, has_ended(waits[at], gap)
+  claim 0 <= count_ended(waits[..at], gap) < count_ended(waits, gap)
+}
+
 // An order on tasks. A wait with no obstacle is for a lower task, so those alone can't form a
 // cycle.
 pub spec fn is_lower(a: Task, b: Task, gap: Gap) -> Bool {
@@ -39,14 +50,12 @@ pub proof fn plain_wait_goes_lower(wait: Wait, gap: Gap) {
 
 // A chain whose last wait is for one of its own tasks ends in a real cycle.
 pub proof fn chain_has_cycle(chain: Chain, gap: Gap, from: Int, at: Int) {
-  require chain.is_founded_in(gap),
-    not chain.has_ended_wait(gap),
-    0 <= from <= at < chain.waits.size
+  require chain.is_founded_in(gap), chain.holds_from(from, gap), 0 <= from <= at < chain.waits.size
   require chain.waits[from].task == chain.waits[chain.waits.size - 1].needs
   claim gap.are_on_cycle(chain.waits[at].task, chain.waits[at].needs)
 
   ring = chain.waits[from..].map(wait => wait.task)
-  prove every wait in chain.waits { gap.waits_for(wait.task, wait.needs) }
+  prove every wait in chain.waits[from..] { gap.waits_for(wait.task, wait.needs) }
 
   prove gap.is_cycle(ring)
 }

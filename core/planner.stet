@@ -8,7 +8,8 @@ part planner_lemmas
 
 import ./chain {
   Chain, Obstacle, Wait, chain_has_cycle, chain_is_bounded, chain_outlasts_obstacle,
-  chain_outlasts_task, completes, has_ended, is_founded, is_lower, plain_wait_goes_lower,
+  chain_outlasts_task, completes, count_ended, ended_count_falls, ended_count_stays, has_ended,
+  is_founded, is_lower, plain_wait_goes_lower,
 }
 import ./gap {
   Gap, Task, is_all_needed, is_at, is_lean, list_grows, list_starts, only_doomed_remain,
@@ -212,7 +213,7 @@ fn Planner.finish(edit self, first: Task) {
     // Each pass narrows the gap, or drops a wait that has ended, or makes the chain longer.
     decreases (
       @gap().width(),
-      Int(chain.has_ended_wait(@gap())),
+      count_ended(chain.waits, @gap()),
       @goal.items.size + @remote.items.size - chain.waits.size,
     )
 
@@ -229,40 +230,55 @@ fn Planner.finish(edit self, first: Task) {
       continue
     }
 
+    proof ended_count_stays(chain.waits, wait, before)
     chain.push(wait)
-    if not chain.has(wait.needs) {
+    from = chain.find(wait.needs) else {
       task = wait.needs
-    } else if not @has_ended_wait(chain) {
-      task = @break_cycle(edit chain)
+      continue
+    }
+
+    // If one of its waits has ended, this may not be a cycle at all, so look again from there.
+    task = if @last_ended_wait(chain, from) is some(at) {
+      proof ended_count_falls(chain.waits, at, before)
+      chain.back_up_to(at)
     } else {
-      // This may not be a cycle at all, so find the waits again.
-      task = first
-      chain = Chain()
+      @break_cycle(edit chain, proof_only(from))
     }
   }
 }
 
-fn Planner.has_ended_wait(self, chain: Chain) -> Bool {
+// Looks only at the cycle that starts at `from`, since a long chain may lead to many short cycles.
+fn Planner.last_ended_wait(self, chain: Chain, from: Size) -> Size? {
   proved require chain.is_founded_in(@gap())
-  claim result == chain.has_ended_wait(@gap())
+  claim if result is some(at) {
+    at < chain.waits.size and has_ended(chain.waits[at], @gap())
+  } else {
+    chain.holds_from(from, @gap())
+  }
 
-  for trap in chain.traps {
+  for index, at in reverse chain.traps {
+    invariant every later in index..chain.traps.size {
+      not has_ended(chain.waits[chain.traps[later]], @gap())
+    }
+
+    if at < from { break }
+    trap = chain.waits[at]
     if trap.task is :place(id) and trap.needs is :place(between) {
-      if not @remote.is_within(@goal.items[id].parent, between) { return true }
-      if not @remote.is_within(between, id) { return true }
+      if not @remote.is_within(@goal.items[id].parent, between) { return at }
+      if not @remote.is_within(between, id) { return at }
     }
   }
 
-  false
+  none
 }
 
 // Clears the last obstacle on the cycle that a chain ends with, and returns the task that it held
 // up. Every cycle has one: a removal is only waited for as an obstacle, and otherwise an item only
 // waits for a folder that's above it in the goal.
-fn Planner.break_cycle(edit self, edit chain: Chain) -> Task {
-  proved require chain.is_founded_in(@gap()) and not chain.has_ended_wait(@gap())
-  proved require chain.waits.last() is some(last)
-    and any wait in chain.waits { wait.task == last.needs }
+fn Planner.break_cycle(edit self, edit chain: Chain, from: ProofOnly<Size>) -> Task {
+  proved require chain.is_founded_in(@gap()) and chain.holds_from(from, @gap())
+  proved require from < chain.waits.size
+    and chain.waits[from].task == chain.waits[chain.waits.size - 1].needs
   claim chain.is_founded_in(@gap()) and chain.leads_to(result) and @gap().is_pending(result)
   claim (old chain).waits[0].task
     == if chain.waits.is_empty() { result } else { chain.waits[0].task }
@@ -271,7 +287,6 @@ fn Planner.break_cycle(edit self, edit chain: Chain) -> Task {
   spec before = @gap()
   spec whole = chain
   spec needed = whole.waits[whole.waits.size - 1].needs
-  spec from = whole.waits.find_where(wait => wait.task == needed) else 0
   loop {
     // The waits that were passed over each lead to a lower task, so they can't be the whole cycle,
     // which starts at `from`.
