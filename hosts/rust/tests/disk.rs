@@ -101,3 +101,20 @@ fn the_remote_catches_up_with_edits_that_were_made_during_a_sync() -> Result<()>
     }
     Ok(())
 }
+
+/// A disk such as ext4 gives a freed inode number to the next item that's made. That may be
+/// another test's, so this tries several times.
+#[test]
+fn a_new_item_is_not_taken_for_a_deleted_one() -> Result<()> {
+    for _ in 0..20 {
+        let mut client = Client::new()?;
+        client.make_folder("private")?;
+        client.save("private/diary", "a secret")?;
+        client.sync()?;
+        client.remove("private")?;
+        client.make_folder("public")?;
+        client.save("public/hello", "hi")?;
+        assert_eq!(client.sync()?, ["create public", "create public/hello", "delete private"]);
+    }
+    Ok(())
+}
