@@ -68,19 +68,22 @@ fn random_path(dice: &mut Dice) -> String {
     names.collect::<Vec<_>>().join("/")
 }
 
-/// The disk refuses many of these edits, but the library has to accept all that the disk does.
+/// The disk refuses many random edits, but the library has to accept all that the disk does.
+fn expect_only_the_disk_refuses(outcome: Result<()>) {
+    if let Err(error) = outcome {
+        assert!(error.is::<std::io::Error>(), "{error}");
+    }
+}
+
 fn edit_at_random(client: &mut Client, dice: &mut Dice) {
     for _ in 0..dice.below(25) {
         let path = random_path(dice);
-        let outcome = match dice.below(12) {
+        expect_only_the_disk_refuses(match dice.below(12) {
             0..=2 => client.make_folder(&path),
             3..=4 => client.save(&path, &dice.below(3).to_string()),
             5..=10 => client.rename(&path, &random_path(dice)),
             _ => client.remove(&path),
-        };
-        if let Err(error) = outcome {
-            assert!(error.is::<std::io::Error>(), "{error}");
-        }
+        });
     }
 }
 
@@ -115,6 +118,35 @@ fn a_new_item_is_not_taken_for_a_deleted_one() -> Result<()> {
         client.make_folder("public")?;
         client.save("public/hello", "hi")?;
         assert_eq!(client.sync()?, ["create public", "create public/hello", "delete private"]);
+    }
+    Ok(())
+}
+
+/// Each file holds its own path, and nothing is ever moved.
+#[test]
+fn contents_never_turn_up_where_they_were_not_put() -> Result<()> {
+    let (mut client, mut dice) = (Client::new()?, Dice(2));
+    let mut edit_in_place = |client: &mut Client| {
+        for _ in 0..dice.below(8) {
+            let path = random_path(&mut dice);
+            expect_only_the_disk_refuses(match dice.below(4) {
+                0 => client.make_folder(&path),
+                1..=2 => client.save(&path, &format!("{path} {}", dice.below(3))),
+                _ => client.remove(&path),
+            });
+        }
+    };
+    for _ in 0..300 {
+        edit_in_place(&mut client);
+        for operation in client.folder.plan()? {
+            edit_in_place(&mut client);
+            let Some(done) = client.send(&operation)? else { break };
+            client.folder.confirm(&done)?;
+            for (path, contents) in scan(&client.remote)? {
+                let Some(contents) = contents else { continue };
+                assert_eq!(contents.split(' ').next(), path.to_str());
+            }
+        }
     }
     Ok(())
 }
