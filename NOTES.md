@@ -21,7 +21,7 @@
 - A temporary name is `.pending-ID`, in the item's own folder. If either tree has that name there, it gets `-2`, `-3` and so on.
 - Deletes come last, unless one frees a name or an id that another operation needs.
 - A file whose digest is back to the confirmed one isn't uploaded.
-- An id that comes back after a delete, as the same type, is the same item: it's moved and uploaded as needed, and not made again. A client whose remote ties sharing or history to an item should therefore not reuse ids for unrelated ones.
+- An id that comes back after a delete, as the same type, is the same item: it's moved and uploaded as needed, and not made again. That suits an item that's put back from the trash.
 - An id that comes back as the other type is deleted and then created. If the old item is a file in a deleted folder, that can take a delete of its own.
 - A file that's saved by replacing it with one of a new id is deleted and then created, so the remote is briefly without it.
 - A confirmation isn't matched against a list. Any operation that fits the confirmed tree is taken as what the remote did.

@@ -5,7 +5,9 @@ must only panic explicitly
 
 import ./counting { subset_is_smaller }
 
-// The identity of a file or a folder, which stays the same when it's moved or edited.
+// The identity of a file or a folder, which stays the same when it's moved or edited. Don't give a
+// deleted item's id to an unrelated one, as a disk does with inode numbers, or that's taken for a
+// move.
 pub type Id = u64
 
 // The synced folder itself. It's always there, and can't be moved or deleted.

@@ -1,8 +1,9 @@
 //! A small sync client. It keeps the disk work, and the library decides what the remote needs.
 //!
 //! A second directory stands in for the remote. In place of a file watcher, the client makes each
-//! local edit itself, and reports it by inode number.
+//! local edit itself, and reports it.
 
+use std::collections::HashMap;
 use std::fs::{self, File};
 use std::hash::{DefaultHasher, Hasher};
 use std::io::Write;
@@ -19,6 +20,10 @@ pub struct Client {
     pub local: PathBuf,
     pub remote: PathBuf,
     scratch: PathBuf,
+    /// The id of the item that has each inode number. The number itself won't do as an id, since
+    /// the disk gives a deleted item's to an unrelated one.
+    ids: HashMap<u64, u64>,
+    last_id: u64,
 }
 
 impl Client {
@@ -31,24 +36,25 @@ impl Client {
         for directory in [&scratch, &local, &remote] {
             fs::create_dir(directory)?;
         }
-        Ok(Client { folder: SyncedFolder::new()?, local, remote, scratch })
+        let ids = HashMap::from([(fs::metadata(&local)?.ino(), ROOT)]);
+        Ok(Client { folder: SyncedFolder::new()?, local, remote, scratch, ids, last_id: ROOT })
     }
 
     pub fn make_folder(&mut self, path: &str) -> Result<()> {
         fs::create_dir(self.local.join(path))?;
-        let (parent, name) = self.place(path)?;
-        Ok(self.folder.create_folder(self.id(path)?, parent, name)?)
+        let (id, (parent, name)) = (self.new_id(path)?, self.place(path)?);
+        Ok(self.folder.create_folder(id, parent, name)?)
     }
 
     pub fn save(&mut self, path: &str, contents: &str) -> Result<()> {
         let is_new = !self.local.join(path).exists();
         fs::write(self.local.join(path), contents)?;
-        let (id, digest) = (self.id(path)?, digest(contents.as_bytes()));
+        let digest = digest(contents.as_bytes());
         if is_new {
-            let (parent, name) = self.place(path)?;
+            let (id, (parent, name)) = (self.new_id(path)?, self.place(path)?);
             Ok(self.folder.create_file(id, parent, name, &digest)?)
         } else {
-            Ok(self.folder.write(id, &digest)?)
+            Ok(self.folder.write(self.id(path)?, &digest)?)
         }
     }
 
@@ -127,8 +133,18 @@ impl Client {
         })
     }
 
+    fn inode(&self, path: &str) -> Result<u64> {
+        Ok(fs::metadata(self.local.join(path))?.ino())
+    }
+
     fn id(&self, path: &str) -> Result<u64> {
-        Ok(if path.is_empty() { ROOT } else { fs::metadata(self.local.join(path))?.ino() })
+        Ok(*self.ids.get(&self.inode(path)?).ok_or("an item came without being reported")?)
+    }
+
+    fn new_id(&mut self, path: &str) -> Result<u64> {
+        self.last_id += 1;
+        self.ids.insert(self.inode(path)?, self.last_id);
+        Ok(self.last_id)
     }
 
     fn place<'a>(&self, path: &'a str) -> Result<(u64, &'a str)> {
@@ -136,10 +152,10 @@ impl Client {
         Ok((self.id(parent)?, name))
     }
 
-    /// Reads a file from wherever it is now. Its inode may since have gone to a folder.
+    /// Reads a file from wherever it is now.
     fn read(&self, id: u64) -> Result<Option<Vec<u8>>> {
         let path = self.folder.current_path(id)?.map(|path| self.local.join(path));
-        Ok(path.filter(|path| !path.is_dir()).map(fs::read).transpose()?)
+        Ok(path.map(fs::read).transpose()?)
     }
 
     fn confirmed_path(&self, id: u64) -> Result<PathBuf> {
