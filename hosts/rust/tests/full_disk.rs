@@ -1,0 +1,55 @@
+//! Runs the client on a disk that's sometimes full.
+
+use std::fs;
+
+use mirror::{Client, Result};
+
+extern "C" {
+    fn getrlimit(resource: i32, limits: *mut [u64; 2]) -> i32;
+    fn setrlimit(resource: i32, limits: *const [u64; 2]) -> i32;
+    fn signal(number: i32, handler: usize) -> usize;
+}
+
+const RLIMIT_FSIZE: i32 = 1;
+const SIGXFSZ: i32 = 25;
+const SIG_IGN: usize = 1;
+
+/// Files can still be made, emptied and moved during the work, but no byte can be written to one.
+fn with_full_disk<T>(work: impl FnOnce() -> T) -> T {
+    let mut limits = [0; 2];
+    unsafe {
+        signal(SIGXFSZ, SIG_IGN);
+        assert_eq!(getrlimit(RLIMIT_FSIZE, &mut limits), 0);
+        assert_eq!(setrlimit(RLIMIT_FSIZE, &[0, limits[1]]), 0);
+    }
+    let outcome = work();
+    assert_eq!(unsafe { setrlimit(RLIMIT_FSIZE, &limits) }, 0);
+    outcome
+}
+
+/// The limit is on the whole process, so the cases take turns in one test.
+#[test]
+fn a_full_disk() -> Result<()> {
+    a_failed_upload_leaves_the_old_contents()?;
+    a_failed_create_can_be_tried_again()
+}
+
+fn a_failed_upload_leaves_the_old_contents() -> Result<()> {
+    let mut client = Client::new()?;
+    client.save("notes", "one")?;
+    client.sync()?;
+    client.save("notes", "two")?;
+    assert!(with_full_disk(|| client.sync()).is_err());
+    client.save("notes", "one")?;
+    assert!(client.folder.is_synced()?);
+    assert_eq!(fs::read_to_string(client.remote.join("notes"))?, "one");
+    Ok(())
+}
+
+fn a_failed_create_can_be_tried_again() -> Result<()> {
+    let mut client = Client::new()?;
+    client.save("notes", "one")?;
+    assert!(with_full_disk(|| client.sync()).is_err());
+    assert_eq!(client.sync()?, ["create notes"]);
+    Ok(())
+}
