@@ -176,7 +176,7 @@ impl Drop for Client {
 }
 
 /// A real client would use a hash such as SHA-256. This one is short, but needs no other crate.
-fn digest(bytes: &[u8]) -> String {
+pub fn digest(bytes: &[u8]) -> String {
     let mut hasher = DefaultHasher::new();
     hasher.write(bytes);
     format!("{:016x}", hasher.finish())

@@ -1,30 +1,14 @@
 //! Runs the client on real directories, so that the file system judges each operation.
 
+mod common;
 mod dice;
 
-use std::collections::BTreeMap;
 use std::fs;
-use std::path::{Path, PathBuf};
 
+use common::{edit_at_random, expect_only_the_disk_refuses, expect_truthful, random_path, scan};
 use dice::Dice;
 use mirror::{Client, Result};
 use stet_pending::{stet, Refusal, ROOT};
-
-/// Each path under a directory, with the contents of those that are files.
-fn scan(top: &Path) -> Result<BTreeMap<PathBuf, Option<String>>> {
-    let (mut found, mut folders) = (BTreeMap::new(), vec![top.to_path_buf()]);
-    while let Some(folder) = folders.pop() {
-        for entry in fs::read_dir(folder)? {
-            let path = entry?.path();
-            let contents = if path.is_dir() { None } else { Some(fs::read_to_string(&path)?) };
-            found.insert(path.strip_prefix(top)?.to_path_buf(), contents);
-            if path.is_dir() {
-                folders.push(path);
-            }
-        }
-    }
-    Ok(found)
-}
 
 #[test]
 fn a_file_that_is_saved_during_its_upload_is_uploaded_again() -> Result<()> {
@@ -63,30 +47,6 @@ fn a_refusal_is_an_error_that_leaves_the_folder_usable() -> Result<()> {
     Ok(())
 }
 
-fn random_path(dice: &mut Dice) -> String {
-    let names = (0..=dice.below(3)).map(|_| ["a", "b", "c"][dice.below(3) as usize]);
-    names.collect::<Vec<_>>().join("/")
-}
-
-/// The disk refuses many random edits, but the library has to accept all that the disk does.
-fn expect_only_the_disk_refuses(outcome: Result<()>) {
-    if let Err(error) = outcome {
-        assert!(error.is::<std::io::Error>(), "{error}");
-    }
-}
-
-fn edit_at_random(client: &mut Client, dice: &mut Dice) {
-    for _ in 0..dice.below(25) {
-        let path = random_path(dice);
-        expect_only_the_disk_refuses(match dice.below(12) {
-            0..=2 => client.make_folder(&path),
-            3..=4 => client.save(&path, &dice.below(3).to_string()),
-            5..=10 => client.rename(&path, &random_path(dice)),
-            _ => client.remove(&path),
-        });
-    }
-}
-
 #[test]
 fn the_remote_catches_up_with_edits_that_were_made_during_a_sync() -> Result<()> {
     let (mut client, mut dice) = (Client::new()?, Dice(1));
@@ -98,6 +58,7 @@ fn the_remote_catches_up_with_edits_that_were_made_during_a_sync() -> Result<()>
             edit_at_random(&mut client, &mut dice);
             client.folder.confirm(&done)?;
         }
+        expect_truthful(&client)?;
         client.sync()?;
         assert_eq!(scan(&client.remote)?, scan(&client.local)?);
         assert!(client.folder.is_synced()?);

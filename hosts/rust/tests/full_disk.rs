@@ -1,7 +1,12 @@
 //! Runs the client on a disk that's sometimes full.
 
+mod common;
+mod dice;
+
 use std::fs;
 
+use common::{edit_at_random, expect_only_the_disk_refuses, expect_truthful};
+use dice::Dice;
 use mirror::{Client, Result};
 
 extern "C" {
@@ -30,8 +35,23 @@ fn with_full_disk<T>(work: impl FnOnce() -> T) -> T {
 /// The limit is on the whole process, so the cases take turns in one test.
 #[test]
 fn a_full_disk() -> Result<()> {
+    the_library_is_never_misled_by_a_failure()?;
     a_failed_upload_leaves_the_old_contents()?;
     a_failed_create_can_be_tried_again()
+}
+
+fn the_library_is_never_misled_by_a_failure() -> Result<()> {
+    let (mut client, mut dice) = (Client::new()?, Dice(3));
+    for _ in 0..2_000 {
+        match dice.below(6) {
+            0..=2 => edit_at_random(&mut client, &mut dice),
+            3 => with_full_disk(|| edit_at_random(&mut client, &mut dice)),
+            4 => expect_only_the_disk_refuses(with_full_disk(|| client.sync()).map(drop)),
+            _ => drop(client.sync()?),
+        }
+        expect_truthful(&client)?;
+    }
+    Ok(())
 }
 
 fn a_failed_upload_leaves_the_old_contents() -> Result<()> {
