@@ -4,9 +4,9 @@
 //! local edit itself, and reports it.
 
 use std::collections::HashMap;
-use std::fs::{self, File};
+use std::fs;
 use std::hash::{DefaultHasher, Hasher};
-use std::io::Write;
+use std::io;
 use std::os::unix::fs::MetadataExt;
 use std::path::{Path, PathBuf};
 use std::sync::atomic::{AtomicUsize, Ordering};
@@ -47,20 +47,21 @@ impl Client {
     }
 
     pub fn save(&mut self, path: &str, contents: &str) -> Result<()> {
-        let is_new = !self.local.join(path).exists();
-        fs::write(self.local.join(path), contents)?;
+        let known = self.id_if_any(path)?;
+        self.write_whole(&self.local.join(path), contents.as_bytes())?;
         let digest = digest(contents.as_bytes());
-        if is_new {
+        if let Some(id) = known {
+            self.ids.insert(self.inode(path)?, id);
+            Ok(self.folder.write(id, &digest)?)
+        } else {
             let (id, (parent, name)) = (self.new_id(path)?, self.place(path)?);
             Ok(self.folder.create_file(id, parent, name, &digest)?)
-        } else {
-            Ok(self.folder.write(self.id(path)?, &digest)?)
         }
     }
 
     pub fn rename(&mut self, from: &str, to: &str) -> Result<()> {
         let id = self.id(from)?;
-        let replaced = if self.local.join(to).exists() { Some(self.id(to)?) } else { None };
+        let replaced = self.id_if_any(to)?;
         fs::rename(self.local.join(from), self.local.join(to))?;
         if let Some(other) = replaced.filter(|&other| other != id) {
             self.folder.delete(other)?;
@@ -71,7 +72,7 @@ impl Client {
 
     pub fn remove(&mut self, path: &str) -> Result<()> {
         let id = self.id(path)?;
-        remove_all(&self.local.join(path))?;
+        self.remove_whole(&self.local.join(path))?;
         Ok(self.folder.delete(id)?)
     }
 
@@ -89,34 +90,49 @@ impl Client {
     /// Carries out an operation on the remote, and returns what to confirm. That has the digest of
     /// the bytes that were really sent, since the file may have changed after the plan was made.
     /// If the file is gone, it does nothing and returns None, and it's time for a new plan.
-    pub fn send(&self, operation: &Operation) -> Result<Option<Operation>> {
+    pub fn send(&mut self, operation: &Operation) -> Result<Option<Operation>> {
         match operation {
             Operation::Create { id, item } => {
-                let path = self.remote_path(item.parent)?.join(&item.name);
+                let path = self.free_remote_path(item.parent, &item.name)?;
                 if item.kind == Kind::Folder {
                     fs::create_dir(path)?;
                 } else {
                     let Some(bytes) = self.read(*id)? else { return Ok(None) };
-                    File::create_new(path)?.write_all(&bytes)?;
+                    self.write_whole(&path, &bytes)?;
                     let item = Item { kind: Kind::File(digest(&bytes)), ..item.clone() };
                     return Ok(Some(Operation::Create { id: *id, item }));
                 }
             }
             Operation::Move { id, parent, name } => {
-                let to = self.remote_path(*parent)?.join(name);
-                if to.exists() {
-                    return Err(format!("{} is taken", to.display()).into());
-                }
-                fs::rename(self.remote_path(*id)?, to)?;
+                fs::rename(self.remote_path(*id)?, self.free_remote_path(*parent, name)?)?;
             }
             Operation::Upload { id, .. } => {
                 let Some(bytes) = self.read(*id)? else { return Ok(None) };
-                fs::write(self.remote_path(*id)?, &bytes)?;
+                self.write_whole(&self.remote_path(*id)?, &bytes)?;
                 return Ok(Some(Operation::Upload { id: *id, digest: digest(&bytes) }));
             }
-            Operation::Delete { id } => remove_all(&self.remote_path(*id)?)?,
+            Operation::Delete { id } => self.remove_whole(&self.remote_path(*id)?)?,
         }
         Ok(Some(operation.clone()))
+    }
+
+    /// Changes nothing if it fails, since the library can't be told of a file that's half written.
+    fn write_whole(&mut self, path: &Path, bytes: &[u8]) -> io::Result<()> {
+        let draft = self.scratch.join("draft");
+        fs::write(&draft, bytes)?;
+        fs::rename(draft, path)
+    }
+
+    /// Changes nothing if it fails. The item is gone once it's in the trash, so a failure to empty
+    /// that is left for the next call to report.
+    fn remove_whole(&mut self, path: &Path) -> io::Result<()> {
+        let trash = self.scratch.join("trash");
+        if trash.exists() {
+            remove_all(&trash)?;
+        }
+        fs::rename(path, &trash)?;
+        let _ = remove_all(&trash);
+        Ok(())
     }
 
     fn describe(&self, operation: &Operation) -> Result<String> {
@@ -139,6 +155,10 @@ impl Client {
 
     fn id(&self, path: &str) -> Result<u64> {
         Ok(*self.ids.get(&self.inode(path)?).ok_or("an item came without being reported")?)
+    }
+
+    fn id_if_any(&self, path: &str) -> Result<Option<u64>> {
+        self.local.join(path).exists().then(|| self.id(path)).transpose()
     }
 
     fn new_id(&mut self, path: &str) -> Result<u64> {
@@ -165,6 +185,14 @@ impl Client {
     fn remote_path(&self, id: u64) -> Result<PathBuf> {
         Ok(self.remote.join(self.confirmed_path(id)?))
     }
+
+    fn free_remote_path(&self, parent: u64, name: &str) -> Result<PathBuf> {
+        let path = self.remote_path(parent)?.join(name);
+        if path.exists() {
+            return Err(format!("{} is taken", path.display()).into());
+        }
+        Ok(path)
+    }
 }
 
 impl Drop for Client {
@@ -182,7 +210,7 @@ pub fn digest(bytes: &[u8]) -> String {
     format!("{:016x}", hasher.finish())
 }
 
-fn remove_all(path: &Path) -> std::io::Result<()> {
+fn remove_all(path: &Path) -> io::Result<()> {
     if path.is_dir() {
         fs::remove_dir_all(path)
     } else {
