@@ -111,3 +111,16 @@ fn contents_never_turn_up_where_they_were_not_put() -> Result<()> {
     }
     Ok(())
 }
+
+#[test]
+fn an_edit_at_an_odd_path_is_refused_before_the_disk_changes() -> Result<()> {
+    let mut client = Client::new()?;
+    client.save("notes", "one")?;
+    client.sync()?;
+    assert!(client.make_folder("docs/").is_err());
+    assert!(client.remove("../remote/notes").is_err());
+    assert!(client.save("../remote/stray", "two").is_err());
+    let expected = [("notes".into(), Some("one".into()))].into();
+    assert_eq!([&scan(&client.local)?, &scan(&client.remote)?], [&expected, &expected]);
+    Ok(())
+}
