@@ -4,6 +4,7 @@ mod common;
 mod dice;
 
 use std::fs;
+use std::path::Path;
 
 use common::{edit_at_random, expect_only_the_disk_refuses, expect_truthful, random_path, scan};
 use dice::Dice;
@@ -122,5 +123,39 @@ fn an_edit_at_an_odd_path_is_refused_before_the_disk_changes() -> Result<()> {
     assert!(client.save("../remote/stray", "two").is_err());
     let expected = [("notes".into(), Some("one".into()))].into();
     assert_eq!([&scan(&client.local)?, &scan(&client.remote)?], [&expected, &expected]);
+    Ok(())
+}
+
+/// These paths all stay within the client's two directories, so that a bug can't harm the machine.
+fn oddly_spelled_path(dice: &mut Dice, remote: &Path) -> String {
+    let path = random_path(dice);
+    match dice.below(20) {
+        0 => String::new(),
+        1 => format!("{path}/"),
+        2 => format!("{path}/."),
+        3 => format!("{path}/.."),
+        4 => format!("./{path}"),
+        5 => format!("../local/{path}"),
+        6 => format!("../remote/{path}"),
+        7 => format!("{}/{path}", remote.display()),
+        8 => path.replace('/', "//"),
+        _ => path,
+    }
+}
+
+#[test]
+fn the_library_is_never_misled_by_how_a_path_is_spelled() -> Result<()> {
+    let (mut client, mut dice) = (Client::new()?, Dice(4));
+    for _ in 0..5_000 {
+        let [path, other] = [(); 2].map(|_| oddly_spelled_path(&mut dice, &client.remote));
+        let _ = match dice.below(8) {
+            0..=1 => client.make_folder(&path),
+            2..=3 => client.save(&path, &other),
+            4..=5 => client.rename(&path, &other),
+            6 => client.remove(&path),
+            _ => Ok(drop(client.sync()?)),
+        };
+        expect_truthful(&client)?;
+    }
     Ok(())
 }
