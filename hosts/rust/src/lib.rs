@@ -41,14 +41,14 @@ impl Client {
     }
 
     pub fn make_folder(&mut self, path: &str) -> Result<()> {
-        fs::create_dir(self.local.join(path))?;
+        fs::create_dir(self.path_to_edit(path)?)?;
         let (id, (parent, name)) = (self.new_id(path)?, self.place(path)?);
         Ok(self.folder.create_folder(id, parent, name)?)
     }
 
     pub fn save(&mut self, path: &str, contents: &str) -> Result<()> {
         let known = self.id_if_any(path)?;
-        self.write_whole(&self.local.join(path), contents.as_bytes())?;
+        self.write_whole(&self.path_to_edit(path)?, contents.as_bytes())?;
         let digest = digest(contents.as_bytes());
         if let Some(id) = known {
             self.ids.insert(self.inode(path)?, id);
@@ -62,7 +62,7 @@ impl Client {
     pub fn rename(&mut self, from: &str, to: &str) -> Result<()> {
         let id = self.id(from)?;
         let replaced = self.id_if_any(to)?;
-        fs::rename(self.local.join(from), self.local.join(to))?;
+        fs::rename(self.path_to_edit(from)?, self.path_to_edit(to)?)?;
         if let Some(other) = replaced.filter(|&other| other != id) {
             self.folder.delete(other)?;
         }
@@ -72,7 +72,7 @@ impl Client {
 
     pub fn remove(&mut self, path: &str) -> Result<()> {
         let id = self.id(path)?;
-        self.remove_whole(&self.local.join(path))?;
+        self.remove_whole(&self.path_to_edit(path)?)?;
         Ok(self.folder.delete(id)?)
     }
 
@@ -147,6 +147,15 @@ impl Client {
             Operation::Upload { id, .. } => format!("upload {}", path(id)?.display()),
             Operation::Delete { id } => format!("delete {}", path(id)?.display()),
         })
+    }
+
+    /// Refuses a path that could lead out of the folder, or that the library would refuse once the
+    /// disk had already changed.
+    fn path_to_edit(&self, path: &str) -> Result<PathBuf> {
+        if path.split('/').any(|name| matches!(name, "" | "." | "..")) {
+            return Err(format!("{path:?} isn't a plain path, such as \"docs/cv.pdf\"").into());
+        }
+        Ok(self.local.join(path))
     }
 
     fn inode(&self, path: &str) -> Result<u64> {
