@@ -47,6 +47,11 @@ export fn SyncedFolder.restore(confirmed: Map<Id, Item>, current: Map<Id, Item>)
     result.confirmed_items() == confirmed and result.current_items() == current
   }
 
+  // The first argument is what `plan` takes the remote to have, and the second is its goal.
+  claim if succeeds {
+    result.confirmed.items == confirmed and result.current.items == current
+  }
+
   claim if is_tree(confirmed) and is_tree(current) { succeeds }
   claim never panics
   claim terminates
