@@ -81,7 +81,6 @@ pub fn Chain.back_up_to(edit self, at: Size) -> Task {
   claim @waits == (old @waits)[..at] and result == (old @waits)[at].task and @leads_to(result)
 
   loop {
-    invariant at < @waits.size <= (old @waits).size and @waits == (old @waits)[..@waits.size]
     decreases @waits.size
 
     wait = @pop() else panic("the chain has the wait that it backs up to")

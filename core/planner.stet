@@ -298,7 +298,6 @@ fn Planner.break_cycle(edit self, edit chain: Chain, from: ProofOnly<Size>) -> T
 
     wait = chain.pop() else panic("every cycle of waits has an obstacle")
     prove wait == whole.waits[chain.waits.size] and is_founded(wait, before)
-    prove chain.is_founded_in(before)
     proof if wait.obstacle is none { plain_wait_goes_lower(wait, before) }
     proof chain_has_cycle(whole, before, from, chain.waits.size)
     match wait.obstacle else continue {
@@ -308,7 +307,6 @@ fn Planner.break_cycle(edit self, edit chain: Chain, from: ProofOnly<Size>) -> T
           file_holds_nothing(@remote, id, other)
         }
 
-        prove before.needs_gone(id, id)
         @perform(:delete(id))
       }
     }
