@@ -1,12 +1,7 @@
 # Notes
 
 ## Open questions about the spec
-- **When are two names the same?** Names are compared byte for byte, so `a.txt` and `A.txt` can share a folder. A remote that ignores case or normalizes Unicode may see a collision even if neither tree has one: renaming `B` to `c` and then `a` to `b` can be planned with `a` first. Every new list would stop there too. The alternative is to compare names by the remote's own rule.
-- **Does the remote limit a path's length?** It's assumed not to. A temporary name, or a move ahead of a rename, can make a path longer than any in either tree, so two files that swap names right at the limit never sync. The alternative is a limit that the planner keeps to, with temporary names at the root.
-- **Can a confirmation come twice, or out of order?** It's assumed not to. If v2 and then v3 are uploaded, v2 is confirmed last, and the file goes back to v2, it's shown as synced while the remote has v3. The alternative is to number the operations, and refuse a stale number.
-- **Does the remote delete a folder that isn't empty?** It's assumed to, since one delete for a whole folder keeps the list short.
-- **Can the remote change by itself?** The spec has only local edits, so it's assumed to change only by the operations that are confirmed. There are no downloads or conflicts.
-- **Does the list have to be the shortest?** The spec says "short", so the planner doesn't search. Each temporary name breaks a real cycle, and an item gets at most one, but fewer might do. Move 1,000 files from `live` to a new folder, refill `live` from `spare`, delete `spare` and give its name to the new folder: that takes 3,002 operations, where moving `spare` aside would take 2,003. The alternative is to look for the item that's on the most cycles.
+None.
 
 ## Rules that must always hold
 1. Running the list in order leaves the remote exactly like my folder.
@@ -19,6 +14,11 @@
 8. My folder never gets stuck: there's a list for any two trees, and any state that was saved can be restored.
 
 ## Other rules
+- Unicode isn't normalized: `é` as one character and as two are different names.
+- There's no limit on a path's length. A remote that has one needs room for a temporary name, and for a move that comes ahead of a rename.
+- The client confirms each operation once, in the order that the remote did them.
+- The remote deletes a folder and all that's in it in one operation, and never changes by itself.
+- The list needn't be the shortest, and a temporary name on a real cycle is fine. One contrived shape, which README.md gives, may be slow to plan.
 - The list depends only on the two trees, and not on the order of the edits or on a restart.
 - A temporary name is `.pending-ID`, in the item's own folder. If either tree has that name there, it gets `-2`, `-3` and so on.
 - Deletes come last, unless one frees a name or an id that another operation needs.
