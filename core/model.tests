@@ -2,10 +2,19 @@
 // calls nothing of the library's.
 
 import random
+import unicode
 import ./tree { Id, Item, Kind, Operation }
 
 pub data Entry { id: Id, path: List<Text>, kind: Kind }
-pub data Model { entries: List<Entry> = [Entry { id: 0, path: [], kind: :folder }] }
+
+pub data Model {
+  ignores_case: Bool = false,
+  entries: List<Entry> = [Entry { id: 0, path: [], kind: :folder }],
+}
+
+pub fn Model.is_same_name(self, a: Str, b: Str) -> Bool {
+  if @ignores_case { unicode.equals_no_case(a, b) } else { a == b }
+}
 
 pub fn Model.entry(self, id: Id) -> Entry? { @entries.first_where(entry => entry.id == id) }
 
@@ -43,15 +52,18 @@ fn Model.free_path(self, id: Id, parent: Id, name: Text) -> List<Text>? {
   folder = try @entry(parent)
   if folder.kind != :folder or name is "" | "." | ".." { return none }
   if name.bytes.any(byte => byte is '/' | 0) { return none }
-  path = folder.path + [name]
-  if @entries.any(entry => entry.path == path and entry.id != id) { none } else { path }
+  if @holder(parent, name) is some(holder) and holder != id { none } else { folder.path + [name] }
 }
 
 fn is_under(path: [Text], top: [Text]) -> Bool { path.first_items(top.size) == top }
 
 pub fn Model.holder(self, parent: Id, name: Text) -> Id? {
-  path = (try @entry(parent)).path + [name]
-  @entries.first_where(entry => entry.path == path)?.id
+  above = (try @entry(parent)).path
+  @entries.first_where(entry => {
+    entry.path.size == above.size + 1
+      and is_under(entry.path, above)
+      and @is_same_name(entry.path[above.size], name)
+  })?.id
 }
 
 pub fn Model.is_within(self, id: Id, top: Id) -> Bool {
