@@ -6,6 +6,7 @@ must terminate
 
 import ./core/audit
 import ./core/gap
+import ./core/names { Case }
 import ./core/planner
 import ./core/tree { Id, Item, Operation, Refusal, Tree, is_tree, same_items_make_a_tree }
 
@@ -14,6 +15,9 @@ import ./core/tree { Id, Item, Operation, Refusal, Tree, is_tree, same_items_mak
 pub type SyncedFolder { confirmed: Tree, current: Tree }
   // Only a confirmation changes what's known of the remote.
   claim every method except [confirm] { identical(@confirmed, old @confirmed) }
+  // Both trees compare names as the remote does, for as long as the folder lasts.
+  claim @current.case == @confirmed.case
+  claim every method { @confirmed.case == old @confirmed.case }
 
 // Says whether a call carried out an operation if it made sense, and otherwise changed nothing.
 spec fn is_outcome(before: Tree, operation: Operation, is_accepted: Bool, after: Tree) -> Bool {
@@ -33,16 +37,44 @@ spec fn sends(operation: Operation, id: Id, digest: Str) -> Bool {
   }
 }
 
-// Returns a folder that's empty, both here and on the remote.
+// Returns a folder that's empty, both here and on a remote that tells `b` from `B`.
 export fn SyncedFolder.new() -> SyncedFolder {
   claim result.confirmed.items.is_empty() and result.current.items.is_empty()
+  claim result.confirmed.case == :sensitive
 
-  SyncedFolder { confirmed: Tree(), current: Tree() }
+  SyncedFolder.new_with(:sensitive)
 }
 
-// Picks up from what `confirmed_items` and `current_items` returned, or from a scan of each side.
+// Returns an empty folder, for a remote that treats case in this way.
+export fn SyncedFolder.new_with(case: Case) -> SyncedFolder {
+  claim result.confirmed.items.is_empty() and result.current.items.is_empty()
+  claim result.confirmed.case == case
+
+  SyncedFolder { confirmed: Tree(case), current: Tree(case) }
+}
+
+// Picks up from what `confirmed_items` and `current_items` returned, or from a scan of each side,
+// for a remote that tells `b` from `B`.
 export fn SyncedFolder.restore(confirmed: Map<Id, Item>, current: Map<Id, Item>) -> SyncedFolder
     fails Refusal {
+  claim if succeeds {
+    result.confirmed.items == confirmed
+      and result.current.items == current
+      and result.confirmed.case == :sensitive
+  }
+
+  claim if is_tree(confirmed, :sensitive) and is_tree(current, :sensitive) { succeeds }
+
+  SyncedFolder.restore_with(confirmed, current, :sensitive)
+}
+
+// Does as `restore` does, for a remote that treats case in this way. The saved items don't record
+// that choice, so make it again each time.
+export fn SyncedFolder.restore_with(
+  confirmed: Map<Id, Item>,
+  current: Map<Id, Item>,
+  case: Case,
+) -> SyncedFolder fails Refusal {
   claim if succeeds {
     result.confirmed_items() == confirmed and result.current_items() == current
   }
@@ -52,11 +84,12 @@ export fn SyncedFolder.restore(confirmed: Map<Id, Item>, current: Map<Id, Item>)
     result.confirmed.items == confirmed and result.current.items == current
   }
 
-  claim if is_tree(confirmed) and is_tree(current) { succeeds }
+  claim if succeeds { result.confirmed.case == case }
+  claim if is_tree(confirmed, case) and is_tree(current, case) { succeeds }
   claim never panics
   claim terminates
 
-  SyncedFolder { confirmed: Tree.of(confirmed), current: Tree.of(current) }
+  SyncedFolder { confirmed: Tree.of(confirmed, case), current: Tree.of(current, case) }
 }
 
 // A client can always restart: whatever state it saves is accepted, and comes back the same.
@@ -68,9 +101,10 @@ pub proof fn saved_state_is_restored(
   // The items may be read back in another order.
   require confirmed == saved.confirmed_items() and current == saved.current_items()
 
-  spec restored = SyncedFolder.restore(confirmed, current)
+  spec restored = SyncedFolder.restore_with(confirmed, current, saved.confirmed.case)
   claim restored.confirmed.items == saved.confirmed.items
   claim restored.current.items == saved.current.items
+  claim SyncedFolder.restore(confirmed, current) returns _
 
   same_items_make_a_tree(saved.confirmed, confirmed)
   same_items_make_a_tree(saved.current, current)

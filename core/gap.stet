@@ -61,7 +61,7 @@ pub spec fn Gap.calls_for(self, operation: Operation) -> Bool {
 pub spec fn Gap.may_step_aside(self, id: Id, parent: Id, name: [u8]) -> Bool {
   @remote.items.get(id) is some(there)
     and there.parent == parent
-    and (every other, _ in @goal.items { not is_at(@goal, other, parent, name) })
+    and (every other, _ in @goal.items { not @goal.has_name(other, parent, name) })
     and any other, _ in @goal.items {
       @is_in_way(id, other) and @are_on_cycle(:place(other), @task_that_clears(id))
     }
@@ -133,7 +133,7 @@ pub spec fn Gap.task_that_clears(self, id: Id) -> Task {
 pub spec fn Gap.is_in_way(self, holder: Id, id: Id) -> Bool {
   holder != id
     and @goal.items.get(id) is some(here)
-    and is_at(@remote, holder, here.parent, here.name)
+    and @remote.has_name(holder, here.parent, here.name)
 }
 
 // Says whether an item belongs in a folder that has yet to be made.
@@ -200,6 +200,7 @@ pub spec fn Gap.has_whole_goal(self) -> Bool {
   every id, _ in @goal.items { @has_placed(id) and @has_sent(id) }
 }
 
+// Says whether an item is in this folder, with its name spelled exactly this way.
 pub spec fn is_at(tree: Tree, id: Id, parent: Id, name: [u8]) -> Bool {
   tree.items.get(id) is some(item) and item.parent == parent and item.name == name
 }

@@ -12,7 +12,7 @@ import ./chain {
   is_founded, is_lower, plain_wait_goes_lower,
 }
 import ./gap {
-  Gap, Task, is_all_needed, is_at, is_lean, list_grows, list_starts, only_doomed_remain,
+  Gap, Task, is_all_needed, is_lean, list_grows, list_starts, only_doomed_remain,
   operation_lessens_width, operation_narrows,
 }
 import ./tree {
@@ -464,7 +464,7 @@ fn Planner.step_aside(edit self, id: Id) {
 fn temporary_name(id: Id, parent: Id, remote: Tree, goal: Tree) -> Text {
   claim is_one_step(result)
   claim every other: Id {
-    not is_at(remote, other, parent, result) and not is_at(goal, other, parent, result)
+    not remote.has_name(other, parent, result) and not goal.has_name(other, parent, result)
   }
 
   var name = ".pending-{id}", attempt = 1

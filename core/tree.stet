@@ -4,6 +4,7 @@
 must only panic explicitly
 
 import ./counting { subset_is_smaller }
+import ./names { Case }
 
 // The identity of a file or a folder, which stays the same when it's moved or edited. Don't give a
 // deleted item's id to an unrelated one, as a disk does with inode numbers, or that's taken for a
@@ -57,6 +58,7 @@ Refusal is Shown {
 }
 
 pub type Tree {
+  pub readonly case: Case,
   // Everything but the root.
   pub readonly items: Map<Id, Item>,
   // What's in each folder, by name. The root and empty folders have an entry too.
@@ -66,7 +68,9 @@ pub type Tree {
   // No two items in a folder have the same name.
   claim every id, item in @items {
     every other_id, other in @items {
-      if item.parent == other.parent and item.name == other.name { id == other_id }
+      if item.parent == other.parent and @case.is_same_name(item.name, other.name) {
+        id == other_id
+      }
     }
   }
   // Every item is in a folder, under a name that's safe in a path.
@@ -85,6 +89,7 @@ pub type Tree {
       @items.get(id) is some(item) and item.parent == parent and item.name == name
     }
   }
+  claim every method { @case == old @case }
 
 pub spec fn is_folder(items: Map<Id, Item>, id: Id) -> Bool {
   id == root or (items.get(id) is some(item) and item.kind is :folder)
@@ -98,14 +103,16 @@ pub spec fn is_one_step(name: [u8]) -> Bool {
 }
 
 // Says whether some items make a real tree.
-pub spec fn is_tree(items: Map<Id, Item>) -> Bool {
+pub spec fn is_tree(items: Map<Id, Item>, case: Case) -> Bool {
   every id, item in items {
     id != root
       and is_one_step(item.name)
       and is_folder(items, item.parent)
       and reaches_root(items, id, items.size)
       and every other_id, other in items {
-        if item.parent == other.parent and item.name == other.name { id == other_id }
+        if item.parent == other.parent and case.is_same_name(item.name, other.name) {
+          id == other_id
+        }
       }
   }
 }
@@ -161,7 +168,7 @@ proof fn item_reaches_root(tree: Tree, items: Map<Id, Item>, id: Id, steps: Int)
 
 pub proof fn same_items_make_a_tree(tree: Tree, items: Map<Id, Item>) {
   require items == tree.items
-  claim is_tree(items)
+  claim is_tree(items, tree.case) and is_tree(items, :sensitive)
 
   prove every id, _ in items { reaches_root(items, id, items.size) } by {
     item_reaches_root(tree, items, id, items.size)
@@ -200,7 +207,7 @@ pub proof fn file_holds_nothing(tree: Tree, file: Id, id: Id) {
 // Says whether item `id` could have this name in this folder.
 pub spec fn Tree.has_room(self, id: Id, parent: Id, name: Str) -> Bool {
   is_one_step(name) and is_folder(@items, parent) and every other_id, other in @items {
-    if other.parent == parent and other.name == name { other_id == id }
+    if other.parent == parent and @case.is_same_name(other.name, name) { other_id == id }
   }
 }
 
@@ -237,12 +244,12 @@ pub spec fn Tree.item_after(self, operation: Operation, id: Id) -> Item? {
 
 // Says whether this tree is exactly what an operation makes of an earlier one.
 pub spec fn Tree.follows(self, before: Tree, operation: Operation) -> Bool {
-  every id: Id { @items.get(id) == before.item_after(operation, id) }
+  @case == before.case and every id: Id { @items.get(id) == before.item_after(operation, id) }
 }
 
-// What an operation does depends only on the items, and not on how the tree came to have them.
+// What an operation does depends on the items, and not on how the tree came to have them.
 pub proof fn same_items_act_alike(a: Tree, b: Tree, operation: Operation) {
-  require a.items == b.items
+  require a.items == b.items and a.case == b.case
   claim a.allows(operation) == b.allows(operation)
   claim every id: Id { a.item_after(operation, id) == b.item_after(operation, id) }
 
@@ -259,22 +266,22 @@ proof fn same_items_nest_alike(a: Tree, b: Tree, id: Id, top: Id) {
   if a.items.get(id) is some(item) { same_items_nest_alike(a, b, item.parent, top) }
 }
 
-pub fn Tree.new() -> Tree {
-  claim result.items.is_empty()
+pub fn Tree.new(case: Case = :sensitive) -> Tree {
+  claim result.items.is_empty() and result.case == case
 
   var listings = Map<Id, Map<Text, Id>>()
   listings[root] = Map()
-  Tree { items: Map(), listings }
+  Tree { case, items: Map(), listings }
 }
 
 // Builds the tree that has exactly these items, or else says why no tree does.
-pub fn Tree.of(items: Map<Id, Item>) -> Tree fails Refusal {
-  claim if succeeds { result.items == items }
-  claim if is_tree(items) { succeeds }
+pub fn Tree.of(items: Map<Id, Item>, case: Case = :sensitive) -> Tree fails Refusal {
+  claim if succeeds { result.items == items and result.case == case }
+  claim if is_tree(items, case) { succeeds }
   claim never panics
   claim terminates
 
-  var tree = Tree()
+  var tree = Tree(case)
   for id, _ in items {
     // The tree has only items that were given, and all of those that have had their turn.
     invariant every made, item in tree.items { items.get(made) == item }
@@ -293,7 +300,7 @@ pub fn Tree.of(items: Map<Id, Item>) -> Tree fails Refusal {
           and items[each].parent == if i + 1 < missing.size { missing[i + 1] } else { at }
       }
 
-      invariant if is_tree(items) { reaches_root(items, at, items.size - missing.size) }
+      invariant if is_tree(items, case) { reaches_root(items, at, items.size - missing.size) }
       decreases items.size - missing.size
 
       if missing.size == items.size { fail :inside_itself(at) }
@@ -315,12 +322,17 @@ pub fn Tree.of(items: Map<Id, Item>) -> Tree fails Refusal {
   tree
 }
 
+// Says whether an item has this name in this folder, under any spelling that's the same name.
+pub spec fn Tree.has_name(self, id: Id, parent: Id, name: [u8]) -> Bool {
+  @items.get(id) is some(item) and item.parent == parent and @case.is_same_name(item.name, name)
+}
+
 // Returns the item that has this name in this folder.
 pub fn Tree.find(self, parent: Id, name: Str) -> Id? {
   claim if result is some(id) {
-    @items.get(id) is some(item) and item.parent == parent and item.name == name
+    @has_name(id, parent, name)
   } else {
-    every _, item in @items { item.parent != parent or item.name != name }
+    every id, _ in @items { not @has_name(id, parent, name) }
   }
 
   (try @listings.get(parent)).get(name)

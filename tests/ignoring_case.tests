@@ -6,7 +6,7 @@ import /pending { SyncedFolder }
 
 // Both sides start with these items.
 fn synced_with(items: [(Id, Item)]) -> SyncedFolder {
-  SyncedFolder.restore(Map.of_pairs(items), Map.of_pairs(items))
+  SyncedFolder.restore_with(Map.of_pairs(items), Map.of_pairs(items), :ignored)
 }
 
 // Returns the list, after running it on a remote that ignores case.
