@@ -3,17 +3,18 @@
 
 import random
 import unicode
+import ./names { Case }
 import ./tree { Id, Item, Kind, Operation }
 
 pub data Entry { id: Id, path: List<Text>, kind: Kind }
 
 pub data Model {
-  ignores_case: Bool = false,
+  case: Case = :sensitive,
   entries: List<Entry> = [Entry { id: 0, path: [], kind: :folder }],
 }
 
 pub fn Model.is_same_name(self, a: Str, b: Str) -> Bool {
-  if @ignores_case { unicode.equals_no_case(a, b) } else { a == b }
+  if @case == :ignored { unicode.equals_no_case(a, b) } else { a == b }
 }
 
 pub fn Model.entry(self, id: Id) -> Entry? { @entries.first_where(entry => entry.id == id) }
@@ -88,11 +89,23 @@ pub fn file(parent: Id, name: Str, digest: Str = "v1") -> Item {
   Item { parent, name, kind: :file(digest) }
 }
 
+// A kind of remote, and the names that a test draws from.
+pub data World { case: Case, names: List<Text> }
+
+// Three names, in two spellings each. The Kelvin sign folds to a k, which has fewer bytes.
+pub const spellings: List<Text> = ["a", "A", "é", "É", "k", "\u{212a}"]
+
+pub const worlds: List<World> = [
+  World { case: :sensitive, names: ["a", "b", "c"] },
+  World { case: :sensitive, names: spellings },
+  World { case: :ignored, names: spellings },
+]
+
 // Draws an operation, which may not fit. There are few ids and names, so that they often meet.
-pub fn random_operation(edit rng: random.Rng, id_count: Int) -> Operation {
+pub fn random_operation(edit rng: random.Rng, id_count: Int, names: [Text]) -> Operation {
   id = u64(rng.below(id_count + 1))
   parent = if rng.below(3) == 0 { 0 } else { u64(rng.below(id_count + 1)) }
-  name = ["a", "b", "c"][rng.below(3)]
+  name = names[rng.below(names.size)]
   digest = "v{rng.below(3)}"
   match rng.below(16) {
     0..=3 => :create(id, folder(parent, name))

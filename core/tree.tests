@@ -1,5 +1,5 @@
 import random
-import ./model { Model, file, folder, random_operation }
+import ./model { Model, file, folder, random_operation, worlds }
 
 // Has docs/, docs/old/, docs/old/cv and notes.
 fn sample() -> Tree {
@@ -47,9 +47,10 @@ test "an odd name is still a name" {
 }
 
 test "a tree accepts, refuses and changes as the model does" (seed: u64) {
-  var rng = random.new(seed), tree = Tree(), model = Model {}
+  world = each(worlds)
+  var rng = random.new(seed), tree = Tree(world.case), model = Model { case: world.case }
   for _ in 0..100 {
-    operation = random_operation(edit rng, 7)
+    operation = random_operation(edit rng, 7, world.names)
     is_accepted = {
       tree.apply(operation)
       true
@@ -64,12 +65,13 @@ test "a tree accepts, refuses and changes as the model does" (seed: u64) {
 }
 
 test "a tree is rebuilt from its items in any order" (seed: u64) {
-  var rng = random.new(seed), model = Model {}
-  for _ in 0..60 { _ = model.apply(random_operation(edit rng, 7)) }
+  world = each(worlds)
+  var rng = random.new(seed), model = Model { case: world.case }
+  for _ in 0..60 { _ = model.apply(random_operation(edit rng, 7, world.names)) }
 
   var pairs = model.items().into_list()
   rng.shuffle(edit pairs)
-  tree = Tree.of(Map.of_pairs(pairs))
+  tree = Tree.of(Map.of_pairs(pairs), world.case)
   expect tree.items == model.items()
   for entry in model.entries { expect tree.path(entry.id) == entry.path.join("/") }
 }

@@ -11,7 +11,7 @@ fn synced_with(items: [(Id, Item)]) -> SyncedFolder {
 
 // Returns the list, after running it on a remote that ignores case.
 fn tried_plan(synced: SyncedFolder) -> List<Operation> {
-  var remote = Model { ignores_case: true }
+  var remote = Model { case: :ignored }
   for id, item in synced.confirmed_items() { expect remote.apply(:create(id, item)) }
 
   plan = synced.plan()

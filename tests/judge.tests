@@ -36,7 +36,11 @@ pub fn expect_right(remote: Model, plan: [Operation], goal: Map<Id, Item>) {
   }
 
   for id in stepped_aside {
-    expect goal.any((_, item) => item.parent == start[id].parent and item.name == start[id].name)
+    expect goal.any(
+      (other, item) => other != id
+        and item.parent == start[id].parent
+        and remote.is_same_name(item.name, start[id].name)
+    )
   }
 }
 
@@ -48,7 +52,6 @@ fn is_delete_due(id: Id, remote: Model, later: [Operation]) -> Bool {
 
 // Says whether an item can't leave its name until some operation has run that needs that name.
 fn is_on_cycle(id: Id, remote: Model, later: [Operation]) -> Bool {
-  holder = remote.items()[id]
   var awaited = later.filter(operation => takes_away(operation, id)), next = 0
   while next < awaited.size {
     for other in later {
@@ -58,7 +61,10 @@ fn is_on_cycle(id: Id, remote: Model, later: [Operation]) -> Bool {
     next += 1
   }
 
-  awaited.any(operation => destination(operation) == (holder.parent, holder.name))
+  awaited.any(operation => {
+    (parent, name) = destination(operation) else return false
+    remote.holder(parent, name) == id and not takes_away(operation, id)
+  })
 }
 
 // Says whether an operation is held up, as the remote is now, by something that another one
@@ -146,4 +152,11 @@ test "a swap is a cycle, and a chain of renames isn't" {
   expect not is_on_cycle(1, remote, [:move(1, 0, "c"), :move(2, 0, "a")])
   expect not is_on_cycle(1, remote, [:move(1, 0, "b"), :move(2, 0, "c")])
   expect not is_on_cycle(1, remote, [:delete(1), :move(2, 0, "a")])
+}
+
+test "a swap of names in another case is a cycle, and a change of case alone isn't" {
+  var remote = Model { case: :ignored }
+  expect remote.apply(:create(1, file(0, "a"))) and remote.apply(:create(2, file(0, "b")))
+  expect is_on_cycle(1, remote, [:move(1, 0, "B"), :move(2, 0, "A")])
+  expect not is_on_cycle(1, remote, [:move(1, 0, "A")])
 }

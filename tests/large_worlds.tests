@@ -2,14 +2,15 @@
 // common than the two trees of a session, so their waits are long and tangled.
 
 import random
-import /core/model { Model }
+import /core/model { Model, spellings }
+import /core/names { Case }
 import /core/tree { Id, Item, Kind }
 import /pending { SyncedFolder }
 import ./judge { expect_right }
 
 // Draws a tree of most of the items 1 to `count`. A few are files, so an id may change its type.
-fn random_tree(edit rng: random.Rng, count: Int, names: [Text]) -> Model {
-  var ids = List.filled_by(count, at => Id(at + 1)), tree = Model {}
+fn random_tree(edit rng: random.Rng, count: Int, names: [Text], case: Case = :sensitive) -> Model {
+  var ids = List.filled_by(count, at => Id(at + 1)), tree = Model { case }
   rng.shuffle(edit ids)
   for id in ids {
     if rng.below(10) == 0 { continue }
@@ -34,6 +35,21 @@ test "two drawn trees of up to twenty items" (seed: u64) {
     remote = random_tree(edit rng, count, names)
     goal = random_tree(edit rng, count, names).items()
     expect_right(remote, SyncedFolder.restore(remote.items(), goal).plan(), goal)
+  }
+}
+
+test "two drawn trees whose names have several spellings" (seed: u64) {
+  set_time_limit(120s)
+  case = each(Case.all)
+  var rng = random.new(seed)
+  for _ in 0..100 {
+    count = 5 + rng.below(16)
+
+    // The extra name is an item's temporary one, in capitals.
+    names = spellings[..4 + 2 * rng.below(2)] + [".PENDING-{1 + rng.below(count)}"]
+    remote = random_tree(edit rng, count, names, case)
+    goal = random_tree(edit rng, count, names, case).items()
+    expect_right(remote, SyncedFolder.restore_with(remote.items(), goal, case).plan(), goal)
   }
 }
 

@@ -1,15 +1,15 @@
 // Long random sessions, in which edits go on while operations are under way.
 
 import random
-import /core/model { Model, random_operation }
+import /core/model { Model, World, random_operation, worlds }
 import /core/tree { Operation }
 import /pending { SyncedFolder }
 import ./judge { expect_right }
 
 type Session {
-  synced: SyncedFolder = SyncedFolder(),
-  disk: Model = Model {},
-  remote: Model = Model {},
+  synced: SyncedFolder,
+  disk: Model,
+  remote: Model,
   // What's left of the last list, which may be out of date.
   unsent: List<Operation> = [],
   // What the remote has done, and the library hasn't yet been told of.
@@ -59,7 +59,8 @@ fn Session.plan_again(edit self) {
 
 fn Session.restart(edit self) {
   before = @synced.plan()
-  @synced = SyncedFolder.restore(@synced.confirmed_items(), @synced.current_items())
+  @synced =
+    SyncedFolder.restore_with(@synced.confirmed_items(), @synced.current_items(), @remote.case)
   expect @synced.plan() == before
 }
 
@@ -74,12 +75,17 @@ fn Session.expect_truthful(self) {
   }
 }
 
-fn random_session(seed: u64) -> Session {
-  var rng = random.new(seed), session = Session {}
+fn random_session(seed: u64, world: World) -> Session {
+  empty = Model { case: world.case }
+  var session = Session { synced: SyncedFolder.new_with(world.case), disk: empty, remote: empty }
+  var rng = random.new(seed)
   id_count = 3 + rng.below(14)
   most_edits = 1 + rng.below(60)
   for _ in 0..40 {
-    for _ in 0..rng.below(most_edits) { session.edit_disk(random_operation(edit rng, id_count)) }
+    for _ in 0..rng.below(most_edits) {
+      session.edit_disk(random_operation(edit rng, id_count, world.names))
+    }
+
     if rng.below(2) == 0 { session.plan_again() }
     for _ in 0..rng.below(10) { session.send_one() }
     for _ in 0..rng.below(10) { session.confirm_one() }
@@ -92,7 +98,7 @@ fn random_session(seed: u64) -> Session {
 
 test "the remote catches up, however edits and confirmations are mixed" (seed: u64) {
   set_time_limit(120s)
-  var session = random_session(seed)
+  var session = random_session(seed, each(worlds))
   session.plan_again()
   while not session.unsent.is_empty() { session.send_one() }
   session.plan_again()
@@ -101,7 +107,7 @@ test "the remote catches up, however edits and confirmations are mixed" (seed: u
 
 test "asking for a new list after every operation gets there too" (seed: u64) {
   set_time_limit(120s)
-  var session = random_session(seed)
+  var session = random_session(seed, each(worlds))
   session.plan_again()
 
   // At worst each item steps aside, moves and is uploaded, or is deleted and made again.

@@ -1,17 +1,23 @@
 // Plans the way between every two trees of a few items, and runs each list on the model.
 
 import /core/model { Model }
+import /core/names { Case }
 import /core/tree { Id, Item, Kind, Operation }
 import /pending { SyncedFolder }
 import ./judge { expect_right, is_temporary }
 
-// Every tree of the names "a" and "b" that has at most the items 1 to `count`, of these kinds.
-fn all_trees(count: Int, kinds: [Kind]) -> List<Model> {
-  var trees: List<Model> = [Model {}], seen = Set<Text>(), next = 0
+// Every tree of these names that has at most the items 1 to `count`, of these kinds.
+fn all_trees(
+  count: Int,
+  kinds: [Kind],
+  names: List<Text> = ["a", "b"],
+  case: Case = :sensitive,
+) -> List<Model> {
+  var trees: List<Model> = [Model { case }], seen = Set<Text>(), next = 0
   while next < trees.size {
     for id in 1..=count {
       for entry in copy trees[next].entries {
-        for name in ["a", "b"] {
+        for name in names {
           for kind in kinds {
             var grown = copy trees[next]
             if not grown.apply(:create(u64(id), Item { parent: entry.id, name, kind })) { continue }
@@ -59,7 +65,7 @@ fn try_every_pair(starts: [Model], ends: [Model]) -> Int {
   for remote in starts {
     start = remote.items()
     for goal in goals {
-      plan = SyncedFolder.restore(start, goal).plan()
+      plan = SyncedFolder.restore_with(start, goal, remote.case).plan()
       expect_right(remote, plan, goal)
 
       for skipped, operation in plan {
@@ -80,6 +86,14 @@ test "every two trees of up to three files and folders" {
   trees = all_trees(3, [:folder, :file("v1")])
   expect trees.size == 325
   expect try_every_pair(trees, trees) == 48
+}
+
+test "every two such trees on a remote that ignores case, when a name has changed its case" {
+  set_time_limit(120s)
+  starts = all_trees(3, [:folder, :file("v1")], ["a", "b"], :ignored)
+  ends = all_trees(3, [:folder, :file("v1")], ["A", each("b", "B")], :ignored)
+  expect starts.size == 325 and ends.size == 325
+  expect try_every_pair(starts, ends) == 48
 }
 
 test "every two trees of up to four folders" {
