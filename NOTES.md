@@ -4,14 +4,14 @@
 None.
 
 ## Rules that must always hold
-1. Running the list in order leaves the remote exactly like my folder.
-2. No operation ever lands on a name that's taken, in a folder that isn't there, or puts a folder inside itself.
-3. A file that I only moved or renamed is never uploaded again, even if I deleted the folder that it came from.
+1. Running the list in order leaves the remote exactly like my folder, down to the case of each name.
+2. No operation ever lands on a name that's taken, in a folder that isn't there, or puts a folder inside itself. On a remote that ignores case, a name is taken however it's spelled.
+3. A file that I only moved or renamed is never uploaded again, even if I deleted the folder that it came from, or only changed the case of its name.
 4. Confirming an older upload never marks my newer contents as synced.
 5. A confirmation never undoes an edit of mine, and an edit never changes what's known of the remote.
 6. Work that cancels out costs nothing: the list has only what's still needed, and a temporary name only to break a cycle.
 7. An edit or a confirmation that's refused changes nothing.
-8. My folder never gets stuck: there's a list for any two trees, and any state that was saved can be restored.
+8. My folder never gets stuck: there's a list for any two trees, and any state that was saved can be restored with the same choice about case.
 
 ## Other rules
 - Unicode isn't normalized: `é` as one character and as two are different names.
@@ -20,7 +20,8 @@ None.
 - The remote deletes a folder and all that's in it in one operation, and never changes by itself.
 - The list needn't be the shortest, and a temporary name on a real cycle is fine. One contrived shape, which README.md gives, may be slow to plan.
 - The list depends only on the two trees, and not on the order of the edits or on a restart.
-- A temporary name is `.pending-ID`, in the item's own folder. If either tree has that name there, it gets `-2`, `-3` and so on.
+- A temporary name is `.pending-ID`, in the item's own folder. If either tree has that name there (in any spelling, where case is ignored), it gets `-2`, `-3` and so on.
+- A refusal for a name that's taken gives the name as it was asked for, and the id of the item that holds it in whatever spelling.
 - Deletes come last, unless one frees a name or an id that another operation needs.
 - A file whose digest is back to the confirmed one isn't uploaded.
 - An id that comes back after a delete, as the same type, is the same item: it's moved and uploaded as needed, and not made again. That suits an item that's put back from the trash.

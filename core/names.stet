@@ -18,3 +18,11 @@ pub spec fn Case.key_of(self, name: [u8]) -> [u8] {
 }
 
 pub spec fn Case.is_same_name(self, a: [u8], b: [u8]) -> Bool { @key_of(a) == @key_of(b) }
+
+// Lends a name's key to `use`, so that a name which is its own key isn't copied.
+pub inline fn Case.with_key<T: Owned>(self, name: Str, use: fn(Str) -> T) -> T {
+  match self {
+    :sensitive => use(name)
+    :ignored => use(unicode.fold_simple(name))
+  }
+}

@@ -186,7 +186,8 @@ fn Planner.is_placed(self, id: Id) -> Bool {
   claim result == @gap().has_placed(id)
 
   here = @goal.items[id]
-  @remote.find(here.parent, here.name) == id and @is_kept(id)
+  there = @remote.items.get(id) else return false
+  there.parent == here.parent and there.name == here.name and is_same_type(there, here)
 }
 
 // Runs a task, after all that it waits for.
@@ -372,6 +373,9 @@ fn Planner.wait_to_place(self, id: Id) -> Wait? {
 
   proof if not is_folder(@remote.items, id) { file_holds_nothing(@remote, id, here.parent) }
   holder = try @remote.find(here.parent, here.name)
+
+  // An item that only changes the case of its name isn't in its own way.
+  if holder == id { return none }
   needs = if @is_doomed(holder) { Task.remove(holder) } else { Task.place(holder) }
   Wait { task, needs, obstacle: :name_holder(holder) }
 }

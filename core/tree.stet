@@ -61,7 +61,7 @@ pub type Tree {
   pub readonly case: Case,
   // Everything but the root.
   pub readonly items: Map<Id, Item>,
-  // What's in each folder, by name. The root and empty folders have an entry too.
+  // What's in each folder, by the key of its name. The root and empty folders have an entry too.
   listings: Map<Id, Map<Text, Id>>,
   ranks: ProofOnly<Ranks> = proof_only(Ranks.flat),
 }
@@ -82,11 +82,11 @@ pub type Tree {
   // The listings agree with the items.
   claim every id: Id { @listings.has(id) == is_folder(@items, id) }
   claim every id, item in @items {
-    @listings.get(item.parent) is some(listing) and listing.get(item.name) == id
+    @listings.get(item.parent) is some(listing) and listing.get(@case.key_of(item.name)) == id
   }
   claim every parent, listing in @listings {
-    every name, id in listing {
-      @items.get(id) is some(item) and item.parent == parent and item.name == name
+    every key, id in listing {
+      @items.get(id) is some(item) and item.parent == parent and @case.key_of(item.name) == key
     }
   }
   claim every method { @case == old @case }
@@ -335,7 +335,8 @@ pub fn Tree.find(self, parent: Id, name: Str) -> Id? {
     every id, _ in @items { not @has_name(id, parent, name) }
   }
 
-  (try @listings.get(parent)).get(name)
+  listing = try @listings.get(parent)
+  @case.with_key(name, key => listing.get(key))
 }
 
 pub fn Tree.has_folder(self, id: Id) -> Bool {
@@ -419,7 +420,7 @@ fn Tree.create(edit self, id: Id, item: Item) fails Refusal {
   @check_place(id, item.parent, item.name)
 
   @items[id] = item
-  @listings[item.parent][item.name] = id
+  @case.with_key(item.name, key => { @listings[item.parent][key] = id })
   if item.kind is :folder { @listings[id] = Map() }
   @ranks = proof_only(:raised(@ranks, SpecSet<Id>().with_key(id), rank(@ranks, item.parent) + 1))
 }
@@ -435,8 +436,8 @@ fn Tree.move(edit self, id: Id, parent: Id, name: Str) fails Refusal {
 
   spec moved = SpecSet.of(@items.keys()).filter(other => @lies_within(other, id))
   @ranks = proof_only(:raised(@ranks, moved, rank(@ranks, parent) + 1))
-  @listings[item.parent].swap_remove(item.name)
-  @listings[parent][name] = id
+  @case.with_key(item.name, key => { _ = @listings[item.parent].swap_remove(key) })
+  @case.with_key(name, key => { @listings[parent][key] = id })
   @items[id] = Item { parent, name, kind: item.kind }
 }
 
@@ -521,7 +522,7 @@ fn Tree.remove_leaf(edit self, id: Id) {
   claim @items.size < old @items.size
 
   item = @items[id]
-  @listings[item.parent].swap_remove(item.name)
+  @case.with_key(item.name, key => { _ = @listings[item.parent].swap_remove(key) })
   @listings.swap_remove(id)
   @items.swap_remove(id)
 }
