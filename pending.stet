@@ -104,7 +104,11 @@ pub proof fn saved_state_is_restored(
   spec restored = SyncedFolder.restore_with(confirmed, current, saved.confirmed.case)
   claim restored.confirmed.items == saved.confirmed.items
   claim restored.current.items == saved.current.items
-  claim SyncedFolder.restore(confirmed, current) returns _
+
+  // So does a client that says nothing of case.
+  spec plain = SyncedFolder.restore(confirmed, current)
+  claim plain.confirmed.items == saved.confirmed.items
+    and plain.current.items == saved.current.items
 
   same_items_make_a_tree(saved.confirmed, confirmed)
   same_items_make_a_tree(saved.current, current)

@@ -35,7 +35,7 @@ pub fn leads_to(confirmed: Tree, operations: [Operation], current: Tree) -> Bool
     // Any other run has the same items, so a good list is never turned down.
     invariant every other: Run {
       if other.carries_out(operations) and identical(other.trees[0], confirmed) {
-        other.trees[at].items == remote.items
+        other.trees[at].items == remote.items and other.trees[at].case == remote.case
       }
     }
 

@@ -34,6 +34,7 @@ spec fn Gap.has_not_slipped(self, before: Gap, id: Id) -> Bool {
 // Says whether this gap is what an operation that was called for has made of an earlier one.
 pub spec fn Gap.follows(self, before: Gap, operation: Operation) -> Bool {
   identical(@goal, before.goal)
+    and before.remote.case == @goal.case
     and before.calls_for(operation)
     and before.remote.allows(operation)
     and @remote.follows(before.remote, operation)
@@ -154,7 +155,7 @@ pub spec fn Gap.is_redone_by(self, operation: Operation) -> Bool {
 
 // A lean list is a right one, and leaves alone all that was right when it began.
 pub proof fn lean_list_is_right(confirmed: Tree, operations: [Operation], current: Tree) {
-  require is_lean(confirmed, operations, current)
+  require is_lean(confirmed, operations, current), confirmed.case == current.case
 
   spec first = Gap { remote: confirmed, goal: current }
   claim turns_into(confirmed, operations, current)
@@ -178,9 +179,11 @@ proof fn run_redoes_nothing(
   count: Int,
 ) {
   require is_needed_run(run, start, operations, end, goal), 0 <= count <= operations.size
+  require start.case == goal.case
 
   spec first = Gap { remote: start, goal }
   claim Gap { remote: run.trees[count], goal }.is_narrowed_from(first)
+  claim run.trees[count].case == goal.case
   claim every at in 0..count { not first.is_redone_by(operations[at]) }
 
   decreases count

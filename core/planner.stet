@@ -15,6 +15,7 @@ import ./gap {
   Gap, Task, is_all_needed, is_lean, list_grows, list_starts, only_doomed_remain,
   operation_lessens_width, operation_narrows,
 }
+import ./names { is_lower_ascii, lower_ascii_is_its_own_key }
 import ./tree {
   Id, Item, Operation, Tree, file_holds_nothing, is_folder, is_one_step, parent_holds_too,
   parent_is_outside,
@@ -29,6 +30,7 @@ type Planner {
   // For each folder that's to be deleted, the items that may still have to be moved out first.
   to_rescue: Map<Id, List<Id>> = Map(),
 }
+  claim @remote.case == @goal.case
   claim is_all_needed(@start, @operations, @remote, @goal)
   claim every top, ids in @to_rescue {
     every id in ids { @gap().has_placed(id) or @gap().is_stranded(id, top) }
@@ -56,6 +58,7 @@ spec fn Planner.knows_all_stranded(self) -> Bool {
 // Deletes come last unless they free a name or an id. So if the run is cut short, the remote has
 // seldom lost an old file without having gained the new one.
 pub fn propose(confirmed: Tree, current: Tree) -> List<Operation> {
+  proved require confirmed.case == current.case
   claim is_lean(confirmed, result, current)
   claim never panics
   claim terminates
@@ -474,10 +477,11 @@ fn temporary_name(id: Id, parent: Id, remote: Tree, goal: Tree) -> Text {
   var name = ".pending-{id}", attempt = 1
   while remote.find(parent, name) is not none or goal.find(parent, name) is not none {
     invariant attempt >= 1 and name == name_to_try(id, attempt)
-    invariant every earlier in 1..attempt { all_names(remote, goal).has(name_to_try(id, earlier)) }
+    invariant every earlier in 1..attempt { all_keys(remote, goal).has(name_to_try(id, earlier)) }
     decreases remote.items.size + goal.items.size + 1 - attempt
 
-    proof names_run_out(id, attempt, all_names(remote, goal))
+    proof lower_ascii_is_its_own_key(name)
+    proof names_run_out(id, attempt, all_keys(remote, goal))
     attempt += 1
     name = ".pending-{id}-{attempt}"
   }

@@ -3,16 +3,20 @@
 part of planner
 
 spec fn name_to_try(id: Id, attempt: Int) -> [u8] {
+  claim is_lower_ascii(result)
+
   ".pending-" + signed_decimal(id) + if attempt == 1 { "" } else { "-" + signed_decimal(attempt) }
 }
 
-spec fn all_names(remote: Tree, goal: Tree) -> [[u8]] {
+spec fn all_keys(remote: Tree, goal: Tree) -> [[u8]] {
   claim result.size == remote.items.size + goal.items.size
 
-  names(remote) + names(goal)
+  keys(remote) + keys(goal)
 }
 
-spec fn names(tree: Tree) -> [[u8]] { tree.items.entry_list().map(entry => entry.value.name.bytes) }
+spec fn keys(tree: Tree) -> [[u8]] {
+  tree.items.entry_list().map(entry => tree.case.key_of(entry.value.name))
+}
 
 // Each attempt has a different name, so no more of them can fail than there are names.
 proof fn names_run_out(id: Id, attempts: Int, taken: [[u8]]) {

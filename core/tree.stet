@@ -82,7 +82,8 @@ pub type Tree {
   // The listings agree with the items.
   claim every id: Id { @listings.has(id) == is_folder(@items, id) }
   claim every id, item in @items {
-    @listings.get(item.parent) is some(listing) and listing.get(@case.key_of(item.name)) == id
+    key = @case.key_of(item.name)
+    is_text(key) and @listings.get(item.parent) is some(listing) and listing.get(key) == id
   }
   claim every parent, listing in @listings {
     every key, id in listing {
@@ -90,6 +91,9 @@ pub type Tree {
     }
   }
   claim every method { @case == old @case }
+
+// A claim's strings are any bytes, but only one that a Text could hold can be looked up.
+spec fn is_text(bytes: [u8]) -> Bool { bytes.size <= Size.max_items() and is_utf8(bytes) }
 
 pub spec fn is_folder(items: Map<Id, Item>, id: Id) -> Bool {
   id == root or (items.get(id) is some(item) and item.kind is :folder)
