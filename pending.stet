@@ -186,6 +186,18 @@ export fn SyncedFolder.plan(self) -> List<Operation> {
     }
   }
 
+  // A change of case alone is a move straight to the new name, with no temporary one and no upload.
+  claim every operation in result {
+    id = gap.target(operation)
+    if @confirmed.items.get(id) is some(there)
+        and @current.items.get(id) is some(here)
+        and there.parent == here.parent
+        and there.kind == here.kind
+        and @confirmed.case.is_same_name(there.name, here.name) {
+      operation is :move(_, parent, name) and parent == here.parent and name == here.name
+    }
+  }
+
   operations = planner.propose(@confirmed, @current)
   proof gap.lean_list_is_right(@confirmed, operations, @current)
 

@@ -195,6 +195,11 @@ pub spec fn Gap.has_sent(self, id: Id) -> Bool {
   @keeps(id) and @remote.items[id].kind == @goal.items[id].kind
 }
 
+// Says whether an item is the same on both sides, apart perhaps from the spelling of its name.
+pub spec fn Gap.is_only_respelled(self, id: Id) -> Bool {
+  @has_sent(id) and @remote.has_name(id, @goal.items[id].parent, @goal.items[id].name)
+}
+
 // Says whether only deletes are left.
 pub spec fn Gap.has_whole_goal(self) -> Bool {
   every id, _ in @goal.items { @has_placed(id) and @has_sent(id) }

@@ -153,17 +153,28 @@ pub spec fn Gap.is_redone_by(self, operation: Operation) -> Bool {
     or (@has_sent(id) and (operation is :create(_, _) or operation is :upload(_, _)))
 }
 
+// Says whether an operation does more to an item than respell it, when that's all that it needs.
+pub spec fn Gap.is_overdone_by(self, operation: Operation) -> Bool {
+  id = target(operation)
+  @is_only_respelled(id)
+    and not (operation is :move(_, parent, name) and is_at(@goal, id, parent, name))
+}
+
 // A lean list is a right one, and leaves alone all that was right when it began.
 pub proof fn lean_list_is_right(confirmed: Tree, operations: [Operation], current: Tree) {
   require is_lean(confirmed, operations, current), confirmed.case == current.case
 
   spec first = Gap { remote: confirmed, goal: current }
   claim turns_into(confirmed, operations, current)
-  claim every operation in operations { not first.is_redone_by(operation) }
+  claim every operation in operations {
+    not first.is_redone_by(operation) and not first.is_overdone_by(operation)
+  }
 
   prove every end: Tree, run: Run {
     if is_needed_run(run, confirmed, operations, end, current) {
-      every operation in operations { not first.is_redone_by(operation) }
+      every operation in operations {
+        not first.is_redone_by(operation) and not first.is_overdone_by(operation)
+      }
     }
   } by {
     run_redoes_nothing(run, confirmed, operations, end, current, operations.size)
@@ -185,6 +196,10 @@ proof fn run_redoes_nothing(
   claim Gap { remote: run.trees[count], goal }.is_narrowed_from(first)
   claim run.trees[count].case == goal.case
   claim every at in 0..count { not first.is_redone_by(operations[at]) }
+  claim every at in 0..count { not first.is_overdone_by(operations[at]) }
+  claim every id: Id {
+    if first.is_only_respelled(id) { Gap { remote: run.trees[count], goal }.is_only_respelled(id) }
+  }
 
   decreases count
 
@@ -195,4 +210,14 @@ proof fn run_redoes_nothing(
   operation_narrows(before, operations[count - 1], after)
   prove before.has_not_slipped(first, target(operations[count - 1]))
   prove not first.is_redone_by(operations[count - 1])
+  respelled_item_just_moves(before, operations[count - 1], after)
+}
+
+// The goal gives its name to no other item, so it's never in the way.
+proof fn respelled_item_just_moves(before: Gap, operation: Operation, after: Gap) {
+  require after.follows(before, operation)
+  claim not before.is_overdone_by(operation)
+  claim every id: Id {
+    if before.is_only_respelled(id) { after.is_only_respelled(id) }
+  }
 }
