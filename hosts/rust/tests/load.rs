@@ -6,7 +6,7 @@ use std::thread;
 use std::time::Instant;
 
 use mirror::Result;
-use stet_pending::{Item, Kind, Operation, SyncedFolder, ROOT};
+use stet_pending::{Case, Item, Kind, Operation, SyncedFolder, ROOT};
 
 type Items = BTreeMap<u64, Item>;
 
@@ -18,9 +18,16 @@ fn folder(parent: u64, name: impl ToString) -> Item {
     Item { parent, name: name.to_string(), kind: Kind::Folder }
 }
 
-/// Confirms a whole plan, and returns how many operations it had.
 fn sync(title: &str, before: &Items, after: &Items) -> Result<usize> {
-    let mut synced = SyncedFolder::restore(before, after)?;
+    confirm_all(title, SyncedFolder::restore(before, after)?)
+}
+
+fn sync_ignoring_case(title: &str, before: &Items, after: &Items) -> Result<usize> {
+    confirm_all(title, SyncedFolder::restore_with(before, after, Case::Ignored)?)
+}
+
+/// Confirms a whole plan, and returns how many operations it had.
+fn confirm_all(title: &str, mut synced: SyncedFolder) -> Result<usize> {
     let start = Instant::now();
     let plan = synced.plan()?;
     println!("{title}: {} operations, planned in {:.2?}", plan.len(), start.elapsed());
@@ -43,6 +50,21 @@ fn a_million_files() -> Result<()> {
     assert_eq!(sync("nothing to do", &items, &items)?, 0);
     assert_eq!(sync("one rename", &items, &renamed)?, 1);
     assert_eq!(sync("all deleted", &items, &Items::new())?, 1);
+    Ok(())
+}
+
+#[test]
+fn a_million_files_on_a_remote_that_ignores_case() -> Result<()> {
+    const COUNT: u64 = 1_000_000;
+    let named = |prefix: &str, number: fn(u64) -> u64| -> Items {
+        (0..COUNT).map(|n| (n + 1, file(ROOT, format!("{prefix} {}", number(n))))).collect()
+    };
+    let before = named("Été à Αθήνα", |n| n);
+    let sync_to = |title, number| sync_ignoring_case(title, &before, &named("éTÉ À ΑΘΉΝΑ", number));
+
+    assert_eq!(sync_ignoring_case("first sync", &Items::new(), &before)?, 1_000_000);
+    assert_eq!(sync_to("case alone", |n| n)?, 1_000_000);
+    assert_eq!(sync_to("one ring", |n| (n + 1) % COUNT)?, 1_000_001);
     Ok(())
 }
 
