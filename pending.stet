@@ -58,12 +58,17 @@ export fn SyncedFolder.new_with(case: Case) -> SyncedFolder {
 export fn SyncedFolder.restore(confirmed: Map<Id, Item>, current: Map<Id, Item>) -> SyncedFolder
     fails Refusal {
   claim if succeeds {
-    result.confirmed.items == confirmed
-      and result.current.items == current
-      and result.confirmed.case == :sensitive
+    result.confirmed_items() == confirmed and result.current_items() == current
   }
 
+  claim if succeeds {
+    result.confirmed.items == confirmed and result.current.items == current
+  }
+
+  claim if succeeds { result.confirmed.case == :sensitive }
   claim if is_tree(confirmed, :sensitive) and is_tree(current, :sensitive) { succeeds }
+  claim never panics
+  claim terminates
 
   SyncedFolder.restore_with(confirmed, current, :sensitive)
 }
