@@ -10,16 +10,20 @@ None.
 4. Confirming an older upload never marks my newer contents as synced.
 5. A confirmation never undoes an edit of mine, and an edit never changes what's known of the remote.
 6. Work that cancels out costs nothing: the list has only what's still needed, and a temporary name only to break a cycle.
-7. An edit or a confirmation that's refused changes nothing.
+7. An edit, a confirmation or a report that's refused changes nothing.
 8. My folder never gets stuck: there's a list for any two trees, and any state that was saved can be restored with the same choice about case.
+9. Whichever operations under way succeed or fail, and in whatever order, each one fits the remote, at the paths that it had when it was handed out.
+10. Once I stop editing, and retry what failed, a remote that accepts the work ends up exactly like my folder. No file that I only moved is sent again.
+11. Nothing shows as synced or uploaded while an operation under way could make that false.
+12. No number is handed out twice, even after a restart.
 
 ## Other rules
 - Unicode isn't normalized: `é` as one character and as two are different names.
 - There's no limit on a path's length. A remote that has one needs room for a temporary name, and for a move that comes ahead of a rename.
-- The client confirms each operation once, in the order that the remote did them.
+- A client that runs the list confirms each operation once, in the order that the remote did them. One that asks for work reports by number, in any order.
 - The remote deletes a folder and all that's in it in one operation, and never changes by itself.
 - The list needn't be the shortest, and a temporary name on a real cycle is fine. One contrived shape, which README.md gives, may be slow to plan.
-- The list depends only on the two trees, and not on the order of the edits or on a restart.
+- The list depends only on the two trees, and not on the order of the edits, on a restart, or on what's under way or set aside.
 - A temporary name is `.pending-ID`, in the item's own folder. If either tree has that name there (in any spelling, where case is ignored), it gets `-2`, `-3` and so on.
 - A refusal for a name that's taken gives the name as it was asked for, and the id of the item that holds it in whatever spelling.
 - Deletes come last, unless one frees a name or an id that another operation needs.
@@ -27,4 +31,10 @@ None.
 - An id that comes back after a delete, as the same type, is the same item: it's moved and uploaded as needed, and not made again. That suits an item that's put back from the trash.
 - An id that comes back as the other type is deleted and then created. If the old item is a file in a deleted folder, that can take a delete of its own.
 - A file that's saved by replacing it with one of a new id is deleted and then created, so the remote is briefly without it. A client avoids that by keeping the id and calling `write`.
-- A confirmation isn't matched against a list. Any operation that fits the confirmed tree is taken as what the remote did.
+- A confirmation isn't matched against a list. Any operation that fits the confirmed tree is taken as what the remote did, so long as nothing is under way.
+- An ask gives fewer operations than were asked for only if all the rest must wait: each doesn't fit the confirmed tree yet, is set aside, clashes with one under way, or is a delete whose time hasn't come.
+- A delete that frees no name or id waits for every create, move and upload: one that's set aside and still needed, and one that's under way, even if it's no longer needed.
+- A temporary name is only handed out for a cycle that nothing under way is already breaking. If that move fails, the cycle waits for its retry, and no other item on it steps aside.
+- A failed operation stays set aside until it's retried or the client restarts, even if edits make it needless and then needed again.
+- A report that a file's create or upload is done is refused if it has no digest. A digest with any other report is ignored.
+- Only the first ask after an edit or a restore may go through the whole folder.
