@@ -16,6 +16,7 @@ import ./gap {
   operation_lessens_width, operation_narrows,
 }
 import ./names { is_lower_ascii, lower_ascii_is_its_own_key }
+import ./sides { Sides }
 import ./tree {
   Id, Item, Operation, Tree, file_holds_nothing, is_folder, is_one_step, parent_holds_too,
   parent_is_outside,
@@ -42,6 +43,8 @@ type Planner {
   claim every method except [note_if_stranded] {
     if (old self).knows_all_stranded() { @knows_all_stranded() }
   }
+
+fn Planner.sides(self) -> Sides { Sides { remote: @remote, goal: @goal } }
 
 spec fn Planner.gap(self) -> Gap { Gap { remote: @remote, goal: @goal } }
 
@@ -113,7 +116,7 @@ pub fn propose(confirmed: Tree, current: Tree) -> List<Operation> {
     invariant planner.knows_all_stranded() and planner.gap().has_whole_goal()
     invariant every done in stale[..at] { not planner.gap().dooms(done) }
 
-    if planner.is_doomed(id) { planner.finish(planner.task_that_removes(id)) }
+    if planner.sides().is_doomed(id) { planner.finish(planner.sides().task_that_removes(id)) }
   }
 
   prove every id: Id { planner.remote.items.get(id) == current.items.get(id) } by {
@@ -135,42 +138,6 @@ fn differing_ids(tree: Tree, other: Tree) -> List<Id> {
   tree.items.filter_map((id, item) => if other.items.get(id) == item { none } else { id }).sorted()
 }
 
-// A disk may give a deleted file's id to a new folder, or the reverse. No operation does that.
-fn is_same_type(a: Item, b: Item) -> Bool { (a.kind is :folder) == (b.kind is :folder) }
-
-// Says whether the remote has an item that's to stay, though perhaps not where it is.
-fn Planner.is_kept(self, id: Id) -> Bool {
-  claim result == @gap().keeps(id)
-
-  @remote.items.get(id) is some(there)
-    and @goal.items.get(id) is some(here)
-    and is_same_type(there, here)
-}
-
-fn Planner.is_doomed(self, id: Id) -> Bool { @remote.items.has(id) and not @is_kept(id) }
-
-// A doomed item goes with the highest doomed folder that it's in, so that one delete does for all.
-fn Planner.doomed_top(self, id: Id) -> Id {
-  proved require @gap().dooms(id)
-  claim result == @gap().doomed_top(id)
-
-  var top = id
-  while @is_doomed(@remote.items[top].parent) {
-    invariant @gap().dooms(top) and @gap().doomed_top(top) == @gap().doomed_top(id)
-    decreases @remote.rank_of(top)
-
-    top = @remote.items[top].parent
-  }
-
-  top
-}
-
-fn Planner.task_that_removes(self, id: Id) -> Task {
-  proved require @gap().dooms(id)
-
-  :remove(@doomed_top(id))
-}
-
 fn Planner.note_if_stranded(edit self, id: Id) {
   proved require @remote.items.has(id)
   claim identical(@gap(), (old self).gap()) and @knows_if_stranded(id)
@@ -179,18 +146,9 @@ fn Planner.note_if_stranded(edit self, id: Id) {
   }
 
   parent = @remote.items[id].parent
-  if @is_kept(id) and @is_doomed(parent) {
-    @to_rescue.get_or_insert(@doomed_top(parent), []).push(id)
+  if @sides().is_kept(id) and @sides().is_doomed(parent) {
+    @to_rescue.get_or_insert(@sides().doomed_top(parent), []).push(id)
   }
-}
-
-fn Planner.is_placed(self, id: Id) -> Bool {
-  proved require @goal.items.has(id)
-  claim result == @gap().has_placed(id)
-
-  here = @goal.items[id]
-  there = @remote.items.get(id) else return false
-  there.parent == here.parent and there.name == here.name and is_same_type(there, here)
 }
 
 // Runs a task, after all that it waits for.
@@ -203,7 +161,7 @@ fn Planner.finish(edit self, first: Task) {
 
   claim not @gap().is_pending(first)
 
-  if first is :place(id) and @is_placed(id) { return }
+  if first is :place(id) and @sides().is_placed(id) { return }
 
   var task = first, chain = Chain()
   loop {
@@ -359,17 +317,17 @@ fn Planner.wait_to_place(self, id: Id) -> Wait? {
   task = Task.place(id)
   here = @goal.items[id]
   if not @remote.has_folder(here.parent) { return Wait { task, needs: :place(here.parent) } }
-  if @is_doomed(id) {
+  if @sides().is_doomed(id) {
     // Only a file can be deleted early, since a folder may still have items to rescue. But then the
     // new item is a file, so nothing waits for it and it isn't on a cycle.
     obstacle = if @remote.has_folder(id) { none } else { Obstacle.id_holder(id) }
-    return Wait { task, needs: @task_that_removes(id), obstacle }
+    return Wait { task, needs: @sides().task_that_removes(id), obstacle }
   }
 
   if @remote.has_folder(id) and @remote.is_within(here.parent, id) {
     return Wait {
       task,
-      needs: :place(@nearest_to_move(here.parent, proof_only(id))),
+      needs: :place(@sides().nearest_to_move(here.parent, proof_only(id))),
       is_trapped: true,
     }
   }
@@ -379,30 +337,8 @@ fn Planner.wait_to_place(self, id: Id) -> Wait? {
 
   // An item that only changes the case of its name isn't in its own way.
   if holder == id { return none }
-  needs = if @is_doomed(holder) { Task.remove(holder) } else { Task.place(holder) }
+  needs = if @sides().is_doomed(holder) { Task.remove(holder) } else { Task.place(holder) }
   Wait { task, needs, obstacle: :name_holder(holder) }
-}
-
-// Returns the first folder, from this one upward, that belongs in a different parent. There's one
-// below the folder that's trapped, or else the goal would have that inside itself.
-fn Planner.nearest_to_move(self, folder: Id, trapped: ProofOnly<Id>) -> Id {
-  proved require @gap().keeps(trapped) and @goal.items[trapped].parent == folder
-  proved require is_folder(@remote.items, folder) and @remote.lies_within(folder, trapped)
-  claim @gap().is_trapped(trapped, result)
-  claim is_folder(@goal.items, result) and @goal.rank_of(result) < @goal.rank_of(trapped)
-
-  var at = folder
-  while @remote.items[at].parent == @goal.items[at].parent {
-    invariant @gap().keeps(at) and is_folder(@goal.items, at)
-    invariant @remote.lies_within(folder, at) and @remote.lies_within(at, trapped)
-    invariant @goal.rank_of(at) < @goal.rank_of(trapped)
-    decreases @goal.rank_of(at)
-
-    proof parent_holds_too(@remote, folder, at)
-    at = @remote.items[at].parent
-  }
-
-  at
 }
 
 fn Planner.next_to_rescue(edit self, folder: Id) -> Id? {
@@ -416,7 +352,7 @@ fn Planner.next_to_rescue(edit self, folder: Id) -> Id? {
     decreases if @to_rescue.get(folder) is some(ids) { ids.size } else { 0 }
 
     id = try (try @to_rescue.get(folder)).last()
-    if not @is_placed(id) { return id }
+    if not @sides().is_placed(id) { return id }
     _ = @to_rescue[folder].pop()
   }
 }
@@ -437,7 +373,9 @@ fn Planner.run(edit self, task: Task) {
   match task {
     :place(id) => {
       here = @goal.items[id]
-      @perform(if @is_kept(id) { :move(id, here.parent, here.name) } else { :create(id, here) })
+      @perform(
+        if @sides().is_kept(id) { :move(id, here.parent, here.name) } else { :create(id, here) }
+      )
     }
     :remove(id) => {
       prove every other: Id {
