@@ -33,6 +33,25 @@ pub type Operation =
   // Removes an item. A folder takes along all that's in it.
   | delete(id: Id)
 
+// The item that an operation names.
+pub fn Operation.item_id(self) -> Id {
+  match self {
+    :create(id, _) | :move(id, _, _) | :upload(id, _) | :delete(id) => id
+  }
+}
+
+// A name in a folder.
+pub data Place { parent: Id, name: Str }
+
+// Where an operation puts its item.
+pub fn Operation.destination(self) -> Place? {
+  match self {
+    :create(_, item) => Place { parent: item.parent, name: item.name }
+    :move(_, parent, name) => Place { parent, name }
+    :upload(_, _) | :delete(_) => none
+  }
+}
+
 // Why a change doesn't fit the tree.
 pub type Refusal =
   | no_such_item(Id)
@@ -399,6 +418,19 @@ pub fn Tree.depth(self, id: Id) -> Int {
   }
 
   depth
+}
+
+// Returns an item and the folders that it's in, from the item upward, without the root.
+pub fn Tree.lineage(self, id: Id) -> List<Id> {
+  var ids = List<Id>(), at = id
+  while @items.get(at) is some(item) {
+    decreases rank(@ranks, at)
+
+    ids.push(at)
+    at = item.parent
+  }
+
+  ids
 }
 
 // Carries out an operation, or else refuses it and changes nothing.

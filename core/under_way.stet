@@ -1,0 +1,102 @@
+// The operations that have been handed out and not yet reported on, and what would clash with them.
+
+import ./tree { Id, Operation, Tree }
+
+// Stands for one attempt at an operation. A folder never hands out the same number twice.
+pub type Number = u64
+
+// An operation that's been handed out, and the number to report on it by.
+pub data Job { number: Number, operation: Operation }
+
+// What an operation relies on while it's under way, besides its own item.
+data Footprint {
+  // The folder that it puts its item in, and the key of the name that it needs there.
+  name: (Id, Text)?,
+  // The folders that its old and new paths pass through.
+  folders: List<Id>,
+}
+
+data Entry { job: Job, footprint: Footprint }
+
+// A client may have any number of jobs, so a clash is looked up and not searched for. No two jobs
+// name the same item, so each is known here by its item's id.
+pub type UnderWay {
+  entries: Map<Id, Entry> = Map(),
+  by_number: Map<Number, Id> = Map(),
+  by_name: Map<(Id, Text), Id> = Map(),
+  by_folder: Map<Id, Set<Id>> = Map(),
+}
+
+pub fn UnderWay.new() -> UnderWay { UnderWay {} }
+
+pub fn UnderWay.is_empty(self) -> Bool { @entries.is_empty() }
+
+// Returns the jobs in the order of their numbers.
+pub fn UnderWay.jobs(self) -> List<Job> {
+  @entries.map((_, entry) => entry.job).sorted_by(job => job.number)
+}
+
+// Returns the operation under way that names an item.
+pub fn UnderWay.operation_on(self, id: Id) -> read Operation? {
+  (try @entries.get(id)).job.operation
+}
+
+pub fn UnderWay.operation_numbered(self, number: Number) -> read Operation? {
+  @operation_on(try @by_number.get(number))
+}
+
+// Returns the item of some job whose old or new path passes through a folder.
+pub fn UnderWay.find_passing(self, folder: Id) -> Id? {
+  ids = try @by_folder.get(folder)
+  if ids.is_empty() { none } else { ids.key_at(ids.size - 1) }
+}
+
+// Returns the item of a job that an operation clashes with.
+pub fn UnderWay.find_clash(self, operation: Operation, remote: Tree) -> Id? {
+  id = operation.item_id()
+  if @entries.has(id) { return id }
+  if relocates(operation) and @find_passing(id) is some(other) { return other }
+
+  footprint = footprint_of(operation, remote)
+  if footprint.name is some(name) and @by_name.get(name) is some(other) { return other }
+  for folder in footprint.folders {
+    if @operation_on(folder) is some(other) and relocates(other) { return folder }
+  }
+
+  none
+}
+
+// Puts a job under way. It has to fit the remote, and clash with no other.
+pub fn UnderWay.start(edit self, job: Job, remote: Tree) {
+  id = job.operation.item_id()
+  footprint = footprint_of(job.operation, remote)
+  for folder in footprint.folders { @by_folder.get_or_insert(folder, Set()).add(id) }
+  if footprint.name is some(name) { @by_name[name] = id }
+  @by_number[job.number] = id
+  @entries[id] = Entry { job, footprint }
+}
+
+// Forgets the job that names an item.
+pub fn UnderWay.finish(edit self, id: Id) {
+  entry = @entries.swap_remove(id) else return
+  @by_number.swap_remove(entry.job.number)
+  if entry.footprint.name is some(name) { @by_name.swap_remove(name) }
+  for folder in entry.footprint.folders {
+    edit ids = @by_folder.get(folder) else continue
+    ids.swap_remove(id)
+    if ids.is_empty() { @by_folder.swap_remove(folder) }
+  }
+}
+
+// Says whether an operation changes the path of all that's in its item.
+fn relocates(operation: Operation) -> Bool { operation is :move(_, _, _) | :delete(_) }
+
+fn footprint_of(operation: Operation, remote: Tree) -> Footprint {
+  var folders = List<Id>()
+  if remote.items.get(operation.item_id()) is some(item) { folders = remote.lineage(item.parent) }
+  place = operation.destination() else return Footprint { name: none, folders }
+
+  folders.append(remote.lineage(place.parent))
+  key: Text = remote.case.with_key(place.name, key => copy key)
+  Footprint { name: (place.parent, key), folders }
+}
