@@ -131,7 +131,7 @@ pub fn propose(confirmed: Tree, current: Tree) -> List<Operation> {
 }
 
 // The ids are sorted, so that the list depends on the two trees and not on the order of the edits.
-fn differing_ids(tree: Tree, other: Tree) -> List<Id> {
+pub fn differing_ids(tree: Tree, other: Tree) -> List<Id> {
   claim every id in result { tree.items.has(id) }
   claim every id, item in tree.items { other.items.get(id) == item or result.has(id) }
 

@@ -433,6 +433,19 @@ pub fn Tree.lineage(self, id: Id) -> List<Id> {
   ids
 }
 
+// Returns an item and what's under it, but only looks inside the folders that `opens` accepts.
+pub inline fn Tree.walk(self, top: Id, opens: fn(Id) -> Bool) -> List<Id> {
+  var ids: List<Id> = [top], next = 0
+  while next < ids.size {
+    if opens(ids[next]) { ids.append(@children(ids[next])) }
+    next += 1
+  }
+
+  ids
+}
+
+pub fn Tree.children(self, id: Id) -> List<Id> { (@listings.get(id) else return []).values() }
+
 // Carries out an operation, or else refuses it and changes nothing.
 pub fn Tree.apply(edit self, operation: Operation) fails Refusal {
   claim succeeds == (old self).allows(operation)

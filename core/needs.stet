@@ -1,0 +1,75 @@
+// What each item still needs, and what that waits for. The planner stops at a task's first wait,
+// since it goes on to end it. Work that's handed out can be held up for long, so these give all.
+
+import ./chain { Obstacle, Wait }
+import ./gap { Task }
+import ./sides { Sides }
+import ./tree { Id, Operation }
+
+// Returns the create or the move that puts an item where it belongs, if it isn't there.
+pub fn placing(sides: Sides, id: Id) -> Operation? {
+  here = try sides.goal.items.get(id)
+  if sides.is_placed(id) { return none }
+  if sides.is_kept(id) { :move(id, here.parent, here.name) } else { :create(id, here) }
+}
+
+// Returns the upload that a file needs. It can go before the file's move as well as after.
+pub fn uploading(sides: Sides, id: Id) -> Operation? {
+  :file(digest) = (try sides.goal.items.get(id)).kind else return none
+  :file(held) = (try sides.remote.items.get(id)).kind else return none
+  if held == digest { none } else { :upload(id, digest) }
+}
+
+// Says whether an item is to be deleted, and won't just go with its folder.
+pub fn is_doomed_top(sides: Sides, id: Id) -> Bool {
+  sides.is_doomed(id) and not sides.is_doomed(sides.remote.items[id].parent)
+}
+
+// Returns all that keeps an item from being placed. The name is last, as it is for the planner.
+pub fn waits_to_place(sides: Sides, id: Id) -> List<Wait> {
+  var waits = List<Wait>()
+  here = sides.goal.items.get(id) else return waits
+  if sides.is_placed(id) { return waits }
+
+  task = Task.place(id)
+  has_folder = sides.remote.has_folder(here.parent)
+  if not has_folder { waits.push(Wait { task, needs: :place(here.parent) }) }
+  if sides.is_doomed(id) {
+    obstacle = if sides.remote.has_folder(id) { none } else { Obstacle.id_holder(id) }
+    waits.push(Wait { task, needs: sides.task_that_removes(id), obstacle })
+  } else if has_folder and sides.remote.has_folder(id) and sides.remote.is_within(here.parent, id) {
+    between = sides.nearest_to_move(here.parent, proof_only(id))
+    waits.push(Wait { task, needs: :place(between), is_trapped: true })
+  }
+
+  if sides.remote.find(here.parent, here.name) is some(holder) and holder != id {
+    needs = task_that_clears(sides, holder)
+    waits.push(Wait { task, needs, obstacle: :name_holder(holder) })
+  }
+
+  waits
+}
+
+pub fn task_that_clears(sides: Sides, id: Id) -> Task {
+  if sides.is_doomed(id) { sides.task_that_removes(id) } else { :place(id) }
+}
+
+// Returns the items in a doomed folder whose ids the goal has, without looking inside one that's to
+// stay. Each either has to be moved out first, or is doomed itself and has an id that's needed.
+pub fn wanted_within(sides: Sides, top: Id) -> List<Id> {
+  sides.remote.walk(top, id => sides.is_doomed(id)).filter(id => sides.goal.items.has(id))
+}
+
+// Says whether an item has to be moved out before the doomed folder `top` can be deleted.
+pub fn is_stranded(sides: Sides, id: Id, top: Id) -> Bool {
+  if not sides.is_kept(id) { return false }
+  parent = sides.remote.items[id].parent
+  sides.is_doomed(parent) and sides.doomed_top(parent) == top
+}
+
+// Says whether an item on the remote has the name that another should have.
+pub fn is_in_way(sides: Sides, id: Id) -> Bool {
+  sides.remote.items.get(id) is some(there)
+    and sides.goal.find(there.parent, there.name) is some(other)
+    and other != id
+}
