@@ -4,20 +4,43 @@
 must not panic
 must terminate
 
+import ./core/agenda { Agenda }
 import ./core/audit
 import ./core/gap
 import ./core/names { Case }
 import ./core/planner
+import ./core/scene { Scene }
+import ./core/sides { Sides }
 import ./core/tree { Id, Item, Operation, Refusal, Tree, is_tree, same_items_make_a_tree }
+import ./core/under_way { Job, Number, UnderWay }
 
 // A folder as the remote was last confirmed to have it, and as it is now on this machine. It keeps
 // no log of edits, so its size depends only on how many items there are.
-pub type SyncedFolder { confirmed: Tree, current: Tree }
+pub type SyncedFolder {
+  confirmed: Tree,
+  current: Tree,
+  jobs: UnderWay = UnderWay(),
+  last_number: Number = 0,
+  // An edit drops this, and the next ask makes it again. A client that never asks never has one.
+  agenda: Agenda? = none,
+}
   // Only a confirmation changes what's known of the remote.
-  claim every method except [confirm] { identical(@confirmed, old @confirmed) }
+  claim every method except [confirm, report_done, record] { identical(@confirmed, old @confirmed) }
   // Both trees compare names as the remote does, for as long as the folder lasts.
   claim @current.case == @confirmed.case
   claim every method { @confirmed.case == old @confirmed.case }
+
+// Why a report isn't accepted. These aren't cases of Refusal, which a client may match in full.
+pub type ReportRefusal = not_under_way(Number) | no_digest(Number)
+
+ReportRefusal is Shown {
+  fn text(self) -> Text {
+    match self {
+      :not_under_way(number) => "operation {number} isn't under way"
+      :no_digest(number) => "operation {number} sends a file, so its report needs a digest"
+    }
+  }
+}
 
 // Says whether a call carried out an operation if it made sense, and otherwise changed nothing.
 spec fn is_outcome(before: Tree, operation: Operation, is_accepted: Bool, after: Tree) -> Bool {
@@ -128,7 +151,7 @@ export fn SyncedFolder.create_folder(edit self, id: Id, parent: Id, name: Str) f
     @current,
   )
 
-  @current.apply(:create(id, Item { parent, name, kind: :folder }))
+  @edit_current(:create(id, Item { parent, name, kind: :folder }))
 }
 
 // Reports a new file.
@@ -141,28 +164,33 @@ export fn SyncedFolder.create_file(edit self, id: Id, parent: Id, name: Str, dig
     @current,
   )
 
-  @current.apply(:create(id, Item { parent, name, kind: :file(digest) }))
+  @edit_current(:create(id, Item { parent, name, kind: :file(digest) }))
 }
 
 // Reports a move or a rename. If it replaced another item, report that one's deletion first.
 export fn SyncedFolder.move_to(edit self, id: Id, parent: Id, name: Str) fails Refusal {
   claim is_outcome(old @current, :move(id, parent, name), succeeds, @current)
 
-  @current.apply(:move(id, parent, name))
+  @edit_current(:move(id, parent, name))
 }
 
 // Reports that a file has new contents.
 export fn SyncedFolder.write(edit self, id: Id, digest: Str) fails Refusal {
   claim is_outcome(old @current, :upload(id, digest), succeeds, @current)
 
-  @current.apply(:upload(id, digest))
+  @edit_current(:upload(id, digest))
 }
 
 // Reports that a file is gone, or a folder and all that was in it.
 export fn SyncedFolder.delete(edit self, id: Id) fails Refusal {
   claim is_outcome(old @current, :delete(id), succeeds, @current)
 
-  @current.apply(:delete(id))
+  @edit_current(:delete(id))
+}
+
+fn SyncedFolder.edit_current(edit self, change: Operation) fails Refusal {
+  @current.apply(change)
+  @agenda = none
 }
 
 // Returns the operations that the remote still needs, to be run in order. You can stop after any of
@@ -177,7 +205,8 @@ export fn SyncedFolder.plan(self) -> List<Operation> {
   claim gap.is_lean(@confirmed, result, @current)
 
   // Work that cancels out costs nothing.
-  claim result.is_empty() == @is_synced()
+  claim result.is_empty() == (@confirmed.items == @current.items)
+  claim if @jobs.is_empty() { result.is_empty() == @is_synced() }
   claim every operation in result {
     @confirmed.items.get(gap.target(operation)) != @current.items.get(gap.target(operation))
   }
@@ -221,9 +250,15 @@ export fn SyncedFolder.plan(self) -> List<Operation> {
 
 // Records that the remote has carried out an operation, whatever was edited in the meantime.
 // Confirm each one once, in the order that the remote did them. If a file changed before you read
-// it, confirm the digest of the bytes that you really sent.
+// it, confirm the digest of the bytes that you really sent. While anything is under way, it's
+// refused with `id_in_use` and the item of one such operation.
 export fn SyncedFolder.confirm(edit self, operation: Operation) fails Refusal {
-  claim is_outcome(old @confirmed, operation, succeeds, @confirmed)
+  claim if (old @jobs).is_empty() {
+    is_outcome(old @confirmed, operation, succeeds, @confirmed)
+  } else {
+    fails and identical(self, old self)
+  }
+
   claim identical(@current, old @current)
 
   // Confirming contents that a file no longer has never marks it as synced.
@@ -233,33 +268,92 @@ export fn SyncedFolder.confirm(edit self, operation: Operation) fails Refusal {
     }
   }
 
+  if @jobs.any_item() is some(id) { fail :id_in_use(id) }
+  @record(operation)
+}
+
+fn SyncedFolder.record(edit self, operation: Operation) fails Refusal {
+  if edit @agenda is some(agenda) and @confirmed.fits(operation) {
+    agenda.note_change(operation, Sides { remote: @confirmed, goal: @current })
+  }
+
   @confirmed.apply(operation)
 }
 
-// Says whether the remote is known to have exactly what's here.
+// Hands out up to `count` operations, which can run side by side with each other and with all
+// that's under way. You get fewer only if the rest must wait. Each is under way until you report on
+// it.
+export fn SyncedFolder.ask_for_work(edit self, count: Size) -> List<Job> {
+  sides = Sides { remote: @confirmed, goal: @current }
+  var agenda = @agenda.take() else Agenda(Scene { sides, under_way: @jobs })
+  var handed_out = List<Job>()
+  while handed_out.size < count and @last_number < u64.max_value() {
+    operation = agenda.next(Scene { sides, under_way: @jobs }) else break
+    @last_number += 1
+    job = Job { number: @last_number, operation }
+    @jobs.start(job, @confirmed)
+    handed_out.push(job)
+  }
+
+  @agenda = agenda
+  handed_out
+}
+
+// Reports that the remote has carried out an operation, even one that's no longer needed. For a
+// file's create or upload, `sent` is the digest of the bytes that you really sent.
+export fn SyncedFolder.report_done(edit self, number: Number, sent: Str?) fails ReportRefusal {
+  asked = @jobs.operation_numbered(number) else fail :not_under_way(number)
+  done = as_sent(asked, sent) else fail :no_digest(number)
+  @record(done) catch refusal { panic("an operation under way doesn't fit: {refusal}") }
+  @end_job(done.item_id())
+}
+
+// Returns what the remote really did, or none if that takes a digest and there isn't one.
+fn as_sent(operation: Operation, sent: Str?) -> Operation? {
+  match operation {
+    :create(id, item) if item.kind is :file(_) =>
+      :create(id, Item { ..item, kind: :file(try sent) })
+    :upload(id, _) => :upload(id, try sent)
+    else => operation
+  }
+}
+
+fn SyncedFolder.end_job(edit self, id: Id) {
+  @jobs.finish(id)
+  if edit @agenda is some(agenda) { agenda.note_report(id) }
+}
+
+// Returns the operations that have been handed out and not yet reported on, oldest first.
+export fn SyncedFolder.under_way(self) -> List<Job> { @jobs.jobs() }
+
+// Says whether the remote is known to have exactly what's here, with nothing under way.
 export fn SyncedFolder.is_synced(self) -> Bool {
-  claim result == every id: Id { @confirmed.items.get(id) == @current.items.get(id) }
+  claim result
+    == (@jobs.is_empty() and every id: Id { @confirmed.items.get(id) == @current.items.get(id) })
 
   // "Up to date" is never shown while a file here has contents that the remote lacks.
   claim every id, item in @current.items {
     if result and item.kind is :file(digest) { has_contents(@confirmed, id, digest) }
   }
 
-  @confirmed.items == @current.items
+  @jobs.is_empty() and @confirmed.items == @current.items
 }
 
 // Says whether the remote is known to have the contents that a file has now, under whatever name.
-// It's false for an id that isn't a file here.
+// It's false for an id that isn't a file here, and while an operation that's under way would
+// replace or remove those contents.
 export fn SyncedFolder.is_uploaded(self, id: Id) -> Bool {
   claim result
     == (@current.items.get(id) is some(item)
       and item.kind is :file(digest)
-      and has_contents(@confirmed, id, digest))
+      and has_contents(@confirmed, id, digest)
+      and not @jobs.endangers(id, @confirmed))
 
   @current.items.get(id) is some(here)
     and here.kind is :file(_)
     and @confirmed.items.get(id) is some(there)
     and there.kind == here.kind
+    and not @jobs.endangers(id, @confirmed)
 }
 
 // Returns where an item is on this machine, such as "docs/cv.pdf". The root's path is empty.

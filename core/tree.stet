@@ -446,6 +446,22 @@ pub inline fn Tree.walk(self, top: Id, opens: fn(Id) -> Bool) -> List<Id> {
 
 pub fn Tree.children(self, id: Id) -> List<Id> { (@listings.get(id) else return []).values() }
 
+// Says whether `apply` would accept an operation.
+pub fn Tree.fits(self, operation: Operation) -> Bool {
+  claim result == @allows(operation)
+
+  if operation.destination() is some(place) {
+    @check_place(operation.item_id(), place.parent, place.name) catch _ { return false }
+  }
+
+  match operation {
+    :create(id, _) => id != root and not @items.has(id)
+    :move(id, parent, _) => @items.has(id) and not @is_within(parent, id)
+    :upload(id, _) => @items.get(id) is some(item) and item.kind is :file(_)
+    :delete(id) => @items.has(id)
+  }
+}
+
 // Carries out an operation, or else refuses it and changes nothing.
 pub fn Tree.apply(edit self, operation: Operation) fails Refusal {
   claim succeeds == (old self).allows(operation)

@@ -31,6 +31,10 @@ pub fn UnderWay.new() -> UnderWay { UnderWay {} }
 
 pub fn UnderWay.is_empty(self) -> Bool { @entries.is_empty() }
 
+pub fn UnderWay.any_item(self) -> Id? {
+  if @is_empty() { none } else { @entries.key_at(0) }
+}
+
 // Returns the jobs in the order of their numbers.
 pub fn UnderWay.jobs(self) -> List<Job> {
   @entries.map((_, entry) => entry.job).sorted_by(job => job.number)
@@ -64,6 +68,16 @@ pub fn UnderWay.find_clash(self, operation: Operation, remote: Tree) -> Id? {
   }
 
   none
+}
+
+// Says whether a job would delete an item, or a folder that it's in.
+pub fn UnderWay.would_delete(self, id: Id, remote: Tree) -> Bool {
+  not @is_empty() and remote.lineage(id).any(each => @operation_on(each) is some(:delete(_)))
+}
+
+// Says whether a job would replace or remove a file's contents.
+pub fn UnderWay.endangers(self, file: Id, remote: Tree) -> Bool {
+  @operation_on(file) is some(:upload(_, _)) or @would_delete(file, remote)
 }
 
 // Puts a job under way. It has to fit the remote, and clash with no other.

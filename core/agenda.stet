@@ -1,0 +1,188 @@
+// Finds the next operation that can be handed out, without going through the whole folder again.
+//
+// Each item that differs is either queued for a look, or is parked until something happens that
+// could let it go on. A look starts afresh from the two trees, so one too many does no harm. An
+// agenda is for one goal, and has to be told of each change to the remote and of each report.
+
+import ./chain { Wait }
+import ./needs {
+  is_doomed_top, is_in_way, is_stranded, placing, uploading, waits_to_place, wanted_within,
+}
+import ./planner { differing_ids }
+import ./scene { Scene }
+import ./sides { Sides }
+import ./tree { Id, Operation }
+
+pub type Agenda {
+  queue: Deque<Id> = Deque(),
+  queued: Set<Id> = Set(),
+  // The items that wait for the job on an item to end, however it ends.
+  until_reported: Map<Id, List<Id>> = Map(),
+  // The items that wait for an item to be made, moved or deleted.
+  until_changed: Map<Id, List<Id>> = Map(),
+  // The items whose deletes wait until nothing is unfinished.
+  last: List<Id> = [],
+  // The items that need or have an operation other than a delete, and perhaps some that are queued.
+  unfinished: Set<Id> = Set(),
+  // What each doomed folder was found to hold, so that it's only gone through once.
+  leftovers: Map<Id, Leftovers> = Map(),
+}
+
+// The items in a doomed folder that are to stay, and those whose ids are needed for new ones. Some
+// may have left since.
+data Leftovers { stranded: List<Id>, reused: List<Id> }
+
+pub fn Agenda.new(scene: Scene) -> Agenda {
+  sides = scene.sides
+  var agenda = Agenda {}, ids = differing_ids(sides.goal, sides.remote)
+  agenda.unfinished.extend(ids)
+  for job in scene.under_way.jobs() {
+    if job.operation is not :delete(_) { agenda.unfinished.add(job.operation.item_id()) }
+  }
+
+  ids.append(differing_ids(sides.remote, sides.goal).filter(id => is_doomed_top(sides, id)))
+
+  // A folder's move holds up all that's in it. So the deepest go first, after the files, or an item
+  // would be parked again for each folder above it.
+  ids.sort_by_int(id => if sides.remote.has_folder(id) {
+    -sides.remote.depth(id)
+  } else {
+    Int.min_value()
+  })
+
+  for id in ids {
+    if agenda.look_at(id, scene) is not none { agenda.look_later(id) }
+  }
+
+  agenda
+}
+
+// Returns an operation that's needed and can start now, or none if all that's left must wait.
+pub fn Agenda.next(edit self, scene: Scene) -> Operation? {
+  loop {
+    id = @queue.pop_front() else if @unfinished.is_empty() { try @last.pop() } else { return none }
+    @queued.swap_remove(id)
+    if @look_at(id, scene) is some(operation) { return operation }
+  }
+}
+
+// Notes that the job on an item has ended.
+pub fn Agenda.note_report(edit self, id: Id) {
+  for waiter in @until_reported.swap_remove(id) else [] { @look_later(waiter) }
+  @look_later(id)
+}
+
+// Notes an operation that the remote has done, while `sides` still has it as it was before.
+pub fn Agenda.note_change(edit self, operation: Operation, sides: Sides) {
+  id = operation.item_id()
+  from = sides.remote.items.get(id)?.parent
+  if from is some(folder) and sides.is_doomed(folder) { @look_soon(sides.doomed_top(folder)) }
+
+  // Only an operation that's no longer needed puts something in a doomed folder.
+  if operation.destination() is some(place)
+      and place.parent != from
+      and sides.is_doomed(place.parent) {
+    @look_soon(sides.doomed_top(place.parent))
+    for folder in sides.remote.lineage(place.parent) {
+      if not sides.is_doomed(folder) { break }
+      @leftovers.swap_remove(folder)
+    }
+  }
+
+  for changed in sides.remote.walk(id, _ => operation is :delete(_)) {
+    for waiter in reverse (@until_changed.swap_remove(changed) else []) { @look_soon(waiter) }
+    if changed == id or sides.goal.items.has(changed) {
+      @unfinished.add(changed)
+      @look_later(changed)
+    }
+  }
+}
+
+// What a change has freed goes first, so that what's been started gets finished.
+fn Agenda.look_soon(edit self, id: Id) {
+  if @queued.add(id) { @queue.push_front(id) }
+}
+
+fn Agenda.look_later(edit self, id: Id) {
+  if @queued.add(id) { @queue.push_back(id) }
+}
+
+// Returns an operation on an item that can start now. It parks the item for each that can't.
+fn Agenda.look_at(edit self, id: Id, scene: Scene) -> Operation? {
+  sides = scene.sides
+  job = scene.under_way.operation_on(id)
+  is_there = not sides.goal.items.has(id) or sides.goal.items.get(id) == sides.remote.items.get(id)
+  if is_there and job is none | some(:delete(_)) { @unfinished.swap_remove(id) }
+
+  // The job's report will bring the item back.
+  if job is not none { return none }
+  if is_doomed_top(sides, id) { return @try_to_delete(id, scene) }
+  if @try_to_place(id, scene) is some(operation) { return operation }
+
+  upload = try uploading(sides, id)
+  if @may_start(upload, scene) { upload } else { none }
+}
+
+fn Agenda.try_to_place(edit self, id: Id, scene: Scene) -> Operation? {
+  operation = try placing(scene.sides, id)
+
+  // This clash is the quickest thing to test, and a folder may meet it once for each item in it.
+  if scene.under_way.find_passing(id) is some(other) {
+    @until_reported.get_or_insert(other, []).push(id)
+    return none
+  }
+
+  if waits_to_place(scene.sides, id).first() is some(wait) {
+    for other in items_that_could_end(wait, scene.sides) {
+      @until_changed.get_or_insert(other, []).push(id)
+    }
+
+    return none
+  }
+
+  if @may_start(operation, scene) { operation } else { none }
+}
+
+fn items_that_could_end(wait: Wait, sides: Sides) -> List<Id> {
+  if wait.is_trapped and wait.task is :place(id) {
+    // Any folder between a trapped one and its new parent lets it out by leaving.
+    folders = sides.remote.lineage(sides.goal.items[id].parent)
+    return copy folders[..folders.find(id) else folders.size]
+  }
+
+  match wait.needs {
+    :place(id) | :remove(id) => [id]
+  }
+}
+
+// Each change within the folder brings it back, so it isn't parked for what's stranded there.
+fn Agenda.try_to_delete(edit self, top: Id, scene: Scene) -> Operation? {
+  sides = scene.sides
+  if not @may_start(:delete(top), scene) { return none }
+
+  edit leftovers = @leftovers.get_or_insert_by(top, () => leftovers_of(top, sides))
+  while leftovers.stranded.last() is some(id) {
+    if is_stranded(sides, id, top) { return none }
+    _ = leftovers.stranded.pop()
+  }
+
+  frees_id = leftovers.reused.any(id => sides.is_doomed(id) and sides.doomed_top(id) == top)
+  if frees_id or is_in_way(sides, top) or @unfinished.is_empty() { return :delete(top) }
+  @last.push(top)
+  none
+}
+
+fn leftovers_of(top: Id, sides: Sides) -> Leftovers {
+  wanted = wanted_within(sides, top)
+  Leftovers {
+    stranded: wanted.filter(id => sides.is_kept(id)),
+    reused: wanted.filter(id => sides.is_doomed(id)),
+  }
+}
+
+// Says whether nothing under way holds an operation up, and parks its item if something does.
+fn Agenda.may_start(edit self, operation: Operation, scene: Scene) -> Bool {
+  other = scene.find_clash(operation) else return true
+  @until_reported.get_or_insert(other, []).push(operation.item_id())
+  false
+}
