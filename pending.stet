@@ -8,19 +8,23 @@ import ./core/agenda { Agenda }
 import ./core/audit
 import ./core/gap
 import ./core/names { Case }
+import ./core/needs { is_needed }
 import ./core/planner
 import ./core/scene { Scene }
+import ./core/set_aside { SetAside }
 import ./core/sides { Sides }
 import ./core/tree { Id, Item, Operation, Refusal, Tree, is_tree, same_items_make_a_tree }
 import ./core/under_way { Job, Number, UnderWay }
 
 // A folder as the remote was last confirmed to have it, and as it is now on this machine. It keeps
-// no log of edits, so its size depends only on how many items there are.
+// no log of edits, so its size depends only on how many items there are, and on how many operations
+// are under way or set aside.
 pub type SyncedFolder {
   confirmed: Tree,
   current: Tree,
   jobs: UnderWay = UnderWay(),
   last_number: Number = 0,
+  failed: SetAside = SetAside(),
   // An edit drops this, and the next ask makes it again. A client that never asks never has one.
   agenda: Agenda? = none,
 }
@@ -285,10 +289,10 @@ fn SyncedFolder.record(edit self, operation: Operation) fails Refusal {
 // it.
 export fn SyncedFolder.ask_for_work(edit self, count: Size) -> List<Job> {
   sides = Sides { remote: @confirmed, goal: @current }
-  var agenda = @agenda.take() else Agenda(Scene { sides, under_way: @jobs })
+  var agenda = @agenda.take() else Agenda(Scene { sides, under_way: @jobs, set_aside: @failed })
   var handed_out = List<Job>()
   while handed_out.size < count and @last_number < u64.max_value() {
-    operation = agenda.next(Scene { sides, under_way: @jobs }) else break
+    operation = agenda.next(Scene { sides, under_way: @jobs, set_aside: @failed }) else break
     @last_number += 1
     job = Job { number: @last_number, operation }
     @jobs.start(job, @confirmed)
@@ -318,6 +322,13 @@ fn as_sent(operation: Operation, sent: Str?) -> Operation? {
   }
 }
 
+// Reports that the remote changed nothing. That exact operation is set aside until you retry it.
+export fn SyncedFolder.report_failed(edit self, number: Number) fails ReportRefusal {
+  asked = @jobs.operation_numbered(number) else fail :not_under_way(number)
+  @failed.add(asked)
+  @end_job(asked.item_id())
+}
+
 fn SyncedFolder.end_job(edit self, id: Id) {
   @jobs.finish(id)
   if edit @agenda is some(agenda) { agenda.note_report(id) }
@@ -325,6 +336,24 @@ fn SyncedFolder.end_job(edit self, id: Id) {
 
 // Returns the operations that have been handed out and not yet reported on, oldest first.
 export fn SyncedFolder.under_way(self) -> List<Job> { @jobs.jobs() }
+
+// Returns the operations that have failed, haven't been retried, and are still needed.
+export fn SyncedFolder.set_aside(self) -> List<Operation> {
+  sides = Sides { remote: @confirmed, goal: @current }
+  @failed.operations().filter(operation => is_needed(sides, operation))
+}
+
+// Lets an operation that's set aside be handed out again. For any other, it does nothing.
+export fn SyncedFolder.retry(edit self, operation: Operation) {
+  if not @failed.has(operation) { return }
+  @failed.remove(operation)
+  if edit @agenda is some(agenda) { agenda.note_retry(operation) }
+}
+
+// Retries all that's set aside, and so forgets the failures that are no longer needed too.
+export fn SyncedFolder.retry_all(edit self) {
+  for operation in @failed.operations() { @retry(operation) }
+}
 
 // Says whether the remote is known to have exactly what's here, with nothing under way.
 export fn SyncedFolder.is_synced(self) -> Bool {

@@ -72,6 +72,9 @@ pub fn Agenda.note_report(edit self, id: Id) {
   @look_later(id)
 }
 
+// Notes that an operation is no longer set aside.
+pub fn Agenda.note_retry(edit self, operation: Operation) { @look_later(operation.item_id()) }
+
 // Notes an operation that the remote has done, while `sides` still has it as it was before.
 pub fn Agenda.note_change(edit self, operation: Operation, sides: Sides) {
   id = operation.item_id()
@@ -180,8 +183,10 @@ fn leftovers_of(top: Id, sides: Sides) -> Leftovers {
   }
 }
 
-// Says whether nothing under way holds an operation up, and parks its item if something does.
+// Says whether an operation is free to start, and parks its item if it clashes. One that's set
+// aside comes back with its retry.
 fn Agenda.may_start(edit self, operation: Operation, scene: Scene) -> Bool {
+  if scene.set_aside.has(operation) { return false }
   other = scene.find_clash(operation) else return true
   @until_reported.get_or_insert(other, []).push(operation.item_id())
   false

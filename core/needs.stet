@@ -25,6 +25,16 @@ pub fn is_doomed_top(sides: Sides, id: Id) -> Bool {
   sides.is_doomed(id) and not sides.is_doomed(sides.remote.items[id].parent)
 }
 
+// Says whether an operation is one that its item needs, whether or not it has to wait.
+pub fn is_needed(sides: Sides, operation: Operation) -> Bool {
+  id = operation.item_id()
+  match operation {
+    :create(_, _) | :move(_, _, _) => placing(sides, id) == operation
+    :upload(_, _) => uploading(sides, id) == operation
+    :delete(_) => is_doomed_top(sides, id)
+  }
+}
+
 // Returns all that keeps an item from being placed. The name is last, as it is for the planner.
 pub fn waits_to_place(sides: Sides, id: Id) -> List<Wait> {
   var waits = List<Wait>()

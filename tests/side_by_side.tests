@@ -29,6 +29,8 @@ fn finish(edit synced: SyncedFolder, id: Id) {
   })
 }
 
+fn fail_on(edit synced: SyncedFolder, id: Id) { synced.report_failed(job_on(synced, id).number) }
+
 test "a new folder's files go side by side once it's made" {
   var synced = synced_with([])
   synced.create_folder(1, root, "docs")
@@ -115,4 +117,83 @@ test "a plain confirmation is refused until nothing is under way" {
   finish(edit synced, 1)
   synced.confirm(:create(2, folder(1, "b")))
   expect ask(edit synced) == [:create(3, folder(2, "c"))]
+}
+
+test "a folder's move and an upload inside it take turns, however the first one ends" {
+  var synced = synced_with([(1, folder(root, "docs")), (2, file(1, "a")), (3, file(root, "b"))])
+  synced.move_to(1, root, "papers")
+  synced.write(2, "v2")
+  synced.write(3, "v2")
+  rivals: List<Operation> = [:move(1, root, "papers"), :upload(2, "v2")]
+  [first, beside] = ask(edit synced) else panic("there are two operations")
+  expect rivals.has(first) and beside == :upload(3, "v2")
+  expect ask(edit synced) == []
+
+  if each(true, false) {
+    finish(edit synced, first.item_id())
+  } else {
+    fail_on(edit synced, first.item_id())
+  }
+
+  expect ask(edit synced) == rivals.filter(other => other != first)
+}
+
+test "a create that fails is set aside, and holds up a delete until an edit replaces it" {
+  var synced = synced_with([(1, file(root, "old"))])
+  synced.delete(1)
+  synced.create_file(2, root, "a?", "v1")
+  synced.create_file(3, root, "b", "v1")
+  refused = Operation.create(2, file(root, "a?"))
+  expect ask(edit synced) == [refused, :create(3, file(root, "b"))]
+  numbers = synced.under_way().map(job => job.number)
+  fail_on(edit synced, 2)
+  finish(edit synced, 3)
+  expect ask(edit synced) == [] and synced.set_aside() == [refused]
+
+  synced.retry(refused)
+  expect synced.set_aside() == []
+  expect ask(edit synced) == [refused] and not numbers.has(job_on(synced, 2).number)
+  fail_on(edit synced, 2)
+  synced.move_to(2, root, "a")
+  expect synced.set_aside() == []
+  expect ask(edit synced) == [:create(2, file(root, "a"))]
+  finish(edit synced, 2)
+  expect ask(edit synced) == [:delete(1)]
+}
+
+test "a name that a needless create has taken in another case is freed first" {
+  var synced = synced_with([], :ignored)
+  synced.create_file(1, root, "Readme", "v1")
+  expect ask(edit synced) == [:create(1, file(root, "Readme"))]
+  synced.delete(1)
+  synced.create_file(2, root, "README", "v1")
+  expect ask(edit synced) == []
+  if each(true, false) {
+    finish(edit synced, 1)
+    expect ask(edit synced) == [:delete(1)]
+    finish(edit synced, 1)
+  } else {
+    fail_on(edit synced, 1)
+  }
+
+  expect ask(edit synced) == [:create(2, file(root, "README"))]
+}
+
+test "a move that's set aside doesn't hold up its file's upload, and outlasts other edits" {
+  var synced = synced_with([(1, file(root, "a"))])
+  synced.move_to(1, root, "b")
+  expect ask(edit synced) == [:move(1, root, "b")]
+  number = job_on(synced, 1).number
+  synced.report_failed(number)
+  expect synced.report_failed(number) fails :not_under_way(number)
+
+  synced.move_to(1, root, "a")
+  expect synced.is_synced() and synced.set_aside() == []
+  synced.move_to(1, root, "b")
+  synced.write(1, "v2")
+  expect ask(edit synced) == [:upload(1, "v2")]
+  finish(edit synced, 1)
+  expect ask(edit synced) == [] and synced.set_aside() == [:move(1, root, "b")]
+  synced.retry_all()
+  expect ask(edit synced) == [:move(1, root, "b")]
 }
