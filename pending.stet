@@ -6,6 +6,7 @@ must terminate
 
 import ./core/agenda { Agenda }
 import ./core/audit
+import ./core/cycles { is_on_cycle, obstacle_cleared_by }
 import ./core/gap
 import ./core/names { Case }
 import ./core/needs { is_needed }
@@ -340,14 +341,19 @@ export fn SyncedFolder.under_way(self) -> List<Job> { @jobs.jobs() }
 // Returns the operations that have failed, haven't been retried, and are still needed.
 export fn SyncedFolder.set_aside(self) -> List<Operation> {
   sides = Sides { remote: @confirmed, goal: @current }
-  @failed.operations().filter(operation => is_needed(sides, operation))
+  @failed.operations().filter(operation => {
+    is_needed(sides, operation)
+      or (obstacle_cleared_by(operation, sides) is some(obstacle) and is_on_cycle(obstacle, sides))
+  })
 }
 
 // Lets an operation that's set aside be handed out again. For any other, it does nothing.
 export fn SyncedFolder.retry(edit self, operation: Operation) {
   if not @failed.has(operation) { return }
   @failed.remove(operation)
-  if edit @agenda is some(agenda) { agenda.note_retry(operation) }
+  if edit @agenda is some(agenda) {
+    agenda.note_retry(operation, Sides { remote: @confirmed, goal: @current })
+  }
 }
 
 // Retries all that's set aside, and so forgets the failures that are no longer needed too.

@@ -5,8 +5,11 @@
 // agenda is for one goal, and has to be told of each change to the remote and of each report.
 
 import ./chain { Wait }
+import ./cycles { find_cycles, holder_of, obstacle_cleared_by, way_out }
+import ./gap { Task }
 import ./needs {
-  is_doomed_top, is_in_way, is_stranded, placing, uploading, waits_to_place, wanted_within,
+  is_doomed_top, is_in_way, is_stranded, items_that_could_end, placing, still_holds,
+  task_that_clears, uploading, waits_to_place, wanted_within,
 }
 import ./planner { differing_ids }
 import ./scene { Scene }
@@ -26,6 +29,10 @@ pub type Agenda {
   unfinished: Set<Id> = Set(),
   // What each doomed folder was found to hold, so that it's only gone through once.
   leftovers: Map<Id, Leftovers> = Map(),
+  // The cycles that have been found and not yet broken, each under an item that's in the way on it.
+  cycles: Map<Id, List<Wait>> = Map(),
+  // Tasks that may lead to a cycle which hasn't been found.
+  suspects: Set<Task> = Set(),
 }
 
 // The items in a doomed folder that are to stay, and those whose ids are needed for new ones. Some
@@ -52,13 +59,25 @@ pub fn Agenda.new(scene: Scene) -> Agenda {
 
   for id in ids {
     if agenda.look_at(id, scene) is not none { agenda.look_later(id) }
+    if waits_to_place(sides, id).any(wait => wait.obstacle is not none) {
+      agenda.suspects.add(:place(id))
+    }
   }
 
+  agenda.look_for_cycles(scene)
   agenda
 }
 
 // Returns an operation that's needed and can start now, or none if all that's left must wait.
 pub fn Agenda.next(edit self, scene: Scene) -> Operation? {
+  if @next_in_queue(scene) is some(operation) { return operation }
+
+  // A search may follow a long chain, so it's put off until one can do for many suspects.
+  @look_for_cycles(scene)
+  @next_in_queue(scene)
+}
+
+fn Agenda.next_in_queue(edit self, scene: Scene) -> Operation? {
   loop {
     id = @queue.pop_front() else if @unfinished.is_empty() { try @last.pop() } else { return none }
     @queued.swap_remove(id)
@@ -73,7 +92,13 @@ pub fn Agenda.note_report(edit self, id: Id) {
 }
 
 // Notes that an operation is no longer set aside.
-pub fn Agenda.note_retry(edit self, operation: Operation) { @look_later(operation.item_id()) }
+pub fn Agenda.note_retry(edit self, operation: Operation, sides: Sides) {
+  id = operation.item_id()
+  @look_later(id)
+  if obstacle_cleared_by(operation, sides) is not none {
+    @suspects.add(task_that_clears(sides, id))
+  }
+}
 
 // Notes an operation that the remote has done, while `sides` still has it as it was before.
 pub fn Agenda.note_change(edit self, operation: Operation, sides: Sides) {
@@ -92,11 +117,14 @@ pub fn Agenda.note_change(edit self, operation: Operation, sides: Sides) {
     }
   }
 
-  for changed in sides.remote.walk(id, _ => operation is :delete(_)) {
+  // What's in a doomed folder has its waits changed by that folder's move, too.
+  may_add_waits = operation is not :upload(_, _) and obstacle_cleared_by(operation, sides) is none
+  for changed in sides.remote.walk(id, each => operation is :delete(_) or sides.is_doomed(each)) {
     for waiter in reverse (@until_changed.swap_remove(changed) else []) { @look_soon(waiter) }
     if changed == id or sides.goal.items.has(changed) {
       @unfinished.add(changed)
       @look_later(changed)
+      if may_add_waits { @suspects.add(:place(changed)) }
     }
   }
 }
@@ -117,6 +145,8 @@ fn Agenda.look_at(edit self, id: Id, scene: Scene) -> Operation? {
   is_there = not sides.goal.items.has(id) or sides.goal.items.get(id) == sides.remote.items.get(id)
   if is_there and job is none | some(:delete(_)) { @unfinished.swap_remove(id) }
 
+  if @try_to_break_cycle(id, scene) is some(operation) { return operation }
+
   // The job's report will bring the item back.
   if job is not none { return none }
   if is_doomed_top(sides, id) { return @try_to_delete(id, scene) }
@@ -136,7 +166,9 @@ fn Agenda.try_to_place(edit self, id: Id, scene: Scene) -> Operation? {
   }
 
   if waits_to_place(scene.sides, id).first() is some(wait) {
-    for other in items_that_could_end(wait, scene.sides) {
+    // A trap is the only wait that a needed operation can make.
+    if wait.is_trapped { @suspects.add(wait.task) }
+    for other in items_that_could_end(scene.sides, wait) {
       @until_changed.get_or_insert(other, []).push(id)
     }
 
@@ -144,18 +176,6 @@ fn Agenda.try_to_place(edit self, id: Id, scene: Scene) -> Operation? {
   }
 
   if @may_start(operation, scene) { operation } else { none }
-}
-
-fn items_that_could_end(wait: Wait, sides: Sides) -> List<Id> {
-  if wait.is_trapped and wait.task is :place(id) {
-    // Any folder between a trapped one and its new parent lets it out by leaving.
-    folders = sides.remote.lineage(sides.goal.items[id].parent)
-    return copy folders[..folders.find(id) else folders.size]
-  }
-
-  match wait.needs {
-    :place(id) | :remove(id) => [id]
-  }
 }
 
 // Each change within the folder brings it back, so it isn't parked for what's stranded there.
@@ -181,6 +201,51 @@ fn leftovers_of(top: Id, sides: Sides) -> Leftovers {
     stranded: wanted.filter(id => sides.is_kept(id)),
     reused: wanted.filter(id => sides.is_doomed(id)),
   }
+}
+
+fn Agenda.look_for_cycles(edit self, scene: Scene) {
+  found = find_cycles(replace(edit @suspects, Set()).into_list(), scene.sides, wait => {
+    not scene.is_seen_to(wait)
+      and not (wait.obstacle is some(obstacle) and @cycles.has(holder_of(obstacle)))
+  })
+
+  for cycle in take found {
+    @look_later(cycle.holder)
+    @cycles[cycle.holder] = cycle.waits
+  }
+}
+
+// Returns a way out of the cycle that's kept under an item, unless a job is breaking it already.
+fn Agenda.try_to_break_cycle(edit self, id: Id, scene: Scene) -> Operation? {
+  sides = scene.sides
+  waits = try @cycles.swap_remove(id)
+  if not waits.all(wait => still_holds(sides, wait) and not scene.is_seen_to(wait)) {
+    // The item may be in the way on another cycle, which this one stood for.
+    @suspects.add(task_that_clears(sides, id))
+    return none
+  }
+
+  var jobs = waits.filter_map(wait => scene.find_job_ending(wait))
+  if jobs.is_empty() {
+    for wait in reverse waits {
+      operation = way_out(wait.obstacle else continue, sides)
+      if scene.find_clash(operation) is some(other) {
+        jobs.push(other)
+        continue
+      }
+
+      if operation.item_id() != id {
+        @suspects.add(task_that_clears(sides, id))
+        @look_later(id)
+      }
+
+      return operation
+    }
+  }
+
+  for other in jobs { @until_reported.get_or_insert(other, []).push(id) }
+  @cycles[id] = waits
+  none
 }
 
 // Says whether an operation is free to start, and parks its item if it clashes. One that's set

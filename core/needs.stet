@@ -60,6 +60,41 @@ pub fn waits_to_place(sides: Sides, id: Id) -> List<Wait> {
   waits
 }
 
+pub fn waits_of(sides: Sides, task: Task) -> List<Wait> {
+  match task {
+    :place(id) => waits_to_place(sides, id)
+    :remove(top) => wanted_within(sides, top)
+      .filter(id => is_stranded(sides, id, top))
+      .map(id => Wait { task, needs: :place(id) })
+  }
+}
+
+// Says whether a wait that was found earlier is still there.
+pub fn still_holds(sides: Sides, wait: Wait) -> Bool {
+  match wait.task {
+    :place(id) => waits_to_place(sides, id).has(wait)
+    :remove(top) => wait.needs is :place(id) and is_stranded(sides, id, top)
+  }
+}
+
+// Returns the items whose create or move could end a wait. So could a delete that takes one along.
+pub fn items_that_could_end(sides: Sides, wait: Wait) -> List<Id> {
+  if wait.obstacle is some(:name_holder(holder)) { return [holder] }
+  match (wait.task, wait.needs) {
+    // Any folder between a trapped one and its new parent lets it out by leaving.
+    (:place(id), _) if wait.is_trapped => lineage_below(sides, sides.goal.items[id].parent, id)
+    (:place(id), :remove(top)) | (:remove(top), :place(id)) => lineage_below(sides, id, top)
+    (_, :place(id) | :remove(id)) => [id]
+  }
+}
+
+// Returns an item and the folders that it's in on the remote, short of `top`.
+fn lineage_below(sides: Sides, id: Id, top: Id) -> List<Id> {
+  var ids = sides.remote.lineage(id)
+  if ids.find(top) is some(at) { ids.truncate(at) }
+  ids
+}
+
 pub fn task_that_clears(sides: Sides, id: Id) -> Task {
   if sides.is_doomed(id) { sides.task_that_removes(id) } else { :place(id) }
 }

@@ -406,7 +406,7 @@ fn Planner.step_aside(edit self, id: Id) {
   @perform(:move(id, parent, name))
 }
 
-fn temporary_name(id: Id, parent: Id, remote: Tree, goal: Tree) -> Text {
+pub fn temporary_name(id: Id, parent: Id, remote: Tree, goal: Tree) -> Text {
   claim is_one_step(result)
   claim every other: Id {
     not remote.has_name(other, parent, result) and not goal.has_name(other, parent, result)

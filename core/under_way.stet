@@ -70,14 +70,15 @@ pub fn UnderWay.find_clash(self, operation: Operation, remote: Tree) -> Id? {
   none
 }
 
-// Says whether a job would delete an item, or a folder that it's in.
-pub fn UnderWay.would_delete(self, id: Id, remote: Tree) -> Bool {
-  not @is_empty() and remote.lineage(id).any(each => @operation_on(each) is some(:delete(_)))
+// Returns an item, or a folder that it's in, if a job would delete that.
+pub fn UnderWay.find_delete(self, id: Id, remote: Tree) -> Id? {
+  if @is_empty() { return none }
+  remote.lineage(id).first_where(each => @operation_on(each) is some(:delete(_)))
 }
 
 // Says whether a job would replace or remove a file's contents.
 pub fn UnderWay.endangers(self, file: Id, remote: Tree) -> Bool {
-  @operation_on(file) is some(:upload(_, _)) or @would_delete(file, remote)
+  @operation_on(file) is some(:upload(_, _)) or @find_delete(file, remote) is not none
 }
 
 // Puts a job under way. It has to fit the remote, and clash with no other.

@@ -5,6 +5,7 @@ import /core/names { Case }
 import /core/tree { Id, Item, Operation, root }
 import /core/under_way { Job }
 import /pending { SyncedFolder }
+import ./judge { is_temporary }
 
 // Both sides start with these items.
 fn synced_with(items: [(Id, Item)], case: Case = :sensitive) -> SyncedFolder {
@@ -196,4 +197,102 @@ test "a move that's set aside doesn't hold up its file's upload, and outlasts ot
   expect ask(edit synced) == [] and synced.set_aside() == [:move(1, root, "b")]
   synced.retry_all()
   expect ask(edit synced) == [:move(1, root, "b")]
+}
+
+// Files 1 to 4 are a, b, c and d, and then each pair that's given swaps names.
+fn swapped(pairs: [(Id, Id)]) -> SyncedFolder {
+  names: List<Text> = ["a", "b", "c", "d"]
+  var synced = synced_with(List.filled_by(4, at => (Id(at + 1), file(root, names[at]))))
+  for (one, other) in pairs {
+    synced.move_to(one, root, "swap")
+    synced.move_to(other, root, names[Int(one) - 1])
+    synced.move_to(one, root, names[Int(other) - 1])
+  }
+
+  synced
+}
+
+// Reports the oldest job done and asks again, until there's none. Returns what was done.
+fn finish_all(edit synced: SyncedFolder) -> List<Operation> {
+  var done = List<Operation>()
+  loop {
+    _ = ask(edit synced)
+    job = synced.under_way().first() else return done
+    finish(edit synced, job.operation.item_id())
+    done.push(job.operation)
+  }
+}
+
+test "two swaps are broken side by side, each with one temporary name" {
+  var synced = swapped([(1, 2), (3, 4)])
+  expect ask(edit synced) == [:move(1, root, ".pending-1"), :move(3, root, ".pending-3")]
+  expect ask(edit synced) == []
+  done = finish_all(edit synced)
+  expect done.size == 6 and done.all(operation => operation is :move(_, _, _))
+  expect synced.is_synced()
+}
+
+test "a cycle waits for the retry of a temporary name that failed" {
+  var synced = swapped([(1, 2)])
+  step_aside = Operation.move(1, root, ".pending-1")
+  expect ask(edit synced) == [step_aside]
+  fail_on(edit synced, 1)
+  if each(true, false) { synced.write(4, "v1") }
+  expect ask(edit synced) == [] and synced.set_aside() == [step_aside]
+  synced.retry(step_aside)
+  expect ask(edit synced) == [step_aside]
+
+  // Once an edit has undone the cycle, nothing needs the temporary name.
+  fail_on(edit synced, 1)
+  synced.move_to(1, root, "e")
+  expect synced.set_aside() == [] and ask(edit synced) == [:move(1, root, "e")]
+}
+
+test "a cycle that a needless move is breaking gets a temporary name only if that fails" {
+  var synced = swapped([])
+  synced.move_to(2, root, "e")
+  expect ask(edit synced) == [:move(2, root, "e")]
+  synced.move_to(1, root, "b")
+  synced.move_to(2, root, "a")
+  expect ask(edit synced) == []
+  is_done = each(true, false)
+  if is_done { finish(edit synced, 2) } else { fail_on(edit synced, 2) }
+  expect finish_all(edit synced).count(is_temporary) == if is_done { 0 } else { 1 }
+  expect synced.is_synced()
+}
+
+test "a needless move that's done can make a cycle" {
+  var synced = swapped([])
+  synced.move_to(2, root, "e")
+  expect ask(edit synced) == [:move(2, root, "e")]
+  synced.move_to(2, root, "swap")
+  synced.move_to(1, root, "e")
+  synced.move_to(2, root, "a")
+  expect ask(edit synced) == []
+  finish(edit synced, 2)
+  expect finish_all(edit synced).count(is_temporary) == 1 and synced.is_synced()
+}
+
+test "a long upload doesn't keep the rest of its cycle from moving" {
+  var synced = swapped([])
+  synced.write(1, "v2")
+  expect ask(edit synced) == [:upload(1, "v2")]
+  for (id, name) in [(u64(1), "swap"), (3, "a"), (2, "c"), (1, "b")] {
+    synced.move_to(id, root, name)
+  }
+
+  [step_aside] = ask(edit synced) else panic("there's one cycle")
+  expect is_temporary(step_aside) and step_aside.item_id() != 1
+}
+
+test "a folder steps aside for a file in it, though another file's move out has failed" {
+  var synced = synced_with([(1, folder(root, "a")), (2, file(1, "x")), (3, file(1, "y"))])
+  (stuck, heir) = each((u64(2), u64(3)), (3, 2))
+  synced.move_to(stuck, root, "x?")
+  synced.move_to(heir, root, "swap")
+  synced.delete(1)
+  synced.move_to(heir, root, "a")
+  expect ask(edit synced) == [:move(stuck, root, "x?")]
+  fail_on(edit synced, stuck)
+  expect finish_all(edit synced) == [:move(1, root, ".pending-1"), :move(heir, root, "a")]
 }
