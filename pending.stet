@@ -15,7 +15,7 @@ import ./core/scene { Scene }
 import ./core/set_aside { SetAside }
 import ./core/sides { Sides }
 import ./core/tree { Id, Item, Operation, Refusal, Tree, is_tree, same_items_make_a_tree }
-import ./core/under_way { Job, Number, UnderWay }
+import ./core/under_way { Job, Number, RestoreRefusal, SavedWork, UnderWay }
 
 // A folder as the remote was last confirmed to have it, and as it is now on this machine. It keeps
 // no log of edits, so its size depends only on how many items there are, and on how many operations
@@ -123,6 +123,26 @@ export fn SyncedFolder.restore_with(
   claim terminates
 
   SyncedFolder { confirmed: Tree.of(confirmed, case), current: Tree.of(current, case) }
+}
+
+// Does as `restore_with` does, and picks up from what `saved_work` returned. What was under way
+// still is, so look at the remote and report on each. Nothing is set aside.
+export fn SyncedFolder.restore_with_work(
+  confirmed: Map<Id, Item>,
+  current: Map<Id, Item>,
+  case: Case,
+  work: SavedWork,
+) -> SyncedFolder fails RestoreRefusal {
+  var synced = SyncedFolder.restore_with(confirmed, current, case) catch refusal {
+    fail :not_a_tree(refusal)
+  }
+
+  synced.jobs = UnderWay.of(work.under_way, synced.confirmed)
+
+  // A client that saves each job as it's handed out may have an older `last_number`.
+  synced.last_number = work.last_number
+  for job in work.under_way { synced.last_number = max(synced.last_number, job.number) }
+  synced
 }
 
 // A client can always restart: whatever state it saves is accepted, and comes back the same.
@@ -410,3 +430,9 @@ export fn SyncedFolder.current_items(self) -> Map<Id, Item> { @current.items }
 
 // Returns all that's known to be on the remote, apart from the root.
 export fn SyncedFolder.confirmed_items(self) -> Map<Id, Item> { @confirmed.items }
+
+// Returns what's under way, and the last number that was handed out. Save it along with both trees,
+// after each ask and before you start any of the work.
+export fn SyncedFolder.saved_work(self) -> SavedWork {
+  SavedWork { last_number: @last_number, under_way: @under_way() }
+}

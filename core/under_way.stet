@@ -1,12 +1,34 @@
 // The operations that have been handed out and not yet reported on, and what would clash with them.
 
-import ./tree { Id, Operation, Tree }
+import ./tree { Id, Operation, Refusal, Tree }
 
 // Stands for one attempt at an operation. A folder never hands out the same number twice.
 pub type Number = u64
 
 // An operation that's been handed out, and the number to report on it by.
 pub data Job { number: Number, operation: Operation }
+
+// What a client that asks for work has to save, besides the two trees. It matters even with nothing
+// under way, since numbers go on from the last one.
+pub data SavedWork { last_number: Number, under_way: List<Job> }
+
+// Why a saved state isn't accepted.
+pub type RestoreRefusal =
+  | not_a_tree(Refusal)
+  | does_not_fit(Number)
+  | clashes(Number)
+  | number_shared(Number)
+
+RestoreRefusal is Shown {
+  fn text(self) -> Text {
+    match self {
+      :not_a_tree(refusal) => "{refusal}"
+      :does_not_fit(number) => "operation {number} doesn't fit the confirmed tree"
+      :clashes(number) => "operation {number} clashes with another that's under way"
+      :number_shared(number) => "two operations have the number {number}"
+    }
+  }
+}
 
 // What an operation relies on while it's under way, besides its own item.
 data Footprint {
@@ -28,6 +50,19 @@ pub type UnderWay {
 }
 
 pub fn UnderWay.new() -> UnderWay { UnderWay {} }
+
+// Puts saved jobs under way again, or else says why they couldn't all be.
+pub fn UnderWay.of(jobs: [Job], remote: Tree) -> UnderWay fails RestoreRefusal {
+  var under_way = UnderWay()
+  for job in jobs {
+    if under_way.by_number.has(job.number) { fail :number_shared(job.number) }
+    if not remote.fits(job.operation) { fail :does_not_fit(job.number) }
+    if under_way.find_clash(job.operation, remote) is not none { fail :clashes(job.number) }
+    under_way.start(job, remote)
+  }
+
+  under_way
+}
 
 pub fn UnderWay.is_empty(self) -> Bool { @entries.is_empty() }
 
