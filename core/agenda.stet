@@ -33,6 +33,8 @@ pub type Agenda {
   cycles: Map<Id, List<Wait>> = Map(),
   // Tasks that may lead to a cycle which hasn't been found.
   suspects: Set<Task> = Set(),
+  // The tasks that a search didn't go on to, since the job on an item might end the wait for them.
+  suspects_once_reported: Map<Id, List<Task>> = Map(),
 }
 
 // The items in a doomed folder that are to stay, and those whose ids are needed for new ones. Some
@@ -87,6 +89,7 @@ fn Agenda.next_in_queue(edit self, scene: Scene) -> Operation? {
 
 // Notes that the job on an item has ended.
 pub fn Agenda.note_report(edit self, id: Id) {
+  @suspects.extend(@suspects_once_reported.swap_remove(id) else [])
   for waiter in @until_reported.swap_remove(id) else [] { @look_later(waiter) }
   @look_later(id)
 }
@@ -203,10 +206,17 @@ fn leftovers_of(top: Id, sides: Sides) -> Leftovers {
   }
 }
 
+// Leaves out each cycle that's known already, or that needs no way out for now.
 fn Agenda.look_for_cycles(edit self, scene: Scene) {
-  found = find_cycles(replace(edit @suspects, Set()).into_list(), scene.sides, wait => {
-    not scene.is_seen_to(wait)
-      and not (wait.obstacle is some(obstacle) and @cycles.has(holder_of(obstacle)))
+  starts = replace(edit @suspects, Set()).into_list()
+  found = find_cycles(starts, scene.sides, wait => {
+    if scene.find_job_ending(wait) is some(other) {
+      @suspects_once_reported.get_or_insert(other, []).push(wait.needs)
+      return false
+    }
+
+    is_known = wait.obstacle is some(obstacle) and @cycles.has(holder_of(obstacle))
+    not is_known and not scene.has_failed_to_end(wait)
   })
 
   for cycle in take found {
@@ -215,35 +225,39 @@ fn Agenda.look_for_cycles(edit self, scene: Scene) {
   }
 }
 
-// Returns a way out of the cycle that's kept under an item, unless a job is breaking it already.
+// Returns a way out of the cycle that's kept under an item, if that still needs one.
 fn Agenda.try_to_break_cycle(edit self, id: Id, scene: Scene) -> Operation? {
   sides = scene.sides
   waits = try @cycles.swap_remove(id)
-  if not waits.all(wait => still_holds(sides, wait) and not scene.is_seen_to(wait)) {
-    // The item may be in the way on another cycle, which this one stood for.
+  is_unbroken = waits.all(wait => {
+    still_holds(sides, wait)
+      and scene.find_job_ending(wait) is none
+      and not scene.has_failed_to_end(wait)
+  })
+
+  // The item may be in the way on other cycles, which this one stood for.
+  if not is_unbroken {
     @suspects.add(task_that_clears(sides, id))
     return none
   }
 
-  var jobs = waits.filter_map(wait => scene.find_job_ending(wait))
-  if jobs.is_empty() {
-    for wait in reverse waits {
-      operation = way_out(wait.obstacle else continue, sides)
-      if scene.find_clash(operation) is some(other) {
-        jobs.push(other)
-        continue
-      }
-
-      if operation.item_id() != id {
-        @suspects.add(task_that_clears(sides, id))
-        @look_later(id)
-      }
-
-      return operation
+  var clashes = List<Id>()
+  for wait in reverse waits {
+    operation = way_out(wait.obstacle else continue, sides)
+    if scene.find_clash(operation) is some(other) {
+      clashes.push(other)
+      continue
     }
+
+    if operation.item_id() != id {
+      @suspects.add(task_that_clears(sides, id))
+      @look_later(id)
+    }
+
+    return operation
   }
 
-  for other in jobs { @until_reported.get_or_insert(other, []).push(id) }
+  for other in clashes { @until_reported.get_or_insert(other, []).push(id) }
   @cycles[id] = waits
   none
 }

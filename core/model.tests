@@ -56,7 +56,7 @@ fn Model.free_path(self, id: Id, parent: Id, name: Text) -> List<Text>? {
   if @holder(parent, name) is some(holder) and holder != id { none } else { folder.path + [name] }
 }
 
-fn is_under(path: [Text], top: [Text]) -> Bool { path.first_items(top.size) == top }
+pub fn is_under(path: [Text], top: [Text]) -> Bool { path.first_items(top.size) == top }
 
 pub fn Model.holder(self, parent: Id, name: Text) -> Id? {
   above = (try @entry(parent)).path

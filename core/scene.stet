@@ -5,7 +5,7 @@ import ./cycles { holder_of, obstacle_cleared_by }
 import ./needs { items_that_could_end }
 import ./set_aside { SetAside }
 import ./sides { Sides }
-import ./tree { Id, Operation }
+import ./tree { Id, Item, Operation }
 import ./under_way { UnderWay }
 
 pub data Scene { sides: Sides, under_way: read UnderWay, set_aside: read SetAside }
@@ -15,22 +15,30 @@ pub fn Scene.find_clash(self, operation: Operation) -> Id? {
   @under_way.find_clash(operation, @sides.remote)
 }
 
-// Says whether the way out of a wait is under way or set aside. A cycle through it needs no other.
-pub fn Scene.is_seen_to(self, wait: Wait) -> Bool {
+// Says whether the way out of a wait is set aside. A cycle through that wait is left for its retry.
+pub fn Scene.has_failed_to_end(self, wait: Wait) -> Bool {
   obstacle = wait.obstacle else return false
-  id = holder_of(obstacle)
-  (@under_way.operation_on(id) is some(job) and obstacle_cleared_by(job, @sides) == obstacle)
-    or @set_aside.of_item(id).any(failed => obstacle_cleared_by(failed, @sides) == obstacle)
+  @set_aside.of_item(holder_of(obstacle))
+    .any(failed => obstacle_cleared_by(failed, @sides) == obstacle)
 }
 
 // Returns the item of a job that would end a wait, if it's done.
 pub fn Scene.find_job_ending(self, wait: Wait) -> Id? {
+  if @under_way.is_empty() { return none }
+  if lacks_folder(wait) and wait.needs is :place(id) {
+    return if @under_way.operation_on(id) is some(:create(_, Item { kind: :folder, .. })) {
+      id
+    } else {
+      none
+    }
+  }
+
   for id in items_that_could_end(@sides, wait) {
     is_ending = match @under_way.operation_on(id) else continue {
-      :create(_, _) | :delete(_) => true
       :move(_, parent, _) =>
         wait.obstacle is some(:name_holder(_)) or @sides.remote.items.get(id)?.parent != parent
-      :upload(_, _) => false
+      :delete(_) => true
+      :create(_, _) | :upload(_, _) => false
     }
 
     if is_ending { return id }
@@ -39,4 +47,11 @@ pub fn Scene.find_job_ending(self, wait: Wait) -> Id? {
   match wait.needs {
     :place(id) | :remove(id) => @under_way.find_delete(id, @sides.remote)
   }
+}
+
+fn lacks_folder(wait: Wait) -> Bool {
+  wait.task is :place(_)
+    and wait.needs is :place(_)
+    and wait.obstacle is none
+    and not wait.is_trapped
 }

@@ -51,7 +51,7 @@ fn is_delete_due(id: Id, remote: Model, later: [Operation]) -> Bool {
 }
 
 // Says whether an item can't leave its name until some operation has run that needs that name.
-fn is_on_cycle(id: Id, remote: Model, later: [Operation]) -> Bool {
+pub fn is_on_cycle(id: Id, remote: Model, later: [Operation]) -> Bool {
   var awaited = later.filter(operation => takes_away(operation, id)), next = 0
   while next < awaited.size {
     for other in later {
@@ -69,7 +69,7 @@ fn is_on_cycle(id: Id, remote: Model, later: [Operation]) -> Bool {
 
 // Says whether an operation is held up, as the remote is now, by something that another one
 // changes.
-fn waits_for(operation: Operation, other: Operation, remote: Model) -> Bool {
+pub fn waits_for(operation: Operation, other: Operation, remote: Model) -> Bool {
   // A folder can't be deleted with an item in it that's to stay.
   if operation is :delete(id) {
     return other is :move(kept, _, _) and remote.is_within(kept, id)
@@ -97,7 +97,7 @@ fn takes_away(operation: Operation, id: Id) -> Bool {
   }
 }
 
-fn destination(operation: Operation) -> (Id, Text)? {
+pub fn destination(operation: Operation) -> (Id, Text)? {
   match operation {
     :create(_, item) => (item.parent, item.name)
     :move(_, parent, name) => (parent, name)
@@ -106,7 +106,7 @@ fn destination(operation: Operation) -> (Id, Text)? {
 }
 
 // The operations that no list can do without, in no useful order.
-fn differences(start: Map<Id, Item>, goal: Map<Id, Item>) -> List<Operation> {
+pub fn differences(start: Map<Id, Item>, goal: Map<Id, Item>) -> List<Operation> {
   var needed = List<Operation>()
   for id, item in goal {
     if not stays(id, start, goal) {
@@ -129,7 +129,7 @@ fn differences(start: Map<Id, Item>, goal: Map<Id, Item>) -> List<Operation> {
   needed
 }
 
-fn stays(id: Id, start: Map<Id, Item>, goal: Map<Id, Item>) -> Bool {
+pub fn stays(id: Id, start: Map<Id, Item>, goal: Map<Id, Item>) -> Bool {
   if not start.has(id) or not goal.has(id) { return id == 0 }
   (start[id].kind == :folder) == (goal[id].kind == :folder)
 }

@@ -9,7 +9,12 @@ import /pending { SyncedFolder }
 import ./judge { expect_right }
 
 // Draws a tree of most of the items 1 to `count`. A few are files, so an id may change its type.
-fn random_tree(edit rng: random.Rng, count: Int, names: [Text], case: Case = :sensitive) -> Model {
+pub fn random_tree(
+  edit rng: random.Rng,
+  count: Int,
+  names: [Text],
+  case: Case = :sensitive,
+) -> Model {
   var ids = List.filled_by(count, at => Id(at + 1)), tree = Model { case }
   rng.shuffle(edit ids)
   for id in ids {

@@ -18,7 +18,7 @@ type Session {
 
 fn Session.edit_disk(edit self, change: Operation) {
   is_accepted = {
-    @report(change)
+    report_edit(edit @synced, change)
     true
   } catch _ {
     false
@@ -27,15 +27,15 @@ fn Session.edit_disk(edit self, change: Operation) {
   expect is_accepted == @disk.apply(change)
 }
 
-fn Session.report(edit self, change: Operation) {
+pub fn report_edit(edit synced: SyncedFolder, change: Operation) {
   match change {
     :create(id, item) => match item.kind {
-      :folder => @synced.create_folder(id, item.parent, item.name)
-      :file(digest) => @synced.create_file(id, item.parent, item.name, digest)
+      :folder => synced.create_folder(id, item.parent, item.name)
+      :file(digest) => synced.create_file(id, item.parent, item.name, digest)
     }
-    :move(id, parent, name) => @synced.move_to(id, parent, name)
-    :upload(id, digest) => @synced.write(id, digest)
-    :delete(id) => @synced.delete(id)
+    :move(id, parent, name) => synced.move_to(id, parent, name)
+    :upload(id, digest) => synced.write(id, digest)
+    :delete(id) => synced.delete(id)
   }
 }
 

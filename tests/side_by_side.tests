@@ -362,3 +362,27 @@ test "numbers go on from the highest that was saved, and never start again" {
   for id in 3..=4 { synced.create_folder(u64(id), root, "{id}") }
   expect synced.ask_for_work(8).map(job => job.number) == [u64.max_value()]
 }
+
+test "a cycle that a job is breaking doesn't hide another through the same name" {
+  var synced = synced_with([
+    (1, folder(root, "a")),
+    (2, file(1, "x")),
+    (3, file(1, "y")),
+    (4, file(root, "b")),
+    (5, file(root, "c")),
+  ])
+  busy = each(u64(4), 5)
+  synced.move_to(busy, root, "d")
+  expect ask(edit synced) == [:move(busy, root, "d")]
+
+  // Folder 1 can't go until 2 and 3 have the names of 4 and 5, which need a folder with its name.
+  synced.move_to(1, root, "gone")
+  synced.create_folder(6, root, "a")
+  synced.move_to(4, 6, "b")
+  synced.move_to(5, 6, "c")
+  synced.move_to(2, root, "b")
+  synced.move_to(3, root, "c")
+  synced.delete(1)
+  [step_aside] = ask(edit synced) else panic("one cycle is left")
+  expect is_temporary(step_aside)
+}
