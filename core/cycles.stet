@@ -2,7 +2,7 @@
 
 import ./chain { Chain, Obstacle, Wait }
 import ./gap { Task }
-import ./needs { task_that_clears, waits_of }
+import ./needs { task_that_clears, waiters_of, waits_of }
 import ./planner { temporary_name }
 import ./sides { Sides }
 import ./tree { Id, Operation }
@@ -50,7 +50,8 @@ pub fn is_on_cycle(obstacle: Obstacle, sides: Sides) -> Bool {
   is_found
 }
 
-// Returns each task that can be reached by the waits that `counts` accepts, with those waits.
+// Returns each task that can be reached by the waits that `counts` accepts, with those waits from
+// last to first.
 inline fn waits_from(
   starts: [Task],
   sides: Sides,
@@ -62,19 +63,40 @@ inline fn waits_from(
     task = graph.key_at(next)
     waits = waits_of(sides, task).filter(wait => counts(wait))
     for wait in waits { _ = graph.get_or_insert(wait.needs, []) }
-    graph[task] = waits
+    graph[task] = waits.reversed()
     next += 1
   }
 
   graph
 }
 
-// Looks at the waits that `counts` accepts, from some tasks on. It returns enough cycles that none
-// would be left if each one's holder gave way.
+// Finds cycles among the waits that `counts` accepts. There are enough of them that none would be
+// left through any of `starts`, if each one's holder gave way.
 pub inline fn find_cycles(starts: [Task], sides: Sides, counts: fn(Wait) -> Bool) -> List<Cycle> {
-  var untried = waits_from(starts, sides, counts), cycles = List<Cycle>()
+  var upstream = Upstream { tasks: Set.of(starts) }
+  var untried =
+    waits_from(starts, sides, wait => upstream.may_have(wait.needs, sides) and counts(wait))
+  var cycles = List<Cycle>()
   for task in untried.keys() { follow(task, edit untried, edit cycles) }
   cycles
+}
+
+// The tasks that lead to where a search started. They're found in step with it, so that a search
+// from near the end of a long chain doesn't have to follow all of that.
+type Upstream { tasks: Set<Task>, next: Size = 0, is_given_up: Bool = false }
+
+fn Upstream.may_have(edit self, task: Task, sides: Sides) -> Bool {
+  if @is_given_up { return true }
+  if @next >= @tasks.size { return @tasks.has(task) }
+
+  if waiters_of(sides, @tasks.key_at(@next)) is some(waiters) {
+    @tasks.extend(waiters)
+  } else {
+    @is_given_up = true
+  }
+
+  @next += 1
+  true
 }
 
 // Goes depth first until a task has no wait that's untried.

@@ -1,8 +1,9 @@
-//! The time to plan should grow with the number of items, and not with its square.
+//! The time to plan, or to hand out all the work, should grow with the number of items, and not
+//! with its square.
 
 mod dice;
 
-use std::collections::BTreeMap;
+use std::collections::{BTreeMap, VecDeque};
 use std::time::Instant;
 
 use dice::Dice;
@@ -18,21 +19,48 @@ fn folder(parent: u64, name: impl ToString) -> Item {
 /// A plan usually costs 2 to 5.
 const MOST_COST: f64 = 20.0;
 
-/// Returns how many times as long `plan` takes as `restore`, which visits each item once. That's
+/// All the asks and reports of a sync usually cost 7 to 20.
+const MOST_COST_OF_WORK: f64 = 80.0;
+
+/// Returns how many times as long a job takes as `restore`, which visits each item once. That's
 /// much the same on any machine. A high cost is measured up to three times, in case it was busy.
-fn cost_of_plan(before: &Items, after: &Items) -> Result<f64> {
+fn cost_of(
+    job: fn(&mut SyncedFolder) -> Result<()>,
+    before: &Items,
+    after: &Items,
+    most: f64,
+) -> Result<f64> {
     let mut cost = f64::MAX;
     for _ in 0..3 {
         let start = Instant::now();
-        let synced = SyncedFolder::restore(before, after)?;
+        let mut synced = SyncedFolder::restore(before, after)?;
         let restoring = start.elapsed();
-        synced.plan()?;
+        job(&mut synced)?;
         cost = cost.min((start.elapsed() - restoring).div_duration_f64(restoring));
-        if cost < MOST_COST {
+        if cost < most {
             break;
         }
     }
     Ok(cost)
+}
+
+/// Keeps up to 64 operations under way, and asks again after each report.
+fn work(synced: &mut SyncedFolder) -> Result<()> {
+    let mut jobs = VecDeque::from(synced.ask_for_work(64)?);
+    while let Some(job) = jobs.pop_front() {
+        synced.report_done(job.number, None)?;
+        jobs.extend(synced.ask_for_work(64 - jobs.len())?);
+    }
+    assert!(synced.is_synced()?);
+    Ok(())
+}
+
+fn expect_in_step(title: &str, before: &Items, after: &Items) -> Result<()> {
+    let cost = cost_of(|synced| Ok(drop(synced.plan()?)), before, after, MOST_COST)?;
+    assert!(cost < MOST_COST, "with {title}, the plan cost {cost:.0}");
+    let cost = cost_of(work, before, after, MOST_COST_OF_WORK)?;
+    assert!(cost < MOST_COST_OF_WORK, "with {title}, the work cost {cost:.0}");
+    Ok(())
 }
 
 /// Each numbered folder changes places with its subfolder, which takes the next number. Inside,
@@ -47,9 +75,7 @@ fn a_chain_of_folders_that_are_each_turned_inside_out() -> Result<()> {
         after.extend([(inner, folder(ROOT, number + 1)), (outer, folder(inner, "a"))]);
         after.extend([(new, folder(inner, "b")), (a, folder(new, "a")), (b, folder(new, "b"))]);
     }
-    let cost = cost_of_plan(&before, &after)?;
-    assert!(cost < MOST_COST, "the plan cost {cost:.0}");
-    Ok(())
+    expect_in_step("this chain", &before, &after)
 }
 
 const PATTERN_SIZE: u64 = 8;
@@ -92,8 +118,7 @@ fn any_small_change_that_is_repeated_along_a_chain_or_a_ring() -> Result<()> {
         let names = COPIES + dice.below(2);
         let before = repeat(&random_pattern(&mut dice, 1, 2), COPIES, |n| n);
         let after = repeat(&random_pattern(&mut dice, top, second), COPIES, |n| (n + 1) % names);
-        let cost = cost_of_plan(&before, &after)?;
-        assert!(cost < MOST_COST, "with seed {seed}, the plan cost {cost:.0}");
+        expect_in_step(&format!("seed {seed}"), &before, &after)?;
     }
     Ok(())
 }

@@ -1,0 +1,184 @@
+//! Asking for work in large folders. Pass --nocapture to see the times.
+
+use std::collections::{BTreeMap, VecDeque};
+use std::time::{Duration, Instant};
+
+use mirror::Result;
+use stet_pending::{Case, Item, Job, Kind, Operation, SyncedFolder, ROOT};
+
+type Items = BTreeMap<u64, Item>;
+
+fn file(parent: u64, name: impl ToString) -> Item {
+    Item { parent, name: name.to_string(), kind: Kind::File("0".repeat(64)) }
+}
+
+fn folder(parent: u64, name: impl ToString) -> Item {
+    Item { parent, name: name.to_string(), kind: Kind::Folder }
+}
+
+/// The ticket allows a minute. Going through the folder at each ask would take hours.
+const LIMIT: Duration = Duration::from_secs(60);
+
+fn digest(operation: &Operation) -> Option<&str> {
+    match operation {
+        Operation::Create { item: Item { kind: Kind::File(digest), .. }, .. }
+        | Operation::Upload { digest, .. } => Some(digest),
+        _ => None,
+    }
+}
+
+fn succeed(synced: &mut SyncedFolder, job: &Job) -> Result<()> {
+    Ok(synced.report_done(job.number, digest(&job.operation))?)
+}
+
+/// Keeps up to eight under way, and asks again after each report. Returns how many there were.
+fn work(
+    title: &str,
+    synced: &mut SyncedFolder,
+    mut report: impl FnMut(&mut SyncedFolder, &Job) -> Result<()>,
+) -> Result<usize> {
+    let (start, mut count) = (Instant::now(), 0);
+    let mut jobs = VecDeque::from(synced.under_way()?);
+    loop {
+        jobs.extend(synced.ask_for_work(8usize.saturating_sub(jobs.len()))?);
+        let Some(job) = jobs.pop_front() else { break };
+        report(synced, &job)?;
+        count += 1;
+        assert!(start.elapsed() < LIMIT, "{title}: only {count} operations in the time");
+    }
+    println!("{title}: {count} operations in {:.2?}", start.elapsed());
+    Ok(count)
+}
+
+fn sync(title: &str, before: &Items, after: &Items) -> Result<usize> {
+    let mut synced = SyncedFolder::restore(before, after)?;
+    let count = work(title, &mut synced, succeed)?;
+    assert!(synced.is_synced()?);
+    Ok(count)
+}
+
+fn a_million_files() -> Items {
+    let mut items: Items = (1..=1000).map(|id| (id, folder(ROOT, id))).collect();
+    items.extend((2000..1_002_000).map(|id| (id, file(1 + id % 1000, id))));
+    items
+}
+
+#[test]
+fn a_million_new_files_in_a_thousand_new_folders() -> Result<()> {
+    assert_eq!(sync("a million files", &Items::new(), &a_million_files())?, 1_001_000);
+    Ok(())
+}
+
+#[test]
+fn a_million_creates_that_all_fail() -> Result<()> {
+    let mut synced = SyncedFolder::restore(&Items::new(), &a_million_files())?;
+    let count =
+        work("a million failures", &mut synced, |synced, job| match digest(&job.operation) {
+            Some(_) => Ok(synced.report_failed(job.number)?),
+            None => succeed(synced, job),
+        })?;
+    assert_eq!((count, synced.set_aside()?.len()), (1_001_000, 1_000_000));
+
+    synced.retry_all()?;
+    assert_eq!(work("a million retries", &mut synced, succeed)?, 1_000_000);
+    assert!(synced.is_synced()?);
+    Ok(())
+}
+
+const COUNT: u64 = 100_000;
+
+/// Files 10 and up, in one folder, each named for a number.
+fn files(parent: u64, name: impl Fn(u64) -> u64) -> Items {
+    (0..COUNT).map(|n| (n + 10, file(parent, name(n)))).collect()
+}
+
+fn with(mut items: Items, more: impl IntoIterator<Item = (u64, Item)>) -> Items {
+    items.extend(more);
+    items
+}
+
+fn rewritten(items: Items) -> Items {
+    let rewrite = |item: Item| match item.kind {
+        Kind::File(_) => Item { kind: Kind::File("new".into()), ..item },
+        Kind::Folder => item,
+    };
+    items.into_iter().map(|(id, item)| (id, rewrite(item))).collect()
+}
+
+#[test]
+fn long_chains_and_many_cycles() -> Result<()> {
+    let (before, ring) = (files(ROOT, |n| n), files(ROOT, |n| (n + 1) % COUNT));
+    assert_eq!(sync("one chain", &before, &files(ROOT, |n| n + 1))?, 100_000);
+    assert_eq!(sync("one ring", &before, &ring)?, 100_001);
+    assert_eq!(sync("one ring, all written", &before, &rewritten(ring))?, 200_001);
+    assert_eq!(sync("swapped pairs", &before, &files(ROOT, |n| n ^ 1))?, 150_000);
+    Ok(())
+}
+
+#[test]
+fn a_folder_that_is_replaced_once_all_its_files_have_left() -> Result<()> {
+    let before = with(files(1, |n| n), [(1, folder(ROOT, "photos"))]);
+    let after = with(files(2, |n| n), [(2, folder(ROOT, "photos"))]);
+    assert_eq!(sync("all rescued", &before, &after)?, 100_003);
+    Ok(())
+}
+
+#[test]
+fn deep_folders() -> Result<()> {
+    const DEPTH: u64 = 2_000;
+    let nested = |name| (1..=DEPTH).map(|id| (id, folder(id - 1, name))).collect();
+    let inverted = (1..=DEPTH).map(|id| (id, folder((id + 1) % (DEPTH + 1), "a"))).collect();
+    assert_eq!(sync("nested creates", &Items::new(), &nested("a"))?, 2_000);
+    assert_eq!(sync("nested renames", &nested("a"), &nested("b"))?, 2_000);
+    assert!(sync("inside out", &nested("a"), &inverted)? <= 2 * 2_000);
+    Ok(())
+}
+
+/// A folder's move or delete fails 100,000 times, and is retried each time.
+#[test]
+fn a_retry_does_not_go_through_the_folder_again() -> Result<()> {
+    let before = with(files(1, |n| n), [(1, folder(ROOT, "old"))]);
+    for after in [with(rewritten(before.clone()), [(1, folder(ROOT, "new"))]), Items::new()] {
+        let (mut synced, mut failures) = (SyncedFolder::restore(&before, &after)?, 0);
+        work("retries", &mut synced, |synced, job| {
+            if digest(&job.operation).is_some() || failures == COUNT {
+                return succeed(synced, job);
+            }
+            failures += 1;
+            synced.report_failed(job.number)?;
+            Ok(synced.retry_all()?)
+        })?;
+        assert!(synced.is_synced()?);
+    }
+    Ok(())
+}
+
+/// Every file has an operation under way when a restart finds that none of them is wanted.
+#[test]
+fn reports_on_needless_operations_do_not_go_through_the_folder_again() -> Result<()> {
+    let empty = Items::from([(1, folder(ROOT, "photos"))]);
+    let full = |name: fn(u64) -> u64| with(files(1, name), empty.clone());
+    for (title, before, asked_for, after, expected) in [
+        ("needless creates", empty.clone(), full(|n| n), Items::new(), 100_001),
+        ("needless moves", full(|n| n), full(|n| n + COUNT), full(|n| n), 200_000),
+        ("moves into a chain", full(|n| n), full(|n| n + COUNT), full(|n| n + COUNT + 1), 200_000),
+        ("or the other way", full(|n| n), full(|n| n + COUNT + 1), full(|n| n + COUNT), 200_000),
+    ] {
+        let mut synced = SyncedFolder::restore(&before, &asked_for)?;
+        assert_eq!(synced.ask_for_work(1_000_000)?.len(), 100_000);
+        let (case, saved) = (Case::Sensitive, synced.saved_work()?);
+        synced = SyncedFolder::restore_with_work(&before, &after, case, &saved)?;
+
+        let mut jobs = VecDeque::from(saved.under_way);
+        let (start, mut count) = (Instant::now(), 0);
+        while let Some(job) = jobs.pop_front() {
+            succeed(&mut synced, &job)?;
+            jobs.extend(synced.ask_for_work(8)?);
+            count += 1;
+            assert!(start.elapsed() < LIMIT, "{title}: only {count} operations in the time");
+        }
+        println!("{title}: {count} operations in {:.2?}", start.elapsed());
+        assert!(synced.is_synced()? && count == expected);
+    }
+    Ok(())
+}
