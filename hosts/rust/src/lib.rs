@@ -3,15 +3,20 @@
 //! A second directory stands in for the remote. In place of a file watcher, the client makes each
 //! local edit itself, and reports it.
 
+mod remote;
+
 use std::collections::HashMap;
-use std::fs;
+use std::fs::{self, File};
 use std::hash::{DefaultHasher, Hasher};
 use std::io;
 use std::os::unix::fs::MetadataExt;
-use std::path::{Path, PathBuf};
+use std::path::PathBuf;
 use std::sync::atomic::{AtomicUsize, Ordering};
+use std::sync::mpsc;
+use std::thread;
 
-use stet_pending::{Item, Kind, Operation, SyncedFolder, ROOT};
+use remote::{remove_whole, write_whole, Step};
+use stet_pending::{Item, Job, Kind, Operation, SyncedFolder, ROOT};
 
 pub type Result<T> = std::result::Result<T, Box<dyn std::error::Error>>;
 
@@ -48,7 +53,7 @@ impl Client {
 
     pub fn save(&mut self, path: &str, contents: &str) -> Result<()> {
         let known = self.id_if_any(path)?;
-        self.write_whole(&self.path_to_edit(path)?, contents.as_bytes())?;
+        write_whole(&self.path_to_edit(path)?, contents.as_bytes(), &self.spare())?;
         let digest = digest(contents.as_bytes());
         if let Some(id) = known {
             self.ids.insert(self.inode(path)?, id);
@@ -72,11 +77,11 @@ impl Client {
 
     pub fn remove(&mut self, path: &str) -> Result<()> {
         let id = self.id(path)?;
-        self.remove_whole(&self.path_to_edit(path)?)?;
+        remove_whole(&self.path_to_edit(path)?, &self.spare())?;
         Ok(self.folder.delete(id)?)
     }
 
-    /// Brings the remote up to date, and returns a line for each operation that it took.
+    /// Brings the remote up to date one operation at a time, and returns a line for each.
     pub fn sync(&mut self) -> Result<Vec<String>> {
         let mut log = Vec::new();
         for operation in self.folder.plan()? {
@@ -87,52 +92,93 @@ impl Client {
         Ok(log)
     }
 
+    /// Brings the remote up to date with up to `threads` operations at once, and returns a line for
+    /// each as it ends. One that fails is set aside, and the rest go on. `meanwhile` is called
+    /// while work is under way, and may edit the folder.
+    pub fn sync_side_by_side(
+        &mut self,
+        threads: usize,
+        mut meanwhile: impl FnMut(&mut Client),
+    ) -> Result<Vec<String>> {
+        let (sender, reports) = mpsc::channel();
+        let (mut log, mut running) = (Vec::new(), 0);
+        thread::scope(|scope| loop {
+            let jobs = self.folder.ask_for_work(threads - running)?;
+
+            // A client that outlives a restart saves both trees and `saved_work` here.
+            for Job { number, operation } in jobs {
+                let (line, step) = (self.describe(&operation)?, self.prepare(&operation));
+                let (spare, sender) = (self.scratch.join(number.to_string()), sender.clone());
+                scope.spawn(move || {
+                    let outcome = step.and_then(|step| step.run(&spare));
+                    let _ = sender.send((number, line, outcome));
+                });
+                running += 1;
+            }
+            if running == 0 {
+                return Ok(log);
+            }
+
+            meanwhile(self);
+            let (number, line, outcome) = reports.recv()?;
+            running -= 1;
+            match outcome {
+                Ok(sent) => {
+                    self.folder.report_done(number, sent.as_deref())?;
+                    log.push(line);
+                }
+                Err(error) => {
+                    self.folder.report_failed(number)?;
+                    log.push(format!("couldn't {line}: {error}"));
+                }
+            }
+        })
+    }
+
     /// Carries out an operation on the remote, and returns what to confirm. That has the digest of
     /// the bytes that were really sent, since the file may have changed after the plan was made.
     /// If the file is gone, it does nothing and returns None, and it's time for a new plan.
     pub fn send(&mut self, operation: &Operation) -> Result<Option<Operation>> {
-        match operation {
+        let mut done = operation.clone();
+        let (id, planned) = match &mut done {
+            Operation::Create { id, item: Item { kind: Kind::File(digest), .. } }
+            | Operation::Upload { id, digest } => (*id, digest),
+            _ => {
+                self.prepare(operation)?.run(&self.spare())?;
+                return Ok(Some(done));
+            }
+        };
+        if self.folder.current_path(id)?.is_none() {
+            return Ok(None);
+        }
+        *planned = self.prepare(operation)?.run(&self.spare())?.ok_or("nothing was sent")?;
+        Ok(Some(done))
+    }
+
+    /// Turns an operation's ids into paths. They hold for as long as it's under way.
+    fn prepare(&self, operation: &Operation) -> io::Result<Step> {
+        Ok(match operation {
             Operation::Create { id, item } => {
-                let path = self.free_remote_path(item.parent, &item.name)?;
-                if item.kind == Kind::Folder {
-                    fs::create_dir(path)?;
-                } else {
-                    let Some(bytes) = self.read(*id)? else { return Ok(None) };
-                    self.write_whole(&path, &bytes)?;
-                    let item = Item { kind: Kind::File(digest(&bytes)), ..item.clone() };
-                    return Ok(Some(Operation::Create { id: *id, item }));
+                let to = self.free_remote_path(item.parent, &item.name)?;
+                match item.kind {
+                    Kind::Folder => Step::MakeFolder(to),
+                    Kind::File(_) => Step::Send { file: self.open(*id)?, to },
                 }
             }
-            Operation::Move { id, parent, name } => {
-                fs::rename(self.remote_path(*id)?, self.free_remote_path(*parent, name)?)?;
-            }
+            Operation::Move { id, parent, name } => Step::Move {
+                from: self.remote_path(*id)?,
+                to: self.free_remote_path(*parent, name)?,
+            },
             Operation::Upload { id, .. } => {
-                let Some(bytes) = self.read(*id)? else { return Ok(None) };
-                self.write_whole(&self.remote_path(*id)?, &bytes)?;
-                return Ok(Some(Operation::Upload { id: *id, digest: digest(&bytes) }));
+                Step::Send { file: self.open(*id)?, to: self.remote_path(*id)? }
             }
-            Operation::Delete { id } => self.remove_whole(&self.remote_path(*id)?)?,
-        }
-        Ok(Some(operation.clone()))
+            Operation::Delete { id } => Step::Remove(self.remote_path(*id)?),
+        })
     }
 
-    /// Changes nothing if it fails, since the library can't be told of a file that's half written.
-    fn write_whole(&mut self, path: &Path, bytes: &[u8]) -> io::Result<()> {
-        let draft = self.scratch.join("draft");
-        fs::write(&draft, bytes)?;
-        fs::rename(draft, path)
-    }
-
-    /// Changes nothing if it fails. The item is gone once it's in the trash, so a failure to empty
-    /// that is left for the next call to report.
-    fn remove_whole(&mut self, path: &Path) -> io::Result<()> {
-        let trash = self.scratch.join("trash");
-        if trash.exists() {
-            remove_all(&trash)?;
-        }
-        fs::rename(path, &trash)?;
-        let _ = remove_all(&trash);
-        Ok(())
+    /// The spare path of the client's own thread.
+    fn spare(&self) -> PathBuf {
+        self.scratch.join("spare")
     }
 
     fn describe(&self, operation: &Operation) -> Result<String> {
@@ -181,24 +227,25 @@ impl Client {
         Ok((self.id(parent)?, name))
     }
 
-    /// Reads a file from wherever it is now.
-    fn read(&self, id: u64) -> Result<Option<Vec<u8>>> {
-        let path = self.folder.current_path(id)?.map(|path| self.local.join(path));
-        Ok(path.map(fs::read).transpose()?)
+    /// Opens a file wherever it is now. A later move or save doesn't change what's read from it.
+    fn open(&self, id: u64) -> io::Result<File> {
+        let path = self.folder.current_path(id).map_err(io::Error::other)?;
+        File::open(self.local.join(path.ok_or(io::ErrorKind::NotFound)?))
     }
 
-    fn confirmed_path(&self, id: u64) -> Result<PathBuf> {
-        Ok(self.folder.confirmed_path(id)?.ok_or("the remote has no such item")?.into())
+    fn confirmed_path(&self, id: u64) -> io::Result<PathBuf> {
+        let path = self.folder.confirmed_path(id).map_err(io::Error::other)?;
+        Ok(path.ok_or_else(|| io::Error::other("the remote has no such item"))?.into())
     }
 
-    fn remote_path(&self, id: u64) -> Result<PathBuf> {
+    fn remote_path(&self, id: u64) -> io::Result<PathBuf> {
         Ok(self.remote.join(self.confirmed_path(id)?))
     }
 
-    fn free_remote_path(&self, parent: u64, name: &str) -> Result<PathBuf> {
+    fn free_remote_path(&self, parent: u64, name: &str) -> io::Result<PathBuf> {
         let path = self.remote_path(parent)?.join(name);
         if path.exists() {
-            return Err(format!("{} is taken", path.display()).into());
+            return Err(io::Error::other(format!("{} is taken", path.display())));
         }
         Ok(path)
     }
@@ -217,12 +264,4 @@ pub fn digest(bytes: &[u8]) -> String {
     let mut hasher = DefaultHasher::new();
     hasher.write(bytes);
     format!("{:016x}", hasher.finish())
-}
-
-fn remove_all(path: &Path) -> io::Result<()> {
-    if path.is_dir() {
-        fs::remove_dir_all(path)
-    } else {
-        fs::remove_file(path)
-    }
 }

@@ -25,6 +25,14 @@ fn main() -> Result<()> {
     client.rename("inbox/film.mp4", "film.mp4")?;
     client.remove("inbox")?;
     print("After 307 offline edits:", client.sync()?);
+
+    client.make_folder("photos")?;
+    for number in 1..=8 {
+        client.save(&format!("photos/{number}.jpg"), &format!("photo {number}"))?;
+    }
+    client.rename("thesis", "finished")?;
+    client.remove("film.mp4")?;
+    print("On four threads:", client.sync_side_by_side(4, |_| {})?);
     Ok(())
 }
 

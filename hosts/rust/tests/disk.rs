@@ -159,3 +159,66 @@ fn the_library_is_never_misled_by_how_a_path_is_spelled() -> Result<()> {
     }
     Ok(())
 }
+
+#[test]
+fn threads_bring_the_remote_up_to_date_while_edits_go_on() -> Result<()> {
+    let (mut client, mut dice) = (Client::new()?, Dice(5));
+    let mut operations = 0;
+    for _ in 0..300 {
+        edit_at_random(&mut client, &mut dice);
+        let mut bursts = dice.below(10);
+        let log = client.sync_side_by_side(8, |client| {
+            if bursts > 0 {
+                bursts -= 1;
+                edit_at_random(client, &mut dice);
+            }
+        })?;
+        assert!(log.iter().all(|line| !line.starts_with("couldn't")), "{log:?}");
+        assert!(client.folder.is_synced()?);
+        assert_eq!(scan(&client.remote)?, scan(&client.local)?);
+        expect_truthful(&client)?;
+        operations += log.len();
+    }
+    assert!(operations > 1_000);
+    Ok(())
+}
+
+#[test]
+fn an_operation_that_the_remote_refuses_holds_up_no_other() -> Result<()> {
+    let mut client = Client::new()?;
+    for name in ["a", "b", "c"] {
+        client.save(name, "mine")?;
+    }
+    fs::write(client.remote.join("a"), "in the way")?;
+    client.sync_side_by_side(2, |_| {})?;
+    assert_eq!(client.folder.set_aside()?.len(), 1);
+    assert_eq!(scan(&client.remote)?.len(), 3);
+
+    fs::remove_file(client.remote.join("a"))?;
+    assert!(client.sync_side_by_side(2, |_| {})?.is_empty());
+    client.folder.retry_all()?;
+    assert_eq!(client.sync_side_by_side(2, |_| {})?, ["create a"]);
+    assert!(client.folder.is_synced()?);
+    Ok(())
+}
+
+/// This stops compiling if `Refusal` gains a case, and so would a client that's written this way.
+#[test]
+fn a_plain_confirmation_is_refused_with_a_reason_that_older_clients_know() -> Result<()> {
+    let mut client = Client::new()?;
+    client.save("notes", "one")?;
+    let job = client.folder.ask_for_work(1)?.remove(0);
+    let Err(stet::Error::Failed(refusal)) = client.folder.confirm(&job.operation) else {
+        panic!("the confirmation wasn't refused");
+    };
+    match refusal {
+        Refusal::IdInUse(id) => assert_eq!(id, 1),
+        Refusal::NoSuchItem(_)
+        | Refusal::NoSuchFile(_)
+        | Refusal::NoSuchFolder(_)
+        | Refusal::InvalidName(_)
+        | Refusal::NameTaken { .. }
+        | Refusal::InsideItself(_) => panic!("{refusal}"),
+    }
+    Ok(())
+}
