@@ -6,16 +6,21 @@ must terminate
 
 import ./core/agenda { Agenda }
 import ./core/audit
+import ./core/clash { has_same_paths }
 import ./core/cycles { is_on_cycle, obstacle_cleared_by }
 import ./core/gap
+import ./core/leftovers { leftovers_stay_true }
 import ./core/names { Case }
-import ./core/needs { is_needed }
+import ./core/needs { is_needed, is_wanted }
 import ./core/planner
 import ./core/scene { Scene }
 import ./core/set_aside { SetAside }
 import ./core/sides { Sides }
 import ./core/tree { Id, Item, Operation, Refusal, Tree, is_tree, same_items_make_a_tree }
-import ./core/under_way { Job, Number, RestoreRefusal, SavedWork, UnderWay }
+import ./core/under_way {
+  Job, Number, RestoreRefusal, SavedWork, UnderWay, can_coexist, rest_are_undisturbed,
+  same_items_suit_alike,
+}
 
 // A folder as the remote was last confirmed to have it, and as it is now on this machine. It keeps
 // no log of edits, so its size depends only on how many items there are, and on how many operations
@@ -29,11 +34,21 @@ pub type SyncedFolder {
   // An edit drops this, and the next ask makes it again. A client that never asks never has one.
   agenda: Agenda? = none,
 }
-  // Only a confirmation changes what's known of the remote.
+  // Only a confirmation or a report of success changes what's known of the remote.
   claim every method except [confirm, report_done, record] { identical(@confirmed, old @confirmed) }
   // Both trees compare names as the remote does, for as long as the folder lasts.
   claim @current.case == @confirmed.case
   claim every method { @confirmed.case == old @confirmed.case }
+  // Each operation under way fits the confirmed tree, and no two clash.
+  claim @jobs.suits(@confirmed)
+  // Only an ask or a report changes what's under way.
+  claim every method except [ask_for_work, report_done, report_failed, end_job] {
+    identical(@jobs, old @jobs)
+  }
+  // No number that's been handed out is above the last one.
+  claim every _, entry in @jobs.entries { entry.job.number <= @last_number }
+  claim every method except [ask_for_work] { @last_number == old @last_number }
+  claim if @agenda is some(agenda) { agenda.leftovers.is_true_of(Sides(@confirmed, @current)) }
 
 // Why a report isn't accepted. These aren't cases of Refusal, which a client may match in full.
 pub type ReportRefusal = not_under_way(Number) | no_digest(Number)
@@ -62,6 +77,15 @@ spec fn sends(operation: Operation, id: Id, digest: Str) -> Bool {
     :create(target, item) => target == id and item.kind is :file(sent) and sent == digest
     :upload(target, sent) => target == id and sent == digest
     :move(_, _, _) | :delete(_) => false
+  }
+}
+
+// Says whether an operation would replace or remove a file's contents.
+spec fn would_spoil(operation: Operation, file: Id, remote: Tree) -> Bool {
+  match operation {
+    :upload(id, _) => id == file
+    :delete(top) => remote.lies_within(file, top)
+    :create(_, _) | :move(_, _, _) => false
   }
 }
 
@@ -133,16 +157,50 @@ export fn SyncedFolder.restore_with_work(
   case: Case,
   work: SavedWork,
 ) -> SyncedFolder fails RestoreRefusal {
-  var synced = SyncedFolder.restore_with(confirmed, current, case) catch refusal {
+  claim if succeeds {
+    result.confirmed.items == confirmed
+      and result.current.items == current
+      and result.confirmed.case == case
+      and result.last_number >= work.last_number
+      and can_coexist(work.under_way, result.confirmed)
+      and every job: Job { result.jobs.has(job) == work.under_way.has(job) }
+  }
+
+  claim every tree: Tree {
+    if tree.items == confirmed
+        and tree.case == case
+        and is_tree(confirmed, case)
+        and is_tree(current, case)
+        and can_coexist(work.under_way, tree) {
+      succeeds
+    }
+  }
+
+  synced = SyncedFolder.restore_with(confirmed, current, case) catch refusal {
     fail :not_a_tree(refusal)
   }
 
-  synced.jobs = UnderWay.of(work.under_way, synced.confirmed)
+  prove every tree: Tree {
+    if tree.items == confirmed and tree.case == case and can_coexist(work.under_way, tree) {
+      can_coexist(work.under_way, synced.confirmed)
+    }
+  } by {
+    same_items_suit_alike(tree, synced.confirmed, work.under_way)
+  }
+
+  jobs = UnderWay.of(work.under_way, synced.confirmed)
 
   // A client that saves each job as it's handed out may have an older `last_number`.
-  synced.last_number = work.last_number
-  for job in work.under_way { synced.last_number = max(synced.last_number, job.number) }
-  synced
+  var last_number = work.last_number
+  for at, job in work.under_way {
+    invariant last_number >= work.last_number
+      and every done in work.under_way[..at] { done.number <= last_number }
+
+    last_number = max(last_number, job.number)
+  }
+
+  prove every _, entry in jobs.entries { jobs.has(entry.job) }
+  SyncedFolder { confirmed: take synced.confirmed, current: take synced.current, jobs, last_number }
 }
 
 // A client can always restart: whatever state it saves is accepted, and comes back the same.
@@ -162,6 +220,25 @@ pub proof fn saved_state_is_restored(
   spec plain = SyncedFolder.restore(confirmed, current)
   claim plain.confirmed.items == saved.confirmed.items
     and plain.current.items == saved.current.items
+
+  same_items_make_a_tree(saved.confirmed, confirmed)
+  same_items_make_a_tree(saved.current, current)
+}
+
+// So can a client that asks for work, and the same operations are under way with the same numbers.
+pub proof fn saved_work_is_restored(
+  saved: SyncedFolder,
+  confirmed: Map<Id, Item>,
+  current: Map<Id, Item>,
+) {
+  require confirmed == saved.confirmed_items() and current == saved.current_items()
+
+  spec restored =
+    SyncedFolder.restore_with_work(confirmed, current, saved.confirmed.case, saved.saved_work())
+  claim restored.confirmed.items == saved.confirmed.items
+  claim restored.current.items == saved.current.items
+  claim restored.last_number >= saved.last_number
+  claim every job: Job { restored.jobs.has(job) == saved.jobs.has(job) }
 
   same_items_make_a_tree(saved.confirmed, confirmed)
   same_items_make_a_tree(saved.current, current)
@@ -214,6 +291,8 @@ export fn SyncedFolder.delete(edit self, id: Id) fails Refusal {
 }
 
 fn SyncedFolder.edit_current(edit self, change: Operation) fails Refusal {
+  claim is_outcome(old @current, change, succeeds, @current)
+
   @current.apply(change)
   @agenda = none
 }
@@ -298,22 +377,74 @@ export fn SyncedFolder.confirm(edit self, operation: Operation) fails Refusal {
 }
 
 fn SyncedFolder.record(edit self, operation: Operation) fails Refusal {
+  proved require not @jobs.clashes_with(operation, @confirmed)
+  claim is_outcome(old @confirmed, operation, succeeds, @confirmed)
+  claim identical(@current, old @current) and (succeeds or identical(self, old self))
+  claim if succeeds { @has_kept_paths(old @confirmed) }
+
   if edit @agenda is some(agenda) and @confirmed.fits(operation) {
-    agenda.note_change(operation, Sides { remote: @confirmed, goal: @current })
+    agenda.note_change(operation, Sides(@confirmed, @current))
   }
 
   @confirmed.apply(operation)
+  proof {
+    rest_are_undisturbed(@jobs, old @confirmed, operation, @confirmed)
+    if @agenda is some(agenda) {
+      leftovers_stay_true(
+        agenda.leftovers,
+        Sides(old @confirmed, @current),
+        operation,
+        Sides(@confirmed, @current),
+      )
+    }
+  }
+}
+
+// Says whether each operation under way has the paths that it had in an earlier confirmed tree.
+spec fn SyncedFolder.has_kept_paths(self, before: Tree) -> Bool {
+  every _, entry in @jobs.entries { has_same_paths(before, @confirmed, entry.job.operation) }
 }
 
 // Hands out up to `count` operations, which can run side by side with each other and with all
 // that's under way. You get fewer only if the rest must wait. Each is under way until you report on
 // it.
 export fn SyncedFolder.ask_for_work(edit self, count: Size) -> List<Job> {
-  sides = Sides { remote: @confirmed, goal: @current }
-  var agenda = @agenda.take() else Agenda(Scene { sides, under_way: @jobs, set_aside: @failed })
+  claim result.size <= count and identical(@current, old @current)
+  claim every job: Job { @jobs.has(job) == ((old @jobs).has(job) or result.has(job)) }
+
+  // Each number is higher than all before it.
+  claim @last_number == old @last_number + result.size
+  claim every at, job in result { job.number == old @last_number + at + 1 }
+
+  // Each operation mends a difference that's there after the latest edit, or breaks a cycle.
+  claim every job in result { is_wanted(job.operation, Sides(@confirmed, @current)) }
+
+  // A file whose contents the remote already has is never sent, and nor is it deleted.
+  claim every id, item in @current.items {
+    if item.kind is :file(digest) and has_contents(@confirmed, id, digest) {
+      every job in result {
+        not (job.operation is :delete(top) and @confirmed.lies_within(id, top))
+          and every any_digest: Text { not sends(job.operation, id, any_digest) }
+      }
+    }
+  }
+
+  sides = Sides(@confirmed, @current)
+  var agenda = @agenda.take() else Agenda(Scene(sides, @jobs, @failed))
   var handed_out = List<Job>()
   while handed_out.size < count and @last_number < u64.max_value() {
-    operation = agenda.next(Scene { sides, under_way: @jobs, set_aside: @failed }) else break
+    invariant agenda.leftovers.is_true_of(sides) and @jobs.suits(@confirmed)
+    invariant every _, entry in @jobs.entries { entry.job.number <= @last_number }
+    invariant handed_out.size <= count and @last_number == old @last_number + handed_out.size
+    invariant every at, job in handed_out {
+      job.number == old @last_number + at + 1 and is_wanted(job.operation, sides)
+    }
+
+    invariant every job: Job {
+      @jobs.has(job) == ((old @jobs).has(job) or handed_out.has(job))
+    }
+
+    operation = agenda.next(Scene(sides, @jobs, @failed)) else break
     @last_number += 1
     job = Job { number: @last_number, operation }
     @jobs.start(job, @confirmed)
@@ -327,10 +458,32 @@ export fn SyncedFolder.ask_for_work(edit self, count: Size) -> List<Job> {
 // Reports that the remote has carried out an operation, even one that's no longer needed. For a
 // file's create or upload, `sent` is the digest of the bytes that you really sent.
 export fn SyncedFolder.report_done(edit self, number: Number, sent: Str?) fails ReportRefusal {
+  claim identical(@current, old @current) and (succeeds or identical(self, old self))
+  claim if succeeds {
+    @has_ended(number, old @jobs) and @has_kept_paths(old @confirmed)
+  }
+
+  claim if (old @jobs).operation_numbered(number) is some(asked)
+      and as_sent(asked, sent) is some(done) {
+    succeeds and @confirmed.follows(old @confirmed, done)
+  } else {
+    fails
+  }
+
+  // The remote is taken to have the bytes that were sent, so older ones never pass for newer.
+  claim every id: Id, planned: Text {
+    if (old @jobs).operation_numbered(number) is some(asked)
+        and sends(asked, id, planned)
+        and sent is some(digest) {
+      has_contents(@confirmed, id, digest)
+        and (has_contents(@current, id, digest) or not (@is_uploaded(id) or @is_synced()))
+    }
+  }
+
   asked = @jobs.operation_numbered(number) else fail :not_under_way(number)
   done = as_sent(asked, sent) else fail :no_digest(number)
-  @record(done) catch refusal { panic("an operation under way doesn't fit: {refusal}") }
   @end_job(done.item_id())
+  @record(done) catch refusal { panic("an operation under way doesn't fit: {refusal}") }
 }
 
 // Returns what the remote really did, or none if that takes a digest and there isn't one.
@@ -345,9 +498,18 @@ fn as_sent(operation: Operation, sent: Str?) -> Operation? {
 
 // Reports that the remote changed nothing. That exact operation is set aside until you retry it.
 export fn SyncedFolder.report_failed(edit self, number: Number) fails ReportRefusal {
+  claim succeeds == ((old @jobs).operation_numbered(number) is not none)
+  claim identical(@current, old @current)
+  claim if succeeds { @has_ended(number, old @jobs) } else { identical(self, old self) }
+
   asked = @jobs.operation_numbered(number) else fail :not_under_way(number)
   @failed.add(asked)
   @end_job(asked.item_id())
+}
+
+// Says whether what's under way is what was before, less the operation with this number.
+spec fn SyncedFolder.has_ended(self, number: Number, before: UnderWay) -> Bool {
+  every job: Job { @jobs.has(job) == (before.has(job) and job.number != number) }
 }
 
 fn SyncedFolder.end_job(edit self, id: Id) {
@@ -356,11 +518,15 @@ fn SyncedFolder.end_job(edit self, id: Id) {
 }
 
 // Returns the operations that have been handed out and not yet reported on, oldest first.
-export fn SyncedFolder.under_way(self) -> List<Job> { @jobs.jobs() }
+export fn SyncedFolder.under_way(self) -> List<Job> {
+  claim every job: Job { result.has(job) == @jobs.has(job) }
+
+  @jobs.jobs()
+}
 
 // Returns the operations that have failed, haven't been retried, and are still needed.
 export fn SyncedFolder.set_aside(self) -> List<Operation> {
-  sides = Sides { remote: @confirmed, goal: @current }
+  sides = Sides(@confirmed, @current)
   @failed.operations().filter(operation => {
     is_needed(sides, operation)
       or (obstacle_cleared_by(operation, sides) is some(obstacle) and is_on_cycle(obstacle, sides))
@@ -371,9 +537,7 @@ export fn SyncedFolder.set_aside(self) -> List<Operation> {
 export fn SyncedFolder.retry(edit self, operation: Operation) {
   if not @failed.has(operation) { return }
   @failed.remove(operation)
-  if edit @agenda is some(agenda) {
-    agenda.note_retry(operation, Sides { remote: @confirmed, goal: @current })
-  }
+  if edit @agenda is some(agenda) { agenda.note_retry(operation, Sides(@confirmed, @current)) }
 }
 
 // Retries all that's set aside, and so forgets the failures that are no longer needed too.
@@ -402,7 +566,7 @@ export fn SyncedFolder.is_uploaded(self, id: Id) -> Bool {
     == (@current.items.get(id) is some(item)
       and item.kind is :file(digest)
       and has_contents(@confirmed, id, digest)
-      and not @jobs.endangers(id, @confirmed))
+      and every _, entry in @jobs.entries { not would_spoil(entry.job.operation, id, @confirmed) })
 
   @current.items.get(id) is some(here)
     and here.kind is :file(_)
@@ -434,5 +598,8 @@ export fn SyncedFolder.confirmed_items(self) -> Map<Id, Item> { @confirmed.items
 // Returns what's under way, and the last number that was handed out. Save it along with both trees,
 // after each ask and before you start any of the work.
 export fn SyncedFolder.saved_work(self) -> SavedWork {
-  SavedWork { last_number: @last_number, under_way: @under_way() }
+  claim result.last_number == @last_number and can_coexist(result.under_way, @confirmed)
+  claim every job: Job { result.under_way.has(job) == @jobs.has(job) }
+
+  SavedWork { last_number: @last_number, under_way: @jobs.jobs() }
 }

@@ -4,12 +4,12 @@
 // could let it go on. A look starts afresh from the two trees, so one too many does no harm. An
 // agenda is for one goal, and has to be told of each change to the remote and of each report.
 
-import ./chain { Wait }
-import ./cycles { find_cycles, holder_of, obstacle_cleared_by, way_out }
+import ./cycles { Cycle, cycle_is_real, find_cycles, holder_of, obstacle_cleared_by, way_out }
 import ./gap { Task }
+import ./leftovers { Leftovers }
 import ./needs {
-  is_doomed_top, is_in_way, is_stranded, items_that_could_end, placing, still_holds,
-  task_that_clears, uploading, waits_to_place, wanted_within,
+  is_doomed_top, is_in_way, is_real, items_that_could_end, placing, still_holds, task_that_clears,
+  uploading, waits_to_place,
 }
 import ./planner { differing_ids }
 import ./scene { Scene }
@@ -27,21 +27,18 @@ pub type Agenda {
   last: List<Id> = [],
   // The items that need or have an operation other than a delete, and perhaps some that are queued.
   unfinished: Set<Id> = Set(),
-  // What each doomed folder was found to hold, so that it's only gone through once.
-  leftovers: Map<Id, Leftovers> = Map(),
+  pub readonly leftovers: Leftovers = Leftovers(),
   // The cycles that have been found and not yet broken, each under an item that's in the way on it.
-  cycles: Map<Id, List<Wait>> = Map(),
+  cycles: Map<Id, Cycle> = Map(),
   // Tasks that may lead to a cycle which hasn't been found.
   suspects: Set<Task> = Set(),
   // The tasks that a search didn't go on to, since the job on an item might end the wait for them.
   suspects_once_reported: Map<Id, List<Task>> = Map(),
 }
 
-// The items in a doomed folder that are to stay, and those whose ids are needed for new ones. Some
-// may have left since.
-data Leftovers { stranded: List<Id>, reused: List<Id> }
-
 pub fn Agenda.new(scene: Scene) -> Agenda {
+  claim result.leftovers.is_true_of(scene.sides)
+
   sides = scene.sides
   var agenda = Agenda {}, ids = differing_ids(sides.goal, sides.remote)
   agenda.unfinished.extend(ids)
@@ -60,6 +57,8 @@ pub fn Agenda.new(scene: Scene) -> Agenda {
   })
 
   for id in ids {
+    invariant agenda.leftovers.is_true_of(sides)
+
     if agenda.look_at(id, scene) is not none { agenda.look_later(id) }
     if waits_to_place(sides, id).any(wait => wait.obstacle is not none) {
       agenda.suspects.add(:place(id))
@@ -72,6 +71,10 @@ pub fn Agenda.new(scene: Scene) -> Agenda {
 
 // Returns an operation that's needed and can start now, or none if all that's left must wait.
 pub fn Agenda.next(edit self, scene: Scene) -> Operation? {
+  proved require @leftovers.is_true_of(scene.sides)
+  claim @leftovers.is_true_of(scene.sides)
+  claim if result is some(operation) { scene.admits(operation) }
+
   if @next_in_queue(scene) is some(operation) { return operation }
 
   // A search may follow a long chain, so it's put off until one can do for many suspects.
@@ -80,7 +83,14 @@ pub fn Agenda.next(edit self, scene: Scene) -> Operation? {
 }
 
 fn Agenda.next_in_queue(edit self, scene: Scene) -> Operation? {
+  proved require @leftovers.is_true_of(scene.sides)
+  claim @leftovers.is_true_of(scene.sides)
+  claim if result is some(operation) { scene.admits(operation) }
+
   loop {
+    invariant @leftovers.is_true_of(scene.sides)
+    decreases (@unfinished.size, @queue.size + if @unfinished.is_empty() { @last.size } else { 0 })
+
     id = @queue.pop_front() else if @unfinished.is_empty() { try @last.pop() } else { return none }
     @queued.swap_remove(id)
     if @look_at(id, scene) is some(operation) { return operation }
@@ -105,19 +115,13 @@ pub fn Agenda.note_retry(edit self, operation: Operation, sides: Sides) {
 
 // Notes an operation that the remote has done, while `sides` still has it as it was before.
 pub fn Agenda.note_change(edit self, operation: Operation, sides: Sides) {
-  id = operation.item_id()
-  from = sides.remote.items.get(id)?.parent
-  if from is some(folder) and sides.is_doomed(folder) { @look_soon(sides.doomed_top(folder)) }
+  claim if (old @leftovers).is_true_of(sides) { @leftovers.is_true_of(sides) }
+  claim @leftovers.is_clear_of(operation, sides)
 
-  // Only an operation that's no longer needed puts something in a doomed folder.
-  if operation.destination() is some(place)
-      and place.parent != from
-      and sides.is_doomed(place.parent) {
-    @look_soon(sides.doomed_top(place.parent))
-    for folder in sides.remote.lineage(place.parent) {
-      if not sides.is_doomed(folder) { break }
-      @leftovers.swap_remove(folder)
-    }
+  id = operation.item_id()
+  @leftovers.note_change(operation, sides)
+  for parent in [sides.remote.items.get(id)?.parent, operation.destination()?.parent] {
+    if parent is some(folder) and sides.is_doomed(folder) { @look_soon(sides.doomed_top(folder)) }
   }
 
   // What's in a doomed folder has its waits changed by that folder's move, too.
@@ -143,6 +147,15 @@ fn Agenda.look_later(edit self, id: Id) {
 
 // Returns an operation on an item that can start now. It parks the item for each that can't.
 fn Agenda.look_at(edit self, id: Id, scene: Scene) -> Operation? {
+  proved require @leftovers.is_true_of(scene.sides)
+  claim @leftovers.is_true_of(scene.sides)
+  claim if result is some(operation) { scene.admits(operation) }
+  claim if result is none {
+    @queue.size == old @queue.size and @unfinished.size <= old @unfinished.size
+  }
+
+  claim if @unfinished.is_empty() { @last.size == old @last.size }
+
   sides = scene.sides
   job = scene.under_way.operation_on(id)
   is_there = not sides.goal.items.has(id) or sides.goal.items.get(id) == sides.remote.items.get(id)
@@ -160,6 +173,8 @@ fn Agenda.look_at(edit self, id: Id, scene: Scene) -> Operation? {
 }
 
 fn Agenda.try_to_place(edit self, id: Id, scene: Scene) -> Operation? {
+  claim if result is some(operation) { scene.admits(operation) }
+
   operation = try placing(scene.sides, id)
 
   // This clash is the quickest thing to test, and a folder may meet it once for each item in it.
@@ -183,27 +198,23 @@ fn Agenda.try_to_place(edit self, id: Id, scene: Scene) -> Operation? {
 
 // Each change within the folder brings it back, so it isn't parked for what's stranded there.
 fn Agenda.try_to_delete(edit self, top: Id, scene: Scene) -> Operation? {
+  proved require scene.sides.gap().is_doomed_top(top)
+  proved require @leftovers.is_true_of(scene.sides)
+  claim @leftovers.is_true_of(scene.sides)
+  claim if result is some(operation) { scene.admits(operation) }
+  claim if @unfinished.is_empty() { @last.size == old @last.size }
+
   sides = scene.sides
   if not @may_start(:delete(top), scene) { return none }
 
-  edit leftovers = @leftovers.get_or_insert_by(top, () => leftovers_of(top, sides))
-  while leftovers.stranded.last() is some(id) {
-    if is_stranded(sides, id, top) { return none }
-    _ = leftovers.stranded.pop()
+  contents = @leftovers.look_in(top, sides)
+  if contents == :something_to_stay { return none }
+  if contents == :a_needed_id or is_in_way(sides, top) or @unfinished.is_empty() {
+    return :delete(top)
   }
 
-  frees_id = leftovers.reused.any(id => sides.is_doomed(id) and sides.doomed_top(id) == top)
-  if frees_id or is_in_way(sides, top) or @unfinished.is_empty() { return :delete(top) }
   @last.push(top)
   none
-}
-
-fn leftovers_of(top: Id, sides: Sides) -> Leftovers {
-  wanted = wanted_within(sides, top)
-  Leftovers {
-    stranded: wanted.filter(id => sides.is_kept(id)),
-    reused: wanted.filter(id => sides.is_doomed(id)),
-  }
 }
 
 // Leaves out each cycle that's known already, or that needs no way out for now.
@@ -221,15 +232,21 @@ fn Agenda.look_for_cycles(edit self, scene: Scene) {
 
   for cycle in take found {
     @look_later(cycle.holder)
-    @cycles[cycle.holder] = cycle.waits
+    @cycles[cycle.holder] = cycle
   }
 }
 
 // Returns a way out of the cycle that's kept under an item, if that still needs one.
 fn Agenda.try_to_break_cycle(edit self, id: Id, scene: Scene) -> Operation? {
+  claim if result is some(operation) {
+    scene.admits(operation)
+  } else {
+    @queue.size == old @queue.size
+  }
+
   sides = scene.sides
-  waits = try @cycles.swap_remove(id)
-  is_unbroken = waits.all(wait => {
+  cycle = try @cycles.swap_remove(id)
+  is_unbroken = cycle.waits.all(wait => {
     still_holds(sides, wait)
       and scene.find_job_ending(wait) is none
       and not scene.has_failed_to_end(wait)
@@ -241,9 +258,10 @@ fn Agenda.try_to_break_cycle(edit self, id: Id, scene: Scene) -> Operation? {
     return none
   }
 
+  proof cycle_is_real(cycle, sides)
   var clashes = List<Id>()
-  for wait in reverse waits {
-    operation = way_out(wait.obstacle else continue, sides)
+  for wait in reverse cycle.waits {
+    operation = way_out(wait, sides) else continue
     if scene.find_clash(operation) is some(other) {
       clashes.push(other)
       continue
@@ -258,7 +276,7 @@ fn Agenda.try_to_break_cycle(edit self, id: Id, scene: Scene) -> Operation? {
   }
 
   for other in clashes { @until_reported.get_or_insert(other, []).push(id) }
-  @cycles[id] = waits
+  @cycles[id] = cycle
   none
 }
 

@@ -1,10 +1,24 @@
 // What each item still needs, and what that waits for. The planner stops at a task's first wait,
 // since it goes on to end it. Work that's handed out can be held up for long, so these give all.
 
-import ./chain { Obstacle, Wait }
+import ./chain { Obstacle, Wait, has_ended, is_founded }
 import ./gap { Task }
 import ./sides { Sides }
-import ./tree { Id, Operation }
+import ./tree { Id, Operation, file_holds_nothing, is_folder }
+
+// Says whether a wait holds its task up as the remote is now.
+pub spec fn is_real(wait: Wait, sides: Sides) -> Bool {
+  is_founded(wait, sides.gap()) and not has_ended(wait, sides.gap())
+}
+
+// Says whether an operation mends a difference or breaks a cycle, leaving aside a delete's turn.
+pub spec fn is_wanted(operation: Operation, sides: Sides) -> Bool {
+  if operation is :delete(id) {
+    sides.gap().may_delete(id)
+  } else {
+    sides.gap().calls_for(operation)
+  }
+}
 
 // Returns the create or the move that puts an item where it belongs, if it isn't there.
 pub fn placing(sides: Sides, id: Id) -> Operation? {
@@ -37,6 +51,11 @@ pub fn is_needed(sides: Sides, operation: Operation) -> Bool {
 
 // Returns all that keeps an item from being placed. The name is last, as it is for the planner.
 pub fn waits_to_place(sides: Sides, id: Id) -> List<Wait> {
+  claim every wait in result { wait.task == :place(id) and is_real(wait, sides) }
+  claim if result.is_empty() and placing(sides, id) is some(operation) {
+    sides.remote.allows(operation) and sides.gap().calls_for(operation)
+  }
+
   var waits = List<Wait>()
   here = sides.goal.items.get(id) else return waits
   if sides.is_placed(id) { return waits }
@@ -52,6 +71,10 @@ pub fn waits_to_place(sides: Sides, id: Id) -> List<Wait> {
     waits.push(Wait { task, needs: :place(between), is_trapped: true })
   }
 
+  proof if not is_folder(sides.remote.items, id) {
+    file_holds_nothing(sides.remote, id, here.parent)
+  }
+
   if sides.remote.find(here.parent, here.name) is some(holder) and holder != id {
     needs = task_that_clears(sides, holder)
     waits.push(Wait { task, needs, obstacle: :name_holder(holder) })
@@ -61,6 +84,8 @@ pub fn waits_to_place(sides: Sides, id: Id) -> List<Wait> {
 }
 
 pub fn waits_of(sides: Sides, task: Task) -> List<Wait> {
+  claim every wait in result { wait.task == task and is_real(wait, sides) }
+
   match task {
     :place(id) => waits_to_place(sides, id)
     :remove(top) => wanted_within(sides, top)
@@ -93,9 +118,13 @@ pub fn waiters_of(sides: Sides, task: Task) -> List<Task>? {
 
 // Says whether a wait that was found earlier is still there.
 pub fn still_holds(sides: Sides, wait: Wait) -> Bool {
+  claim if result { is_real(wait, sides) }
+
   match wait.task {
     :place(id) => waits_to_place(sides, id).has(wait)
-    :remove(top) => wait.needs is :place(id) and is_stranded(sides, id, top)
+    :remove(top) => wait.needs is :place(id)
+      and wait == Wait { task: :remove(top), needs: :place(id) }
+      and is_stranded(sides, id, top)
   }
 }
 
@@ -104,7 +133,8 @@ pub fn items_that_could_end(sides: Sides, wait: Wait) -> List<Id> {
   if wait.obstacle is some(:name_holder(holder)) { return [holder] }
   match (wait.task, wait.needs) {
     // Any folder between a trapped one and its new parent lets it out by leaving.
-    (:place(id), _) if wait.is_trapped => lineage_below(sides, sides.goal.items[id].parent, id)
+    (:place(id), _) if wait.is_trapped and sides.goal.items.get(id) is some(here) =>
+      lineage_below(sides, here.parent, id)
     (:place(id), :remove(top)) | (:remove(top), :place(id)) => lineage_below(sides, id, top)
     (_, :place(id) | :remove(id)) => [id]
   }
@@ -124,11 +154,46 @@ pub fn task_that_clears(sides: Sides, id: Id) -> Task {
 // Returns the items in a doomed folder whose ids the goal has, without looking inside one that's to
 // stay. Each either has to be moved out first, or is doomed itself and has an id that's needed.
 pub fn wanted_within(sides: Sides, top: Id) -> List<Id> {
-  sides.remote.walk(top, id => sides.is_doomed(id)).filter(id => sides.goal.items.has(id))
+  claim if sides.gap().dooms(top) and not result.any(id => sides.gap().keeps(id)) {
+    every id: Id {
+      not (sides.remote.lies_within(id, top) and sides.gap().keeps(id))
+    }
+  }
+
+  reached = sides.remote.walk(top, id => sides.is_doomed(id))
+  prove if sides.gap().dooms(top) and (every id in reached { not sides.gap().keeps(id) }) {
+    every id: Id {
+      if sides.remote.lies_within(id, top) { reached.has(id) }
+    }
+  } by {
+    prove every id: Id {
+      if sides.remote.lies_within(id, top) { reached.has(id) }
+    } by {
+      all_is_reached(sides, reached, top, id)
+    }
+  }
+
+  reached.keys().filter(id => sides.goal.items.has(id))
+}
+
+proof fn all_is_reached(sides: Sides, reached: Set<Id>, top: Id, id: Id) {
+  require reached.has(top),
+    sides.gap().dooms(top),
+    every each in reached { not sides.gap().keeps(each) }
+  require every child, item in sides.remote.items {
+    if reached.has(item.parent) and sides.gap().dooms(item.parent) { reached.has(child) }
+  }
+
+  claim if sides.remote.lies_within(id, top) { reached.has(id) and sides.remote.items.has(id) }
+  decreases sides.remote.rank_of(id)
+
+  if sides.remote.items.get(id) is some(item) { all_is_reached(sides, reached, top, item.parent) }
 }
 
 // Says whether an item has to be moved out before the doomed folder `top` can be deleted.
 pub fn is_stranded(sides: Sides, id: Id, top: Id) -> Bool {
+  claim result == sides.gap().is_stranded(id, top)
+
   if not sides.is_kept(id) { return false }
   parent = sides.remote.items[id].parent
   sides.is_doomed(parent) and sides.doomed_top(parent) == top

@@ -44,7 +44,7 @@ type Planner {
     if (old self).knows_all_stranded() { @knows_all_stranded() }
   }
 
-fn Planner.sides(self) -> Sides { Sides { remote: @remote, goal: @goal } }
+fn Planner.sides(self) -> Sides { Sides(@remote, @goal) }
 
 spec fn Planner.gap(self) -> Gap { Gap { remote: @remote, goal: @goal } }
 

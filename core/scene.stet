@@ -2,16 +2,36 @@
 
 import ./chain { Wait }
 import ./cycles { holder_of, obstacle_cleared_by }
-import ./needs { items_that_could_end }
+import ./needs { is_wanted, items_that_could_end }
 import ./set_aside { SetAside }
 import ./sides { Sides }
 import ./tree { Id, Item, Operation }
 import ./under_way { UnderWay }
 
-pub data Scene { sides: Sides, under_way: read UnderWay, set_aside: read SetAside }
+pub type Scene {
+  pub readonly sides: Sides,
+  pub readonly under_way: read UnderWay,
+  pub readonly set_aside: read SetAside,
+}
+  claim @under_way.suits(@sides.remote)
+
+pub fn Scene.new(sides: Sides, under_way: UnderWay, set_aside: SetAside) -> Scene {
+  proved require under_way.suits(sides.remote)
+
+  Scene { sides, under_way, set_aside }
+}
+
+// Says whether an operation may be handed out.
+pub spec fn Scene.admits(self, operation: Operation) -> Bool {
+  @sides.remote.allows(operation)
+    and is_wanted(operation, @sides)
+    and not @under_way.clashes_with(operation, @sides.remote)
+}
 
 // Returns the item of a job that an operation clashes with.
 pub fn Scene.find_clash(self, operation: Operation) -> Id? {
+  claim (result is not none) == @under_way.clashes_with(operation, @sides.remote)
+
   @under_way.find_clash(operation, @sides.remote)
 }
 

@@ -3,7 +3,14 @@
 import ./gap { Gap, Task }
 import ./tree { Id, Item, Tree, is_folder, parent_holds_too }
 
-pub data Sides { remote: read Tree, goal: read Tree }
+pub type Sides { pub readonly remote: read Tree, pub readonly goal: read Tree }
+  claim @remote.case == @goal.case
+
+pub fn Sides.new(remote: Tree, goal: Tree) -> Sides {
+  proved require remote.case == goal.case
+
+  Sides { remote, goal }
+}
 
 pub spec fn Sides.gap(self) -> Gap { Gap { remote: @remote, goal: @goal } }
 

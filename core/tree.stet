@@ -40,6 +40,9 @@ pub fn Operation.item_id(self) -> Id {
   }
 }
 
+// Says whether an operation changes the path of all that's in its item.
+pub fn Operation.relocates(self) -> Bool { self is :move(_, _, _) | :delete(_) }
+
 // A name in a folder.
 pub data Place { parent: Id, name: Str }
 
@@ -281,7 +284,7 @@ pub proof fn same_items_act_alike(a: Tree, b: Tree, operation: Operation) {
   }
 }
 
-proof fn same_items_nest_alike(a: Tree, b: Tree, id: Id, top: Id) {
+pub proof fn same_items_nest_alike(a: Tree, b: Tree, id: Id, top: Id) {
   require a.items == b.items
   claim a.lies_within(id, top) == b.lies_within(id, top)
   decreases rank(a.ranks, id)
@@ -382,6 +385,51 @@ pub spec fn Tree.is_path_to(self, id: Id, path: Text?) -> Bool {
   if path is some(text) { is_there and text == @names_down_to(id).join("/") } else { not is_there }
 }
 
+// Says whether an id leads to the same path as in an earlier tree, or is in neither.
+pub spec fn Tree.has_same_path(self, before: Tree, id: Id) -> Bool {
+  @items.has(id) == before.items.has(id) and @names_down_to(id) == before.names_down_to(id)
+}
+
+// An item stays where it is, unless an operation moves or deletes it or a folder that it's in.
+pub proof fn outsider_is_undisturbed(before: Tree, operation: Operation, after: Tree, id: Id) {
+  require before.allows(operation), after.follows(before, operation)
+  require id == root or before.items.has(id)
+  require not (operation.relocates() and before.lies_within(id, operation.item_id()))
+  claim after.has_same_path(before, id)
+  claim every top: Id { after.lies_within(id, top) == before.lies_within(id, top) }
+  claim every top: Id {
+    if before.lies_within(id, top) { after.items.has(top) == before.items.has(top) }
+  }
+
+  decreases rank(before.ranks, id)
+
+  prove after.items.get(id) == before.item_after(operation, id)
+
+  if before.items.get(id) is some(item) {
+    outsider_is_undisturbed(before, operation, after, item.parent)
+  }
+}
+
+// A folder gains nothing, unless an operation puts an item in it or somewhere under it.
+pub proof fn nothing_enters(before: Tree, operation: Operation, after: Tree, id: Id, top: Id) {
+  require before.allows(operation), after.follows(before, operation)
+  require top != root and top != operation.item_id()
+  require not (operation.destination() is some(place)
+    and before.items.has(top)
+    and before.lies_within(place.parent, top))
+  claim if after.items.has(id) and after.lies_within(id, top) {
+    before.items.has(top) and before.items.has(id) and before.lies_within(id, top)
+  }
+
+  decreases rank(after.ranks, id)
+
+  prove after.items.get(id) == before.item_after(operation, id)
+
+  if after.items.get(id) is some(item) {
+    nothing_enters(before, operation, after, item.parent, top)
+  }
+}
+
 // Returns the names from the root down to an item, joined by slashes.
 pub fn Tree.path(self, id: Id) -> Text? {
   claim @is_path_to(id, result)
@@ -422,8 +470,17 @@ pub fn Tree.depth(self, id: Id) -> Int {
 
 // Returns an item and the folders that it's in, from the item upward, without the root.
 pub fn Tree.lineage(self, id: Id) -> List<Id> {
+  claim every top: Id {
+    result.has(top) == (@items.has(top) and @lies_within(id, top))
+  }
+
   var ids = List<Id>(), at = id
   while @items.get(at) is some(item) {
+    invariant every top: Id {
+      (@items.has(top) and @lies_within(id, top))
+        == (ids.has(top) or (@items.has(top) and @lies_within(at, top)))
+    }
+
     decreases rank(@ranks, at)
 
     ids.push(at)
@@ -434,17 +491,52 @@ pub fn Tree.lineage(self, id: Id) -> List<Id> {
 }
 
 // Returns an item and what's under it, but only looks inside the folders that `opens` accepts.
-pub inline fn Tree.walk(self, top: Id, opens: fn(Id) -> Bool) -> List<Id> {
-  var ids: List<Id> = [top], next = 0
+pub inline fn Tree.walk(self, top: Id, opens: pure fn(Id) -> Bool) -> Set<Id> {
+  claim result.has(top)
+  claim every id, item in @items {
+    if result.has(item.parent) and opens(item.parent) { result.has(id) }
+  }
+
+  var ids = Set<Id>(), next = 0
+  ids.add(top)
   while next < ids.size {
-    if opens(ids[next]) { ids.append(@children(ids[next])) }
+    invariant 0 <= next and ids.has(top)
+    invariant next <= ids.size and every at in 0..next {
+      every id, item in @items {
+        if item.parent == ids.key_at(at) and opens(item.parent) { ids.has(id) }
+      }
+    }
+
+    // There are only so many ids, and each is taken once.
+    decreases Size.max_items() - next
+
+    spec before = ids
+    if opens(ids.key_at(next)) {
+      children = @children(ids.key_at(next))
+      for at, child in children {
+        invariant ids.size >= before.size
+          and every i in 0..before.size { ids.key_at(i) == before.key_at(i) }
+        invariant every id in before { ids.has(id) }
+        invariant every done in children[..at] { ids.has(done) }
+
+        ids.add(child)
+      }
+    }
+
     next += 1
   }
 
   ids
 }
 
-pub fn Tree.children(self, id: Id) -> List<Id> { (@listings.get(id) else return []).values() }
+pub fn Tree.children(self, id: Id) -> List<Id> {
+  claim every child, item in @items {
+    if item.parent == id { result.has(child) }
+  }
+
+  listing = @listings.get(id) else return []
+  listing.values()
+}
 
 // Says whether `apply` would accept an operation.
 pub fn Tree.fits(self, operation: Operation) -> Bool {
