@@ -199,7 +199,6 @@ export fn SyncedFolder.restore_with_work(
     last_number = max(last_number, job.number)
   }
 
-  prove every _, entry in jobs.entries { jobs.has(entry.job) }
   SyncedFolder { confirmed: take synced.confirmed, current: take synced.current, jobs, last_number }
 }
 

@@ -57,8 +57,6 @@ pub fn Agenda.new(scene: Scene) -> Agenda {
   })
 
   for id in ids {
-    invariant agenda.leftovers.is_true_of(sides)
-
     if agenda.look_at(id, scene) is not none { agenda.look_later(id) }
     if waits_to_place(sides, id).any(wait => wait.obstacle is not none) {
       agenda.suspects.add(:place(id))
@@ -88,7 +86,6 @@ fn Agenda.next_in_queue(edit self, scene: Scene) -> Operation? {
   claim if result is some(operation) { scene.admits(operation) }
 
   loop {
-    invariant @leftovers.is_true_of(scene.sides)
     decreases (@unfinished.size, @queue.size + if @unfinished.is_empty() { @last.size } else { 0 })
 
     id = @queue.pop_front() else if @unfinished.is_empty() { try @last.pop() } else { return none }

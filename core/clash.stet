@@ -83,16 +83,4 @@ proof fn delete_takes_the_same(before: Tree, done: Operation, after: Tree, top: 
   claim after.lies_within(id, top) == before.lies_within(id, top) or not after.items.has(id)
 
   nothing_enters(before, done, after, id, top)
-  if before.lies_within(id, top) { insider_stays(before, done, after, top, id) }
-}
-
-proof fn insider_stays(before: Tree, done: Operation, after: Tree, top: Id, id: Id) {
-  require before.allows(done), after.follows(before, done)
-  require before.items.has(top), not are_clashing(before, done, :delete(top))
-  claim if before.lies_within(id, top) and after.items.has(id) { after.lies_within(id, top) }
-  decreases before.rank_of(id)
-
-  prove after.items.get(id) == before.item_after(done, id)
-
-  if before.items.get(id) is some(item) { insider_stays(before, done, after, top, item.parent) }
 }

@@ -19,9 +19,7 @@ pub proof fn cycle_is_real(cycle: Cycle, sides: Sides) {
   claim every wait in cycle.waits { sides.gap().are_on_cycle(wait.task, wait.needs) }
 
   ring = cycle.waits.map(wait => wait.task)
-  prove every wait in cycle.waits { sides.gap().waits_for(wait.task, wait.needs) }
   prove sides.gap().is_cycle(ring)
-  prove every wait in cycle.waits { ring.has(wait.task) and ring.has(wait.needs) }
 }
 
 pub fn holder_of(obstacle: Obstacle) -> Id {
@@ -128,11 +126,7 @@ pub inline fn find_cycles(starts: [Task], sides: Sides, counts: fn(Wait) -> Bool
   var untried =
     waits_from(starts, sides, wait => upstream.may_have(wait.needs, sides) and counts(wait))
   var cycles = List<Cycle>()
-  for task in untried.keys() {
-    invariant is_graph(untried, sides)
-
-    follow(task, edit untried, edit cycles, sides)
-  }
+  for task in untried.keys() { follow(task, edit untried, edit cycles, sides) }
 
   cycles
 }

@@ -403,8 +403,6 @@ pub proof fn outsider_is_undisturbed(before: Tree, operation: Operation, after: 
 
   decreases rank(before.ranks, id)
 
-  prove after.items.get(id) == before.item_after(operation, id)
-
   if before.items.get(id) is some(item) {
     outsider_is_undisturbed(before, operation, after, item.parent)
   }
@@ -422,8 +420,6 @@ pub proof fn nothing_enters(before: Tree, operation: Operation, after: Tree, id:
   }
 
   decreases rank(after.ranks, id)
-
-  prove after.items.get(id) == before.item_after(operation, id)
 
   if after.items.get(id) is some(item) {
     nothing_enters(before, operation, after, item.parent, top)
@@ -500,7 +496,6 @@ pub inline fn Tree.walk(self, top: Id, opens: pure fn(Id) -> Bool) -> Set<Id> {
   var ids = Set<Id>(), next = 0
   ids.add(top)
   while next < ids.size {
-    invariant 0 <= next and ids.has(top)
     invariant next <= ids.size and every at in 0..next {
       every id, item in @items {
         if item.parent == ids.key_at(at) and opens(item.parent) { ids.has(id) }
