@@ -92,6 +92,7 @@ spec fn would_spoil(operation: Operation, file: Id, remote: Tree) -> Bool {
 // Returns a folder that's empty, both here and on a remote that tells `b` from `B`.
 export fn SyncedFolder.new() -> SyncedFolder {
   claim result.confirmed.items.is_empty() and result.current.items.is_empty()
+  claim result.jobs.is_empty()
   claim result.confirmed.case == :sensitive
 
   SyncedFolder.new_with(:sensitive)
@@ -100,6 +101,7 @@ export fn SyncedFolder.new() -> SyncedFolder {
 // Returns an empty folder, for a remote that treats case in this way.
 export fn SyncedFolder.new_with(case: Case) -> SyncedFolder {
   claim result.confirmed.items.is_empty() and result.current.items.is_empty()
+  claim result.jobs.is_empty()
   claim result.confirmed.case == case
 
   SyncedFolder { confirmed: Tree(case), current: Tree(case) }
@@ -117,7 +119,10 @@ export fn SyncedFolder.restore(confirmed: Map<Id, Item>, current: Map<Id, Item>)
     result.confirmed.items == confirmed and result.current.items == current
   }
 
-  claim if succeeds { result.confirmed.case == :sensitive }
+  claim if succeeds {
+    result.confirmed.case == :sensitive and result.jobs.is_empty()
+  }
+
   claim if is_tree(confirmed, :sensitive) and is_tree(current, :sensitive) { succeeds }
   claim never panics
   claim terminates
@@ -141,7 +146,7 @@ export fn SyncedFolder.restore_with(
     result.confirmed.items == confirmed and result.current.items == current
   }
 
-  claim if succeeds { result.confirmed.case == case }
+  claim if succeeds { result.confirmed.case == case and result.jobs.is_empty() }
   claim if is_tree(confirmed, case) and is_tree(current, case) { succeeds }
   claim never panics
   claim terminates
