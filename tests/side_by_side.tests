@@ -386,3 +386,34 @@ test "a cycle that a job is breaking doesn't hide another through the same name"
   [step_aside] = ask(edit synced) else panic("one cycle is left")
   expect is_temporary(step_aside)
 }
+
+test "a cycle gets no temporary name while a delete is taking one of its items away" {
+  var synced = synced_with([(1, folder(root, "docs")), (2, file(1, "a")), (3, file(root, "b"))])
+  synced.delete(1)
+  expect ask(edit synced) == [:delete(1)]
+  synced.create_folder(1, root, "docs")
+  synced.move_to(3, 1, "a")
+  synced.create_file(2, root, "b", "v1")
+  expect ask(edit synced) == []
+  expect not finish_all(edit synced).any(is_temporary) and synced.is_synced()
+}
+
+test "a needless move can close a long cycle through a folder that's turned inside out" {
+  var synced = synced_with([
+    (1, folder(root, "outer")),
+    (2, folder(1, "inner")),
+    (3, file(root, "a")),
+    (4, file(root, "b")),
+    (5, file(root, "c")),
+  ])
+
+  synced.move_to(3, root, "d")
+  expect ask(edit synced) == [:move(3, root, "d")]
+  synced.move_to(3, root, "swap")
+  synced.move_to(2, root, "d")
+  synced.move_to(1, 2, "outer")
+  synced.move_to(5, root, "outer")
+  synced.move_to(4, root, "c")
+  synced.move_to(3, root, "b")
+  expect finish_all(edit synced).count(is_temporary) == 1 and synced.is_synced()
+}
