@@ -215,6 +215,7 @@ pub fn UnderWay.find_delete(self, id: Id, remote: Tree) -> Id? {
 
 // Says whether a job would replace or remove a file's contents.
 pub fn UnderWay.endangers(self, file: Id, remote: Tree) -> Bool {
+  if @is_empty() { return false }
   @operation_on(file) is some(:upload(_, _)) or @find_delete(file, remote) is not none
 }
 
