@@ -1,7 +1,8 @@
 # Notes
 
 ## Open questions about the spec
-None.
+- Should a plain confirmation that's refused while work is under way have a reason of its own? It gets `IdInUse`, since a new case of `Refusal` would stop an older client that matches every case from compiling.
+- Is it all right that asks are slow in the two contrived shapes that README.md gives? They could be quick if a temporary name were sometimes held back, but then an ask would give fewer than it could.
 
 ## Rules that must always hold
 1. Running the list in order leaves the remote exactly like my folder, down to the case of each name.
@@ -37,4 +38,6 @@ None.
 - A temporary name is only handed out for a cycle that nothing under way is already breaking. If that move fails, the cycle waits for its retry, and no other item on it steps aside.
 - A failed operation stays set aside until it's retried or the client restarts, even if edits make it needless and then needed again.
 - A report that a file's create or upload is done is refused if it has no digest. A digest with any other report is ignored.
-- Only the first ask after an edit or a restore may go through the whole folder.
+- Only the first ask after an edit or a restore may go through the whole folder. README.md gives two contrived shapes where later ones are slow.
+- A restore goes on from the highest number in what was saved, even if that's above the saved last number.
+- Retrying an operation that isn't set aside does nothing.

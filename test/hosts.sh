@@ -1,5 +1,5 @@
 #!/bin/sh
-# Builds the crate, and runs the Rust caller's tests, its demo and the example in README.md.
+# Builds the crate, and runs the Rust caller's tests, its demo and the examples in README.md.
 set -eu
 
 stet build --lib rust pending.stet -o dist/rust
@@ -7,15 +7,21 @@ export CARGO_TARGET_DIR=dist/target
 cargo test --offline --release --quiet --manifest-path hosts/rust/Cargo.toml
 cargo run --offline --release --quiet --manifest-path hosts/rust/Cargo.toml
 
-# The example is cut out of README.md each time, so that what runs is what a reader would copy.
+# Each example is cut out of README.md each time, so that what runs is what a reader would copy.
 mkdir -p dist/readme/src
-sed -n '/^```rust$/,/^```$/p' README.md | sed '/^```/d' > dist/readme/src/main.rs
 sed 's/"mirror"/"readme"/' hosts/rust/Cargo.toml > dist/readme/Cargo.toml
-cargo run --offline --release --quiet --manifest-path dist/readme/Cargo.toml > dist/readme/printed
+for number in 1 2; do
+  awk -v wanted=$number '/^```/ { inside = /rust/ && ++seen == wanted; next } inside' README.md \
+    > dist/readme/src/main.rs
+  cargo run --offline --release --quiet --manifest-path dist/readme/Cargo.toml
+done > dist/readme/printed
 diff - dist/readme/printed <<'END'
 Create { id: 1, item: Item { parent: 0, name: "a.txt", kind: File("hash of a") } }
 Create { id: 2, item: Item { parent: 0, name: "b.txt", kind: File("hash of b") } }
 Move { id: 1, parent: 0, name: ".pending-1" }
 Move { id: 2, parent: 0, name: "a.txt" }
 Move { id: 1, parent: 0, name: "b.txt" }
+1 Create { id: 1, item: Item { parent: 0, name: "photos", kind: Folder } }
+3 Create { id: 3, item: Item { parent: 1, name: "b.jpg", kind: File("hash of b") } }
+2 Create { id: 2, item: Item { parent: 1, name: "a.jpg", kind: File("hash of a") } }
 END
