@@ -492,6 +492,24 @@ export fn SyncedFolder.report_done(edit self, number: Number, sent: Str?) fails 
 
 // Returns what the remote really did, or none if that takes a digest and there isn't one.
 fn as_sent(operation: Operation, sent: Str?) -> Operation? {
+  claim match operation {
+    :create(id, item) if item.kind is :file(_) => if sent is some(digest) {
+      result is some(:create(made, file))
+        and made == id
+        and file.parent == item.parent
+        and file.name == item.name
+        and sends(:create(made, file), id, digest)
+    } else {
+      result is none
+    }
+    :upload(id, _) => if sent is some(digest) {
+      result is some(:upload(file, held)) and file == id and held == digest
+    } else {
+      result is none
+    }
+    :create(_, _) | :move(_, _, _) | :delete(_) => result == operation
+  }
+
   match operation {
     :create(id, item) if item.kind is :file(_) =>
       :create(id, Item { ..item, kind: :file(try sent) })
