@@ -4,6 +4,7 @@
 mod dice;
 
 use std::collections::{BTreeMap, VecDeque};
+use std::ops::Range;
 use std::time::Instant;
 
 use dice::Dice;
@@ -55,9 +56,15 @@ fn work(synced: &mut SyncedFolder) -> Result<()> {
     Ok(())
 }
 
-fn expect_in_step(title: &str, before: &Items, after: &Items) -> Result<()> {
+type Check = fn(&str, &Items, &Items) -> Result<()>;
+
+fn expect_quick_plan(title: &str, before: &Items, after: &Items) -> Result<()> {
     let cost = cost_of(|synced| Ok(drop(synced.plan()?)), before, after, MOST_COST)?;
     assert!(cost < MOST_COST, "with {title}, the plan cost {cost:.0}");
+    Ok(())
+}
+
+fn expect_quick_work(title: &str, before: &Items, after: &Items) -> Result<()> {
     let cost = cost_of(work, before, after, MOST_COST_OF_WORK)?;
     assert!(cost < MOST_COST_OF_WORK, "with {title}, the work cost {cost:.0}");
     Ok(())
@@ -75,7 +82,8 @@ fn a_chain_of_folders_that_are_each_turned_inside_out() -> Result<()> {
         after.extend([(inner, folder(ROOT, number + 1)), (outer, folder(inner, "a"))]);
         after.extend([(new, folder(inner, "b")), (a, folder(new, "a")), (b, folder(new, "b"))]);
     }
-    expect_in_step("this chain", &before, &after)
+    expect_quick_plan("this chain", &before, &after)?;
+    expect_quick_work("this chain", &before, &after)
 }
 
 const PATTERN_SIZE: u64 = 8;
@@ -109,16 +117,31 @@ fn repeat(pattern: &Items, copies: u64, name: impl Fn(u64) -> u64) -> Items {
 }
 
 /// Each copy needs the name of the next, so whatever a pattern waits for is on one long chain.
-#[test]
-fn any_small_change_that_is_repeated_along_a_chain_or_a_ring() -> Result<()> {
+fn repeat_small_changes(seeds: Range<u64>, check: Check) -> Result<()> {
     const COPIES: u64 = 8_000;
-    for seed in 0..40 {
+    for seed in seeds {
         let mut dice = Dice(seed);
         let (top, second) = [(1, 2), (2, 1), (2, 3), (3, 1)][dice.below(4) as usize];
         let names = COPIES + dice.below(2);
         let before = repeat(&random_pattern(&mut dice, 1, 2), COPIES, |n| n);
         let after = repeat(&random_pattern(&mut dice, top, second), COPIES, |n| (n + 1) % names);
-        expect_in_step(&format!("seed {seed}"), &before, &after)?;
+        check(&format!("seed {seed}"), &before, &after)?;
     }
     Ok(())
+}
+
+#[test]
+fn any_small_change_that_is_repeated_along_a_chain_or_a_ring() -> Result<()> {
+    repeat_small_changes(0..40, expect_quick_plan)
+}
+
+/// This takes longer than planning, so it's in two halves that run side by side.
+#[test]
+fn handing_out_the_first_half_of_those_changes() -> Result<()> {
+    repeat_small_changes(0..20, expect_quick_work)
+}
+
+#[test]
+fn handing_out_the_second_half_of_those_changes() -> Result<()> {
+    repeat_small_changes(20..40, expect_quick_work)
 }
