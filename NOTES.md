@@ -1,8 +1,7 @@
 # Notes
 
 ## Open questions about the spec
-- Should a plain confirmation that's refused while work is under way have a reason of its own? It gets `IdInUse`, since a new case of `Refusal` would stop an older client that matches every case from compiling.
-- Is it all right that asks are slow in the two contrived shapes that README.md gives? They could be quick if a temporary name were sometimes held back, but then an ask would give fewer than it could.
+None.
 
 ## Rules that must always hold
 1. Running the list in order leaves the remote exactly like my folder, down to the case of each name.
@@ -17,6 +16,8 @@
 10. Once I stop editing, and retry what failed, a remote that accepts the work ends up exactly like my folder. No file that I only moved is sent again.
 11. Nothing shows as synced or uploaded while an operation under way could make that false.
 12. No number is handed out twice, even after a restart.
+13. While the remote is short of room, no file is handed out to be sent while a delete is under way, or is needed and isn't set aside.
+14. A client that never says that room is short gets the same answers as if it couldn't, as fast.
 
 ## Other rules
 - Unicode isn't normalized: `é` as one character and as two are different names.
@@ -24,20 +25,26 @@
 - A client that runs the list confirms each operation once, in the order that the remote did them. One that asks for work reports by number, in any order.
 - The remote deletes a folder and all that's in it in one operation, and never changes by itself.
 - The list needn't be the shortest, and a temporary name on a real cycle is fine. One contrived shape, which README.md gives, may be slow to plan.
-- The list depends only on the two trees, and not on the order of the edits, on a restart, or on what's under way or set aside.
+- The list depends only on the two trees, and not on the order of the edits, on a restart, on what's under way or set aside, or on whether room is short.
 - A temporary name is `.pending-ID`, in the item's own folder. If either tree has that name there (in any spelling, where case is ignored), it gets `-2`, `-3` and so on.
 - A refusal for a name that's taken gives the name as it was asked for, and the id of the item that holds it in whatever spelling.
-- Deletes come last, unless one frees a name or an id that another operation needs.
+- Deletes come last, unless one frees a name or an id that another operation needs. While room is short, an ask gives them first instead, even if other operations are set aside.
 - A file whose digest is back to the confirmed one isn't uploaded.
 - An id that comes back after a delete, as the same type, is the same item: it's moved and uploaded as needed, and not made again. That suits an item that's put back from the trash.
 - An id that comes back as the other type is deleted and then created. If the old item is a file in a deleted folder, that can take a delete of its own.
 - A file that's saved by replacing it with one of a new id is deleted and then created, so the remote is briefly without it. A client avoids that by keeping the id and calling `write`.
 - A confirmation isn't matched against a list. Any operation that fits the confirmed tree is taken as what the remote did, so long as nothing is under way.
-- An ask gives fewer operations than were asked for only if all the rest must wait: each doesn't fit the confirmed tree yet, is set aside, clashes with one under way, or is a delete whose time hasn't come.
-- A delete that frees no name or id waits for every create, move and upload: one that's set aside and still needed, and one that's under way, even if it's no longer needed.
+- A plain confirmation while work is under way is refused with `IdInUse`, and has no reason of its own.
+- An ask gives fewer operations than were asked for only if all the rest must wait: each doesn't fit the confirmed tree yet, is set aside, clashes with one under way, is a delete whose time hasn't come, or sends a file that has to wait for room.
+- Unless room is short, a delete that frees no name or id waits for every create, move and upload: one that's set aside and still needed, and one that's under way, even if it's no longer needed.
 - A temporary name is only handed out for a cycle that nothing under way is already breaking. If that move fails, the cycle waits for its retry, and no other item on it steps aside.
 - A failed operation stays set aside until it's retried or the client restarts, even if edits make it needless and then needed again.
 - A report that a file's create or upload is done is refused if it has no digest. A digest with any other report is ignored.
-- Only the first ask after an edit or a restore may go through the whole folder. README.md gives two contrived shapes where later ones are slow.
+- Only the first ask after an edit, a restore or a change in whether room is short may go through the whole folder. Later ones may be slow in the two contrived shapes that README.md gives.
 - A restore goes on from the highest number in what was saved, even if that's above the saved last number.
 - Retrying an operation that isn't set aside does nothing.
+- While room is short, moves and new folders don't wait for deletes. Every file's create or upload does, even one that would make the file smaller.
+- Even while room is short, a folder's delete waits until all that's to stay has been moved out (rule 3). It's needed meanwhile, so files wait too, even if one of those moves is set aside.
+- While room is short, a file in a deleted folder still gets a delete of its own only to break a cycle. That goes first like any other, and files wait for it.
+- Saying that room is short, or no longer is, retries nothing and leaves what's under way alone. Saying what's already so does nothing.
+- A new or restored folder isn't short of room.
