@@ -12,13 +12,13 @@ import ./needs {
   uploading, waits_to_place,
 }
 import ./planner { differing_ids }
+import ./queue { Queue }
 import ./scene { Scene }
 import ./sides { Sides }
 import ./tree { Id, Operation }
 
 pub type Agenda {
-  queue: Deque<Id> = Deque(),
-  queued: Set<Id> = Set(),
+  queue: Queue = Queue(),
   // The items that wait for the job on an item to end, however it ends.
   until_reported: Map<Id, List<Id>> = Map(),
   // The items that wait for an item to be made, moved or deleted.
@@ -86,10 +86,12 @@ fn Agenda.next_in_queue(edit self, scene: Scene) -> Operation? {
   claim if result is some(operation) { scene.admits(operation) }
 
   loop {
-    decreases (@unfinished.size, @queue.size + if @unfinished.is_empty() { @last.size } else { 0 })
+    decreases (
+      @unfinished.size,
+      @queue.size() + if @unfinished.is_empty() { @last.size } else { 0 },
+    )
 
     id = @queue.pop_front() else if @unfinished.is_empty() { try @last.pop() } else { return none }
-    @queued.swap_remove(id)
     if @look_at(id, scene) is some(operation) { return operation }
   }
 }
@@ -134,13 +136,9 @@ pub fn Agenda.note_change(edit self, operation: Operation, sides: Sides) {
 }
 
 // What a change has freed goes first, so that what's been started gets finished.
-fn Agenda.look_soon(edit self, id: Id) {
-  if @queued.add(id) { @queue.push_front(id) }
-}
+fn Agenda.look_soon(edit self, id: Id) { @queue.push_front(id) }
 
-fn Agenda.look_later(edit self, id: Id) {
-  if @queued.add(id) { @queue.push_back(id) }
-}
+fn Agenda.look_later(edit self, id: Id) { @queue.push_back(id) }
 
 // Returns an operation on an item that can start now. It parks the item for each that can't.
 fn Agenda.look_at(edit self, id: Id, scene: Scene) -> Operation? {
@@ -148,7 +146,7 @@ fn Agenda.look_at(edit self, id: Id, scene: Scene) -> Operation? {
   claim @leftovers.is_true_of(scene.sides)
   claim if result is some(operation) { scene.admits(operation) }
   claim if result is none {
-    @queue.size == old @queue.size and @unfinished.size <= old @unfinished.size
+    @queue.size() == (old @queue).size() and @unfinished.size <= old @unfinished.size
   }
 
   claim if @unfinished.is_empty() { @last.size == old @last.size }
@@ -238,7 +236,7 @@ fn Agenda.try_to_break_cycle(edit self, id: Id, scene: Scene) -> Operation? {
   claim if result is some(operation) {
     scene.admits(operation)
   } else {
-    @queue.size == old @queue.size
+    @queue.size() == (old @queue).size()
   }
 
   sides = scene.sides
