@@ -31,6 +31,7 @@ pub type SyncedFolder {
   jobs: UnderWay = UnderWay(),
   last_number: Number = 0,
   failed: SetAside = SetAside(),
+  is_short_of_room: Bool = false,
   // An edit drops this, and the next ask makes it again. A client that never asks never has one.
   agenda: Agenda? = none,
 }
@@ -434,7 +435,7 @@ export fn SyncedFolder.ask_for_work(edit self, count: Size) -> List<Job> {
   }
 
   sides = Sides(@confirmed, @current)
-  var agenda = @agenda.take() else Agenda(Scene(sides, @jobs, @failed))
+  var agenda = @agenda.take() else Agenda(Scene(sides, @jobs, @failed), @is_short_of_room)
   var handed_out = List<Job>()
   while handed_out.size < count and @last_number < u64.max_value() {
     invariant agenda.leftovers.is_true_of(sides) and @jobs.suits(@confirmed)
@@ -565,6 +566,16 @@ export fn SyncedFolder.retry(edit self, operation: Operation) {
 // Retries all that's set aside, and so forgets the failures that are no longer needed too.
 export fn SyncedFolder.retry_all(edit self) {
   for operation in @failed.operations() { @retry(operation) }
+}
+
+// Says that the remote is short of room, or that it no longer is. While it is, an ask gives deletes
+// first, and no file's create or upload until they're done or set aside. This retries nothing, and
+// isn't saved.
+export fn SyncedFolder.set_short_of_room(edit self, is_short: Bool) {
+  // A client may say it again for each file that's refused, so that has to cost nothing.
+  if is_short == @is_short_of_room { return }
+  @is_short_of_room = is_short
+  @agenda = none
 }
 
 // Says whether the remote is known to have exactly what's here, with nothing under way.

@@ -3,6 +3,8 @@
 // Each item that differs is either queued for a look, or is parked until something happens that
 // could let it go on. A look starts afresh from the two trees, so one too many does no harm. An
 // agenda is for one goal, and has to be told of each change to the remote and of each report.
+//
+// Deletes usually come last. While the remote is short of room they come first, and files last.
 
 import ./cycles { Cycle, cycle_is_real, find_cycles, holder_of, obstacle_cleared_by, way_out }
 import ./gap { Task }
@@ -18,14 +20,17 @@ import ./sides { Sides }
 import ./tree { Id, Operation }
 
 pub type Agenda {
+  pub readonly is_short_of_room: Bool,
   queue: Queue = Queue(),
+  // While room is short, each item that's queued gets an earlier look too, just for a delete.
+  first: Queue = Queue(),
   // The items that wait for the job on an item to end, however it ends.
   until_reported: Map<Id, List<Id>> = Map(),
   // The items that wait for an item to be made, moved or deleted.
   until_changed: Map<Id, List<Id>> = Map(),
-  // The items whose deletes wait until nothing is unfinished.
+  // The items with an operation that comes last, and so waits until nothing is unfinished.
   last: List<Id> = [],
-  // The items that need or have an operation other than a delete, and perhaps some that are queued.
+  // The items that hold up what comes last, and perhaps some that are queued.
   unfinished: Set<Id> = Set(),
   pub readonly leftovers: Leftovers = Leftovers(),
   // The cycles that have been found and not yet broken, each under an item that's in the way on it.
@@ -36,17 +41,20 @@ pub type Agenda {
   suspects_once_reported: Map<Id, List<Task>> = Map(),
 }
 
-pub fn Agenda.new(scene: Scene) -> Agenda {
+pub fn Agenda.new(scene: Scene, is_short_of_room: Bool) -> Agenda {
   claim result.leftovers.is_true_of(scene.sides)
 
   sides = scene.sides
-  var agenda = Agenda {}, ids = differing_ids(sides.goal, sides.remote)
-  agenda.unfinished.extend(ids)
+  var agenda = Agenda { is_short_of_room }, ids = differing_ids(sides.goal, sides.remote)
+  doomed = differing_ids(sides.remote, sides.goal).filter(id => is_doomed_top(sides, id))
+  agenda.unfinished.extend(if is_short_of_room { doomed[..] } else { ids[..] })
   for job in scene.under_way.jobs() {
-    if job.operation is not :delete(_) { agenda.unfinished.add(job.operation.item_id()) }
+    if (job.operation is :delete(_)) == is_short_of_room {
+      agenda.unfinished.add(job.operation.item_id())
+    }
   }
 
-  ids.append(differing_ids(sides.remote, sides.goal).filter(id => is_doomed_top(sides, id)))
+  ids.append(doomed)
 
   // A folder's move holds up all that's in it. So the deepest go first, after the files, or an item
   // would be parked again for each folder above it.
@@ -73,11 +81,27 @@ pub fn Agenda.next(edit self, scene: Scene) -> Operation? {
   claim @leftovers.is_true_of(scene.sides)
   claim if result is some(operation) { scene.admits(operation) }
 
+  if @next_delete(scene) is some(operation) { return operation }
   if @next_in_queue(scene) is some(operation) { return operation }
 
   // A search may follow a long chain, so it's put off until one can do for many suspects.
   @look_for_cycles(scene)
   @next_in_queue(scene)
+}
+
+// Returns a delete that can start now, if room is short.
+fn Agenda.next_delete(edit self, scene: Scene) -> Operation? {
+  proved require @leftovers.is_true_of(scene.sides)
+  claim @leftovers.is_true_of(scene.sides)
+  claim if result is some(operation) { scene.admits(operation) }
+
+  while @first.pop_front() is some(id) {
+    decreases @first.size()
+
+    if @look_at(id, scene, only_deletes: true) is some(operation) { return operation }
+  }
+
+  none
 }
 
 fn Agenda.next_in_queue(edit self, scene: Scene) -> Operation? {
@@ -107,6 +131,7 @@ pub fn Agenda.note_report(edit self, id: Id) {
 pub fn Agenda.note_retry(edit self, operation: Operation, sides: Sides) {
   id = operation.item_id()
   @look_later(id)
+  if @is_short_of_room { @unfinished.add(id) }
   if obstacle_cleared_by(operation, sides) is not none {
     @suspects.add(task_that_clears(sides, id))
   }
@@ -131,17 +156,26 @@ pub fn Agenda.note_change(edit self, operation: Operation, sides: Sides) {
       @unfinished.add(changed)
       @look_later(changed)
       if may_add_waits { @suspects.add(:place(changed)) }
+    } else if @is_short_of_room and @unfinished.has(changed) {
+      // A delete can take along an item that was to have a delete of its own.
+      @look_later(changed)
     }
   }
 }
 
 // What a change has freed goes first, so that what's been started gets finished.
-fn Agenda.look_soon(edit self, id: Id) { @queue.push_front(id) }
+fn Agenda.look_soon(edit self, id: Id) {
+  @queue.push_front(id)
+  if @is_short_of_room { @first.push_front(id) }
+}
 
-fn Agenda.look_later(edit self, id: Id) { @queue.push_back(id) }
+fn Agenda.look_later(edit self, id: Id) {
+  @queue.push_back(id)
+  if @is_short_of_room { @first.push_back(id) }
+}
 
 // Returns an operation on an item that can start now. It parks the item for each that can't.
-fn Agenda.look_at(edit self, id: Id, scene: Scene) -> Operation? {
+fn Agenda.look_at(edit self, id: Id, scene: Scene, only_deletes: Bool = false) -> Operation? {
   proved require @leftovers.is_true_of(scene.sides)
   claim @leftovers.is_true_of(scene.sides)
   claim if result is some(operation) { scene.admits(operation) }
@@ -152,19 +186,26 @@ fn Agenda.look_at(edit self, id: Id, scene: Scene) -> Operation? {
   claim if @unfinished.is_empty() { @last.size == old @last.size }
 
   sides = scene.sides
-  job = scene.under_way.operation_on(id)
-  is_there = not sides.goal.items.has(id) or sides.goal.items.get(id) == sides.remote.items.get(id)
-  if is_there and job is none | some(:delete(_)) { @unfinished.swap_remove(id) }
-
-  if @try_to_break_cycle(id, scene) is some(operation) { return operation }
+  if @is_finished(id, scene) { @unfinished.swap_remove(id) }
+  if not only_deletes and @try_to_break_cycle(id, scene) is some(operation) { return operation }
 
   // The job's report will bring the item back.
-  if job is not none { return none }
+  if scene.under_way.operation_on(id) is not none { return none }
   if is_doomed_top(sides, id) { return @try_to_delete(id, scene) }
+  if only_deletes { return none }
   if @try_to_place(id, scene) is some(operation) { return operation }
 
   upload = try uploading(sides, id)
   if @may_start(upload, scene) { upload } else { none }
+}
+
+// Says whether an item no longer holds up what comes last.
+fn Agenda.is_finished(self, id: Id, scene: Scene) -> Bool {
+  if @is_short_of_room { return not scene.has_delete_to_come(id) }
+
+  sides = scene.sides
+  is_there = not sides.goal.items.has(id) or sides.goal.items.get(id) == sides.remote.items.get(id)
+  is_there and scene.under_way.operation_on(id) is none | some(:delete(_))
 }
 
 fn Agenda.try_to_place(edit self, id: Id, scene: Scene) -> Operation? {
@@ -204,7 +245,10 @@ fn Agenda.try_to_delete(edit self, top: Id, scene: Scene) -> Operation? {
 
   contents = @leftovers.look_in(top, sides)
   if contents == :something_to_stay { return none }
-  if contents == :a_needed_id or is_in_way(sides, top) or @unfinished.is_empty() {
+  if @is_short_of_room
+      or contents == :a_needed_id
+      or is_in_way(sides, top)
+      or @unfinished.is_empty() {
     return :delete(top)
   }
 
@@ -275,10 +319,15 @@ fn Agenda.try_to_break_cycle(edit self, id: Id, scene: Scene) -> Operation? {
   none
 }
 
-// Says whether an operation is free to start, and parks its item if it clashes. One that's set
-// aside comes back with its retry.
+// Says whether an operation is free to start, and parks its item if it clashes or has to wait for
+// room. One that's set aside comes back with its retry.
 fn Agenda.may_start(edit self, operation: Operation, scene: Scene) -> Bool {
   if scene.set_aside.has(operation) { return false }
+  if @is_short_of_room and operation.takes_room() and not @unfinished.is_empty() {
+    @last.push(operation.item_id())
+    return false
+  }
+
   other = scene.find_clash(operation) else return true
   @until_reported.get_or_insert(other, []).push(operation.item_id())
   false

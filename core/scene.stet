@@ -2,7 +2,7 @@
 
 import ./chain { Wait }
 import ./cycles { holder_of, obstacle_cleared_by }
-import ./needs { is_wanted, items_that_could_end }
+import ./needs { is_doomed_top, is_wanted, items_that_could_end }
 import ./set_aside { SetAside }
 import ./sides { Sides }
 import ./tree { Id, Item, Operation }
@@ -26,6 +26,12 @@ pub spec fn Scene.admits(self, operation: Operation) -> Bool {
   @sides.remote.allows(operation)
     and is_wanted(operation, @sides)
     and not @under_way.clashes_with(operation, @sides.remote)
+}
+
+// Says whether an item's delete is under way, or is needed and isn't set aside.
+pub fn Scene.has_delete_to_come(self, id: Id) -> Bool {
+  @under_way.operation_on(id) is some(:delete(_))
+    or (is_doomed_top(@sides, id) and not @set_aside.has(:delete(id)))
 }
 
 // Returns the item of a job that an operation clashes with.

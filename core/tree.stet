@@ -43,6 +43,11 @@ pub fn Operation.item_id(self) -> Id {
 // Says whether an operation changes the path of all that's in its item.
 pub fn Operation.relocates(self) -> Bool { self is :move(_, _, _) | :delete(_) }
 
+// Says whether an operation sends a file's contents, and so takes room on the remote.
+pub fn Operation.takes_room(self) -> Bool {
+  self is :create(_, Item { kind: :file(_), .. }) | :upload(_, _)
+}
+
 // A name in a folder.
 pub data Place { parent: Id, name: Str }
 

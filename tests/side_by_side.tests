@@ -8,21 +8,21 @@ import /pending { SyncedFolder }
 import ./judge { is_temporary }
 
 // Both sides start with these items.
-fn synced_with(items: [(Id, Item)], case: Case = :sensitive) -> SyncedFolder {
+pub fn synced_with(items: [(Id, Item)], case: Case = :sensitive) -> SyncedFolder {
   SyncedFolder.restore_with(Map.of_pairs(items), Map.of_pairs(items), case)
 }
 
 // Asks for up to eight, and returns what's handed out in the order of its items.
-fn ask(edit synced: SyncedFolder) -> List<Operation> {
+pub fn ask(edit synced: SyncedFolder) -> List<Operation> {
   synced.ask_for_work(8).map(job => job.operation).sorted_by(operation => operation.item_id())
 }
 
-fn job_on(synced: SyncedFolder, id: Id) -> Job {
+pub fn job_on(synced: SyncedFolder, id: Id) -> Job {
   synced.under_way().first_where(job => job.operation.item_id() == id) else panic("no job on {id}")
 }
 
 // Reports that the operation on an item was done just as it was handed out.
-fn finish(edit synced: SyncedFolder, id: Id) {
+pub fn finish(edit synced: SyncedFolder, id: Id) {
   job = job_on(synced, id)
   synced.report_done(job.number, match job.operation {
     :create(_, Item { kind: :file(digest), .. }) | :upload(_, digest) => digest
@@ -30,7 +30,9 @@ fn finish(edit synced: SyncedFolder, id: Id) {
   })
 }
 
-fn fail_on(edit synced: SyncedFolder, id: Id) { synced.report_failed(job_on(synced, id).number) }
+pub fn fail_on(edit synced: SyncedFolder, id: Id) {
+  synced.report_failed(job_on(synced, id).number)
+}
 
 test "a new folder's files go side by side once it's made" {
   var synced = synced_with([])
@@ -213,7 +215,7 @@ fn swapped(pairs: [(Id, Id)]) -> SyncedFolder {
 }
 
 // Reports the oldest job done and asks again, until there's none. Returns what was done.
-fn finish_all(edit synced: SyncedFolder) -> List<Operation> {
+pub fn finish_all(edit synced: SyncedFolder) -> List<Operation> {
   var done = List<Operation>()
   loop {
     _ = ask(edit synced)
@@ -297,7 +299,7 @@ test "a folder steps aside for a file in it, though another file's move out has 
   expect finish_all(edit synced) == [:move(1, root, ".pending-1"), :move(heir, root, "a")]
 }
 
-fn restarted(synced: SyncedFolder) -> SyncedFolder {
+pub fn restarted(synced: SyncedFolder) -> SyncedFolder {
   (confirmed, current) = (synced.confirmed_items(), synced.current_items())
   SyncedFolder.restore_with_work(confirmed, current, :sensitive, synced.saved_work())
 }
