@@ -10,14 +10,17 @@ import ./cycles { Cycle, cycle_is_real, find_cycles, holder_of, obstacle_cleared
 import ./gap { Task }
 import ./leftovers { Leftovers }
 import ./needs {
-  is_doomed_top, is_in_way, is_real, items_that_could_end, placing, still_holds, task_that_clears,
-  uploading, waits_to_place,
+  is_doomed_top, is_id_holder, is_in_way, is_real, items_that_could_end, placing, still_holds,
+  task_that_clears, uploading, waits_to_place,
 }
 import ./planner { differing_ids }
 import ./queue { Queue }
 import ./scene { Scene }
 import ./sides { Sides }
 import ./tree { Id, Operation }
+
+// What a look may find. It's always `anything` unless room is short.
+type Turn = deletes | no_files | anything
 
 pub type Agenda {
   pub readonly is_short_of_room: Bool,
@@ -28,13 +31,18 @@ pub type Agenda {
   until_reported: Map<Id, List<Id>> = Map(),
   // The items that wait for an item to be made, moved or deleted.
   until_changed: Map<Id, List<Id>> = Map(),
-  // The items with an operation that comes last, and so waits until nothing is unfinished.
+  // The items whose deletes wait until nothing is unfinished.
   last: List<Id> = [],
-  // The items that hold up what comes last, and perhaps some that are queued.
+  // While room is short, the files that wait until nothing is unfinished.
+  unsent: Queue = Queue(),
+  // The items that need or have an operation other than a delete, and perhaps some that are queued.
+  // While room is short, it's those with a delete to come instead.
   unfinished: Set<Id> = Set(),
   pub readonly leftovers: Leftovers = Leftovers(),
   // The cycles that have been found and not yet broken, each under an item that's in the way on it.
   cycles: Map<Id, Cycle> = Map(),
+  // While room is short, the files whose delete could be the way out of a cycle.
+  id_holders: Set<Id> = Set(),
   // Tasks that may lead to a cycle which hasn't been found.
   suspects: Set<Task> = Set(),
   // The tasks that a search didn't go on to, since the job on an item might end the wait for them.
@@ -65,7 +73,7 @@ pub fn Agenda.new(scene: Scene, is_short_of_room: Bool) -> Agenda {
   })
 
   for id in ids {
-    if agenda.look_at(id, scene) is not none { agenda.look_later(id) }
+    if agenda.look_at(id, scene, :anything) is not none { agenda.look_later(id) }
     if waits_to_place(sides, id).any(wait => wait.obstacle is not none) {
       agenda.suspects.add(:place(id))
     }
@@ -81,15 +89,21 @@ pub fn Agenda.next(edit self, scene: Scene) -> Operation? {
   claim @leftovers.is_true_of(scene.sides)
   claim if result is some(operation) { scene.admits(operation) }
 
-  if @next_delete(scene) is some(operation) { return operation }
+  if @is_short_of_room {
+    if @next_delete(scene) is some(operation) { return operation }
+
+    // The search can't be put off if it might find a delete.
+    if not @id_holders.is_empty() { @look_for_cycles(scene) }
+  }
+
   if @next_in_queue(scene) is some(operation) { return operation }
 
   // A search may follow a long chain, so it's put off until one can do for many suspects.
   @look_for_cycles(scene)
-  @next_in_queue(scene)
+  @next_in_queue(scene) else @next_file(scene)
 }
 
-// Returns a delete that can start now, if room is short.
+// Returns a delete that can start now.
 fn Agenda.next_delete(edit self, scene: Scene) -> Operation? {
   proved require @leftovers.is_true_of(scene.sides)
   claim @leftovers.is_true_of(scene.sides)
@@ -98,7 +112,22 @@ fn Agenda.next_delete(edit self, scene: Scene) -> Operation? {
   while @first.pop_front() is some(id) {
     decreases @first.size()
 
-    if @look_at(id, scene, only_deletes: true) is some(operation) { return operation }
+    if @look_at(id, scene, :deletes) is some(operation) { return operation }
+  }
+
+  none
+}
+
+// Returns a file that has waited for room. It's only called once no look could find a delete.
+fn Agenda.next_file(edit self, scene: Scene) -> Operation? {
+  proved require @leftovers.is_true_of(scene.sides)
+  claim @leftovers.is_true_of(scene.sides)
+  claim if result is some(operation) { scene.admits(operation) }
+
+  while @unfinished.is_empty() and @unsent.pop_front() is some(id) {
+    decreases @unsent.size()
+
+    if @look_at(id, scene, :anything) is some(operation) { return operation }
   }
 
   none
@@ -109,6 +138,9 @@ fn Agenda.next_in_queue(edit self, scene: Scene) -> Operation? {
   claim @leftovers.is_true_of(scene.sides)
   claim if result is some(operation) { scene.admits(operation) }
 
+  if @is_short_of_room and @next_delete(scene) is some(operation) { return operation }
+
+  turn: Turn = if @is_short_of_room { :no_files } else { :anything }
   loop {
     decreases (
       @unfinished.size,
@@ -116,7 +148,7 @@ fn Agenda.next_in_queue(edit self, scene: Scene) -> Operation? {
     )
 
     id = @queue.pop_front() else if @unfinished.is_empty() { try @last.pop() } else { return none }
-    if @look_at(id, scene) is some(operation) { return operation }
+    if @look_at(id, scene, turn) is some(operation) { return operation }
   }
 }
 
@@ -175,7 +207,7 @@ fn Agenda.look_later(edit self, id: Id) {
 }
 
 // Returns an operation on an item that can start now. It parks the item for each that can't.
-fn Agenda.look_at(edit self, id: Id, scene: Scene, only_deletes: Bool = false) -> Operation? {
+fn Agenda.look_at(edit self, id: Id, scene: Scene, turn: Turn) -> Operation? {
   proved require @leftovers.is_true_of(scene.sides)
   claim @leftovers.is_true_of(scene.sides)
   claim if result is some(operation) { scene.admits(operation) }
@@ -186,26 +218,41 @@ fn Agenda.look_at(edit self, id: Id, scene: Scene, only_deletes: Bool = false) -
   claim if @unfinished.is_empty() { @last.size == old @last.size }
 
   sides = scene.sides
+  if @is_short_of_room {
+    if is_id_holder(sides, id) { @id_holders.add(id) } else { @id_holders.swap_remove(id) }
+  }
+
+  breaking = @try_to_break_cycle(id, scene, turn)
   if @is_finished(id, scene) { @unfinished.swap_remove(id) }
-  if not only_deletes and @try_to_break_cycle(id, scene) is some(operation) { return operation }
+  if breaking is some(operation) {
+    if @is_short_of_room and operation is :delete(file) { @unfinished.add(file) }
+    return operation
+  }
 
   // The job's report will bring the item back.
   if scene.under_way.operation_on(id) is not none { return none }
   if is_doomed_top(sides, id) { return @try_to_delete(id, scene) }
-  if only_deletes { return none }
-  if @try_to_place(id, scene) is some(operation) { return operation }
+  if turn == :deletes { return none }
 
-  upload = try uploading(sides, id)
-  if @may_start(upload, scene) { upload } else { none }
+  operation = @try_to_place(id, scene) else try @try_to_upload(id, scene)
+  if turn == :anything or not operation.takes_room() { return operation }
+  @unsent.push_back(id)
+  none
 }
 
 // Says whether an item no longer holds up what comes last.
 fn Agenda.is_finished(self, id: Id, scene: Scene) -> Bool {
-  if @is_short_of_room { return not scene.has_delete_to_come(id) }
+  if @is_short_of_room {
+    return not (scene.has_delete_to_come(id) or @has_delete_on_cycle(id))
+  }
 
   sides = scene.sides
   is_there = not sides.goal.items.has(id) or sides.goal.items.get(id) == sides.remote.items.get(id)
   is_there and scene.under_way.operation_on(id) is none | some(:delete(_))
+}
+
+fn Agenda.has_delete_on_cycle(self, holder: Id) -> Bool {
+  @cycles.get(holder) is some(cycle) and cycle.has_delete
 }
 
 fn Agenda.try_to_place(edit self, id: Id, scene: Scene) -> Operation? {
@@ -230,6 +277,11 @@ fn Agenda.try_to_place(edit self, id: Id, scene: Scene) -> Operation? {
   }
 
   if @may_start(operation, scene) { operation } else { none }
+}
+
+fn Agenda.try_to_upload(edit self, id: Id, scene: Scene) -> Operation? {
+  upload = try uploading(scene.sides, id)
+  if @may_start(upload, scene) { upload } else { none }
 }
 
 // Each change within the folder brings it back, so it isn't parked for what's stranded there.
@@ -271,17 +323,20 @@ fn Agenda.look_for_cycles(edit self, scene: Scene) {
 
   for cycle in take found {
     @look_later(cycle.holder)
+    if @is_short_of_room and cycle.has_delete { @unfinished.add(cycle.holder) }
     @cycles[cycle.holder] = cycle
   }
 }
 
 // Returns a way out of the cycle that's kept under an item, if that still needs one.
-fn Agenda.try_to_break_cycle(edit self, id: Id, scene: Scene) -> Operation? {
+fn Agenda.try_to_break_cycle(edit self, id: Id, scene: Scene, turn: Turn) -> Operation? {
   claim if result is some(operation) {
     scene.admits(operation)
   } else {
     @queue.size() == (old @queue).size()
   }
+
+  if turn == :deletes and not @has_delete_on_cycle(id) { return none }
 
   sides = scene.sides
   cycle = try @cycles.swap_remove(id)
@@ -301,6 +356,7 @@ fn Agenda.try_to_break_cycle(edit self, id: Id, scene: Scene) -> Operation? {
   var clashes = List<Id>()
   for wait in reverse cycle.waits {
     operation = way_out(wait, sides) else continue
+    if turn == :deletes and operation is not :delete(_) { continue }
     if scene.find_clash(operation) is some(other) {
       clashes.push(other)
       continue
@@ -319,15 +375,10 @@ fn Agenda.try_to_break_cycle(edit self, id: Id, scene: Scene) -> Operation? {
   none
 }
 
-// Says whether an operation is free to start, and parks its item if it clashes or has to wait for
-// room. One that's set aside comes back with its retry.
+// Says whether an operation is free to start, and parks its item if it clashes. One that's set
+// aside comes back with its retry.
 fn Agenda.may_start(edit self, operation: Operation, scene: Scene) -> Bool {
   if scene.set_aside.has(operation) { return false }
-  if @is_short_of_room and operation.takes_room() and not @unfinished.is_empty() {
-    @last.push(operation.item_id())
-    return false
-  }
-
   other = scene.find_clash(operation) else return true
   @until_reported.get_or_insert(other, []).push(operation.item_id())
   false

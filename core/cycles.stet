@@ -9,7 +9,12 @@ import ./tree { Id, Operation, file_holds_nothing, parent_is_outside }
 
 // Waits that each lead to the next, and from the last back to the first. `holder` is the item in
 // the last obstacle among them.
-pub type Cycle { pub readonly waits: List<Wait>, pub readonly holder: Id }
+pub type Cycle {
+  pub readonly waits: List<Wait>,
+  pub readonly holder: Id,
+  // Whether one of its ways out is a file's delete.
+  pub readonly has_delete: Bool,
+}
   claim every at, wait in @waits {
     wait.needs == @waits[if at + 1 < @waits.size { at + 1 } else { 0 }].task
   }
@@ -178,7 +183,8 @@ fn follow(
 
     waits = copy chain.waits[from..]
     (held_up, holder) = back_up_to_obstacle(edit chain, edit untried, proof_only(from), sides)
-    cycles.push(Cycle { waits, holder })
+    has_delete = waits.any(each => each.obstacle is some(:id_holder(_)))
+    cycles.push(Cycle { waits, holder, has_delete })
     task = held_up
   }
 }

@@ -39,6 +39,14 @@ pub fn is_doomed_top(sides: Sides, id: Id) -> Bool {
   sides.is_doomed(id) and not sides.is_doomed(sides.remote.items[id].parent)
 }
 
+// Says whether a file in a doomed folder has the id that a new folder needs.
+pub fn is_id_holder(sides: Sides, id: Id) -> Bool {
+  sides.goal.has_folder(id)
+    and sides.remote.items.get(id) is some(there)
+    and there.kind is :file(_)
+    and sides.is_doomed(there.parent)
+}
+
 // Says whether an operation is one that its item needs, whether or not it has to wait.
 pub fn is_needed(sides: Sides, operation: Operation) -> Bool {
   id = operation.item_id()

@@ -3,7 +3,7 @@
 import /core/model { file, folder }
 import /core/tree { Id, Item, Operation, root }
 import /pending { SyncedFolder }
-import ./side_by_side { ask, fail_on, finish, restarted, synced_with }
+import ./side_by_side { ask, fail_on, finish, finish_all, restarted, synced_with }
 
 // Both sides start with these items, and room is short.
 fn short_with(items: [(Id, Item)]) -> SyncedFolder {
@@ -139,4 +139,57 @@ test "a needless create that's done makes a delete, which goes ahead of what was
   expect synced.ask_for_work(1).size == 1
   finish(edit synced, 1)
   expect ask(edit synced) == [:delete(1)]
+}
+
+// Folder 1 holds files 2 and 3, and then it's deleted.
+fn with_folder_deleted() -> SyncedFolder {
+  var synced = short_with([(1, folder(root, "a")), (2, file(1, "b")), (3, file(1, "c"))])
+  synced.delete(1)
+  synced
+}
+
+// File 3 is put back in a new folder that has the id of file 2, so 2 has to go ahead of folder 1.
+fn make_cycle(edit synced: SyncedFolder) {
+  synced.create_folder(2, root, "d")
+  synced.create_file(3, 2, "c", "v1")
+}
+
+test "a delete that breaks a cycle comes first too, and so does its retry" {
+  var synced = with_folder_deleted()
+  make_cycle(edit synced)
+  for id in 4..=6 { synced.create_folder(u64(id), root, "{id}") }
+  expect synced.ask_for_work(1).map(job => job.operation) == [:delete(2)]
+  fail_on(edit synced, 2)
+  expect synced.ask_for_work(1).size == 1
+  synced.retry(:delete(2))
+  expect synced.ask_for_work(1).map(job => job.operation) == [:delete(2)]
+  expect finish_all(edit synced).last() == :delete(1) and synced.is_synced()
+}
+
+test "files wait for a delete that breaks a cycle, though its folder's delete is set aside" {
+  var synced = with_folder_deleted()
+  expect ask(edit synced) == [:delete(1)]
+  fail_on(edit synced, 1)
+
+  // That delete may first have to wait for a needless upload.
+  is_held_up = each(true, false)
+  if is_held_up {
+    synced.create_file(2, root, "b", "v2")
+    expect ask(edit synced) == [:move(2, root, "b")]
+    fail_on(edit synced, 2)
+    expect ask(edit synced) == [:upload(2, "v2")]
+    synced.delete(2)
+  }
+
+  make_cycle(edit synced)
+  synced.create_file(4, root, "e", "v1")
+  if is_held_up {
+    expect ask(edit synced) == []
+    finish(edit synced, 2)
+  }
+
+  expect ask(edit synced) == [:delete(2)]
+  expect ask(edit synced) == []
+  finish(edit synced, 2)
+  expect ask(edit synced) == [:create(2, folder(root, "d")), :create(4, file(root, "e"))]
 }
