@@ -10,6 +10,7 @@ pub data Situation {
   goal: Map<Id, Item>,
   under_way: List<Operation>,
   failed: List<Operation>,
+  is_short_of_room: Bool,
 }
 
 // Where an operation finds its item and where it leaves it, as a remote that knows only paths is
@@ -44,13 +45,61 @@ fn Situation.must_wait(self, operation: Operation) -> Bool {
   var after = copy @known
   if not after.apply(operation) or @failed.has(operation) { return true }
   if @under_way.any(other => @clash(operation, other)) { return true }
+  if @is_short_of_room and sends_file(operation) { return @has_delete_to_come() }
   :delete(top) = operation else return false
 
   items = @known.items()
   if @goal.any((id, _) => stays(id, items, @goal) and @known.is_within(id, top)) { return true }
+  if @is_short_of_room { return false }
+
   needed = @needed()
   not needed.any(other => waits_for(other, operation, @known))
     and not (needed + @under_way).all(other => other is :delete(_))
+}
+
+pub fn sends_file(operation: Operation) -> Bool {
+  match operation {
+    :create(_, item) => item.kind != :folder
+    :upload(_, _) => true
+    :move(_, _, _) | :delete(_) => false
+  }
+}
+
+fn Situation.has_delete_to_come(self) -> Bool {
+  (@under_way + @needed().filter(each => not @failed.has(each))).any(each => each is :delete(_))
+}
+
+// Says whether there's a cycle that none of `jobs` touches, and that only a file's delete can
+// break.
+fn Situation.needs_early_delete(self, jobs: [Operation]) -> Bool {
+  idle = @needed().filter(operation => not jobs.any(job => @clash(operation, job)))
+  items = @known.items()
+  idle.any(
+    operation => operation is :delete(_) and waits_for_itself(operation, idle, (a, b) => {
+      is_for_name =
+        destination(a) is some((parent, name)) and @known.holder(parent, name) == b.item_id()
+      not is_for_name and @surely_waits(a, b, items)
+    })
+  )
+}
+
+// Says whether a file's delete would break a cycle, but for a clash.
+fn Situation.has_early_delete_held_up(self) -> Bool {
+  @known.entries.any(entry => {
+    delete = Operation.delete(entry.id)
+    @under_way.any(job => @clash(delete, job)) and not @failed.has(delete) and @breaks_cycle(delete)
+  })
+}
+
+// While room is short, anything else has to let each delete go ahead that can.
+fn Situation.expect_no_delete_is_passed(self, operation: Operation) {
+  for other in @needed() {
+    if other is :delete(_) { expect @must_wait(other) }
+  }
+
+  // A file also waits for one that's held up, and an upload can't be what ends a cycle.
+  jobs = @under_way.filter(job => not (sends_file(operation) and job is :upload(_, _)))
+  expect not @needs_early_delete(jobs)
 }
 
 // Says whether an operation gets an item out of the way on a cycle.
@@ -85,6 +134,7 @@ fn waits_for_itself(
 
 pub fn Situation.expect_may_start(self, operation: Operation) {
   expect not @must_wait(operation)
+  if @is_short_of_room and operation is not :delete(_) { @expect_no_delete_is_passed(operation) }
   if @needed().has(operation) { return }
 
   // The cycle is there now, and would still be if all that's under way were done.
@@ -95,7 +145,10 @@ pub fn Situation.expect_may_start(self, operation: Operation) {
 
 pub fn Situation.expect_all_must_wait(self) {
   needed = @needed()
-  for operation in needed { expect @must_wait(operation) }
+  for operation in needed {
+    expect @must_wait(operation)
+      or (@is_short_of_room and sends_file(operation) and @has_early_delete_held_up())
+  }
 
   // No cycle is left alone that no job touches, unless it's waiting for a retry.
   idle = needed.filter(operation => not @under_way.any(job => @clash(operation, job)))

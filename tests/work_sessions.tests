@@ -8,7 +8,7 @@ import /core/under_way { Job }
 import /pending { SyncedFolder }
 import ./large_worlds { random_tree }
 import ./sessions { report_edit }
-import ./work_judge { Situation, paths_of }
+import ./work_judge { Situation, paths_of, sends_file }
 
 type Outcome = running | done(Operation) | failed
 
@@ -22,11 +22,18 @@ type Session {
   workers: List<Worker> = [],
   failed: List<Operation> = [],
   numbers: Set<u64> = Set(),
+  is_short_of_room: Bool = false,
 }
 
 fn Session.situation(self) -> Situation {
   under_way = @workers.map(worker => worker.job.operation)
-  Situation { known: @known, goal: @disk.items(), under_way, failed: @failed }
+  Situation {
+    known: @known,
+    goal: @disk.items(),
+    under_way,
+    failed: @failed,
+    is_short_of_room: @is_short_of_room,
+  }
 }
 
 fn Session.ask(edit self, count: Size) {
@@ -35,6 +42,10 @@ fn Session.ask(edit self, count: Size) {
     expect @numbers.add(job.number)
     @situation().expect_may_start(job.operation)
     @workers.push(Worker { job, paths: paths_of(job.operation, @known) })
+  }
+
+  if @is_short_of_room and jobs.any(job => sends_file(job.operation)) {
+    expect not @workers.any(worker => worker.job.operation is :delete(_))
   }
 
   expect jobs.size <= count
@@ -81,12 +92,20 @@ fn Session.retry(edit self, operation: Operation) {
   @failed.retain(other => other != operation)
 }
 
+fn Session.set_short_of_room(edit self, is_short: Bool) {
+  plan = @synced.plan()
+  @synced.set_short_of_room(is_short)
+  @is_short_of_room = is_short
+  expect @synced.plan() == plan
+}
+
 // The disk may be quite different after a restart, which leaves most that's under way needless.
 fn Session.restart(edit self, disk: Model) {
   (confirmed, work) = (@synced.confirmed_items(), @synced.saved_work())
   @synced = SyncedFolder.restore_with_work(confirmed, disk.items(), disk.case, work)
   @disk = disk
   @failed = []
+  @is_short_of_room = false
 }
 
 // Confirms whatever fits, as a client may between asks.
@@ -132,7 +151,7 @@ fn Session.expect_to_catch_up(edit self, edit rng: random.Rng) {
   expect @synced.is_synced() and @remote.items() == @disk.items()
 }
 
-fn random_session(edit rng: random.Rng, world: World) -> Session {
+fn random_session(edit rng: random.Rng, world: World, may_fill_up: Bool = false) -> Session {
   count = 3 + rng.below(12)
   names = world.names[..2 + rng.below(world.names.size - 1)]
   remote = random_tree(edit rng, count, names, world.case)
@@ -143,6 +162,10 @@ fn random_session(edit rng: random.Rng, world: World) -> Session {
   // An edit makes the library start afresh, so some sessions have long runs with none.
   calm = 30 + rng.below(70)
   for _ in 0..rng.below(150) {
+    if may_fill_up and rng.below(if session.is_short_of_room { 30 } else { 3 }) == 0 {
+      session.set_short_of_room(rng.below(3) != 0)
+    }
+
     worker = if session.workers.is_empty() { none } else { rng.below(session.workers.size) }
     match (rng.below(calm), worker) {
       (0, _) => session.restart(random_tree(edit rng, count, names, world.case))
@@ -177,6 +200,16 @@ test "each operation fits, none waits needlessly, and the remote catches up" (se
   var rng = random.new(seed)
   for _ in 0..10 {
     var session = random_session(edit rng, world)
+    session.expect_to_catch_up(edit rng)
+  }
+}
+
+test "so too while room is short, when deletes come first and files wait for them" (seed: u64) {
+  set_time_limit(300s)
+  world = each(worlds)
+  var rng = random.new(seed)
+  for _ in 0..10 {
+    var session = random_session(edit rng, world, may_fill_up: true)
     session.expect_to_catch_up(edit rng)
   }
 }
