@@ -232,9 +232,10 @@ fn Agenda.look_at(edit self, id: Id, scene: Scene, turn: Turn) -> Operation? {
   // The job's report will bring the item back.
   if scene.under_way.operation_on(id) is not none { return none }
   if is_doomed_top(sides, id) { return @try_to_delete(id, scene) }
-  if turn == :deletes { return none }
 
+  // Even a look for deletes goes this far, since it may notice a wait that closes a cycle.
   operation = @try_to_place(id, scene) else try @try_to_upload(id, scene)
+  if turn == :deletes { return none }
   if turn == :anything or not operation.takes_room() { return operation }
   @unsent.push_back(id)
   none

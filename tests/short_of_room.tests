@@ -193,3 +193,23 @@ test "files wait for a delete that breaks a cycle, though its folder's delete is
   finish(edit synced, 2)
   expect ask(edit synced) == [:create(2, folder(root, "d")), :create(4, file(root, "e"))]
 }
+
+test "a delete comes first when a move closes its cycle through a folder that's inside out" {
+  var synced = short_with([
+    (1, folder(root, "a")),
+    (2, file(1, "b")),
+    (3, folder(1, "c")),
+    (4, folder(3, "d")),
+    (5, folder(3, "e")),
+    (6, folder(root, "f")),
+  ])
+
+  synced.delete(2)
+  synced.create_folder(2, root, "b")
+  for (id, parent) in [(u64(4), u64(2)), (5, 4), (3, 5)] { synced.move_to(id, parent, "a") }
+  synced.delete(1)
+  synced.move_to(6, root, "g")
+  expect synced.ask_for_work(1).map(job => job.operation) == [:move(5, 4, "a")]
+  finish(edit synced, 5)
+  expect synced.ask_for_work(1).map(job => job.operation) == [:delete(2)]
+}
