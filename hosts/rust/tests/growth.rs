@@ -70,6 +70,16 @@ fn expect_quick_work(title: &str, before: &Items, after: &Items) -> Result<()> {
     Ok(())
 }
 
+fn expect_quick_work_while_short(title: &str, before: &Items, after: &Items) -> Result<()> {
+    let job = |synced: &mut SyncedFolder| {
+        synced.set_short_of_room(true)?;
+        work(synced)
+    };
+    let cost = cost_of(job, before, after, MOST_COST_OF_WORK)?;
+    assert!(cost < MOST_COST_OF_WORK, "with {title} and no room, the work cost {cost:.0}");
+    Ok(())
+}
+
 /// Each numbered folder changes places with its subfolder, which takes the next number. Inside,
 /// two items are gathered into a new folder that takes the name of one of them.
 #[test]
@@ -144,4 +154,14 @@ fn handing_out_the_first_half_of_those_changes() -> Result<()> {
 #[test]
 fn handing_out_the_second_half_of_those_changes() -> Result<()> {
     repeat_small_changes(20..40, expect_quick_work)
+}
+
+#[test]
+fn handing_out_the_first_half_while_room_is_short() -> Result<()> {
+    repeat_small_changes(0..20, expect_quick_work_while_short)
+}
+
+#[test]
+fn handing_out_the_second_half_while_room_is_short() -> Result<()> {
+    repeat_small_changes(20..40, expect_quick_work_while_short)
 }

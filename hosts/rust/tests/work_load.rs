@@ -1,6 +1,6 @@
 //! Asking for work in large folders. Pass --nocapture to see the times.
 
-use std::collections::{BTreeMap, VecDeque};
+use std::collections::{BTreeMap, HashSet, VecDeque};
 use std::time::{Duration, Instant};
 
 use mirror::Result;
@@ -53,6 +53,19 @@ fn work(
 fn sync(title: &str, before: &Items, after: &Items) -> Result<usize> {
     let mut synced = SyncedFolder::restore(before, after)?;
     let count = work(title, &mut synced, succeed)?;
+    assert!(synced.is_synced()?);
+    Ok(count)
+}
+
+fn short_of_room(before: &Items, after: &Items) -> Result<SyncedFolder> {
+    let mut synced = SyncedFolder::restore(before, after)?;
+    synced.set_short_of_room(true)?;
+    Ok(synced)
+}
+
+fn sync_while_short(title: &str, before: &Items, after: &Items) -> Result<usize> {
+    let mut synced = short_of_room(before, after)?;
+    let count = work(&format!("{title}, short of room"), &mut synced, succeed)?;
     assert!(synced.is_synced()?);
     Ok(count)
 }
@@ -180,5 +193,57 @@ fn reports_on_needless_operations_do_not_go_through_the_folder_again() -> Result
         println!("{title}: {count} operations in {:.2?}", start.elapsed());
         assert!(synced.is_synced()? && count == expected);
     }
+    Ok(())
+}
+
+#[test]
+fn half_a_million_deletes_make_room_for_as_many_files() -> Result<()> {
+    const HALF: u64 = 500_000;
+    let [before, after] =
+        [1, HALF + 1].map(|from| (from..from + HALF).map(|id| (id, file(ROOT, id))));
+    let (mut synced, mut deleted) = (short_of_room(&before.collect(), &after.collect())?, 0);
+    let count = work("making room", &mut synced, |synced, job| {
+        if let Operation::Delete { .. } = job.operation {
+            assert!(synced.under_way()?.iter().all(|job| digest(&job.operation).is_none()));
+            deleted += 1;
+        } else {
+            assert_eq!(deleted, HALF);
+        }
+        succeed(synced, job)
+    })?;
+    assert!(synced.is_synced()? && count == 1_000_000);
+    Ok(())
+}
+
+/// Every delete and create fails once, and the client says each time that room is short.
+#[test]
+fn saying_it_again_does_not_go_through_the_folder_again() -> Result<()> {
+    let after = (0..COUNT).map(|n| (n + 10 + COUNT, file(ROOT, n + COUNT))).collect();
+    let (mut synced, mut failed) = (short_of_room(&files(ROOT, |n| n), &after)?, HashSet::new());
+    let count = work("said again", &mut synced, |synced, job| {
+        if !failed.insert(format!("{:?}", job.operation)) {
+            return succeed(synced, job);
+        }
+        synced.report_failed(job.number)?;
+        synced.set_short_of_room(true)?;
+        Ok(synced.retry(&job.operation)?)
+    })?;
+    assert!(synced.is_synced()? && count == 400_000);
+    Ok(())
+}
+
+#[test]
+fn chains_and_rescues_while_room_is_short() -> Result<()> {
+    let ring = rewritten(files(ROOT, |n| (n + 1) % COUNT));
+    assert_eq!(sync_while_short("one ring, all written", &files(ROOT, |n| n), &ring)?, 200_001);
+
+    let before = with(files(1, |n| n), [(1, folder(ROOT, "photos"))]);
+    let after = with(rewritten(files(2, |n| n)), [(2, folder(ROOT, "photos"))]);
+    assert_eq!(sync_while_short("all rescued and written", &before, &after)?, 200_003);
+
+    // Each even file has to be deleted on its own, to give its id to a folder for the next.
+    let gathered = |id: u64| if id % 2 == 0 { folder(ROOT, id) } else { file(id - 1, id) };
+    let after = (10..COUNT + 10).map(|id| (id, gathered(id))).collect();
+    assert_eq!(sync_while_short("ids taken by folders", &before, &after)?, 150_001);
     Ok(())
 }
