@@ -22,6 +22,14 @@ import ./tree { Id, Operation }
 // What a look may find. It's always `anything` unless room is short.
 type Turn = deletes | no_files | anything
 
+fn Turn.allows(self, operation: Operation) -> Bool {
+  match self {
+    :deletes => operation is :delete(_)
+    :no_files => not operation.takes_room()
+    :anything => true
+  }
+}
+
 pub type Agenda {
   pub readonly is_short_of_room: Bool,
   queue: Queue = Queue(),
@@ -92,8 +100,13 @@ pub fn Agenda.next(edit self, scene: Scene) -> Operation? {
   if @is_short_of_room {
     if @next_delete(scene) is some(operation) { return operation }
 
-    // The search can't be put off if it might find a delete.
-    if not @id_holders.is_empty() { @look_for_cycles(scene) }
+    // If a search might find a delete, it can't be put off. Otherwise files go ahead of the moves,
+    // or they'd be parked again for each move of a folder above them.
+    if not @id_holders.is_empty() {
+      @look_for_cycles(scene)
+    } else if @next_file(scene) is some(operation) {
+      return operation
+    }
   }
 
   if @next_in_queue(scene) is some(operation) { return operation }
@@ -234,11 +247,10 @@ fn Agenda.look_at(edit self, id: Id, scene: Scene, turn: Turn) -> Operation? {
   if is_doomed_top(sides, id) { return @try_to_delete(id, scene) }
 
   // Even a look for deletes goes this far, since it may notice a wait that closes a cycle.
-  operation = @try_to_place(id, scene) else try @try_to_upload(id, scene)
-  if turn == :deletes { return none }
-  if turn == :anything or not operation.takes_room() { return operation }
-  @unsent.push_back(id)
-  none
+  if @try_to_place(id, scene, turn) is some(operation) { return operation }
+
+  upload = try uploading(sides, id)
+  if @may_start(upload, scene, turn) { upload } else { none }
 }
 
 // Says whether an item no longer holds up what comes last.
@@ -256,7 +268,7 @@ fn Agenda.has_delete_on_cycle(self, holder: Id) -> Bool {
   @cycles.get(holder) is some(cycle) and cycle.has_delete
 }
 
-fn Agenda.try_to_place(edit self, id: Id, scene: Scene) -> Operation? {
+fn Agenda.try_to_place(edit self, id: Id, scene: Scene, turn: Turn) -> Operation? {
   claim if result is some(operation) { scene.admits(operation) }
 
   operation = try placing(scene.sides, id)
@@ -277,12 +289,7 @@ fn Agenda.try_to_place(edit self, id: Id, scene: Scene) -> Operation? {
     return none
   }
 
-  if @may_start(operation, scene) { operation } else { none }
-}
-
-fn Agenda.try_to_upload(edit self, id: Id, scene: Scene) -> Operation? {
-  upload = try uploading(scene.sides, id)
-  if @may_start(upload, scene) { upload } else { none }
+  if @may_start(operation, scene, turn) { operation } else { none }
 }
 
 // Each change within the folder brings it back, so it isn't parked for what's stranded there.
@@ -294,7 +301,7 @@ fn Agenda.try_to_delete(edit self, top: Id, scene: Scene) -> Operation? {
   claim if @unfinished.is_empty() { @last.size == old @last.size }
 
   sides = scene.sides
-  if not @may_start(:delete(top), scene) { return none }
+  if not @may_start(:delete(top), scene, :deletes) { return none }
 
   contents = @leftovers.look_in(top, sides)
   if contents == :something_to_stay { return none }
@@ -357,7 +364,7 @@ fn Agenda.try_to_break_cycle(edit self, id: Id, scene: Scene, turn: Turn) -> Ope
   var clashes = List<Id>()
   for wait in reverse cycle.waits {
     operation = way_out(wait, sides) else continue
-    if turn == :deletes and operation is not :delete(_) { continue }
+    if not turn.allows(operation) { continue }
     if scene.find_clash(operation) is some(other) {
       clashes.push(other)
       continue
@@ -376,10 +383,15 @@ fn Agenda.try_to_break_cycle(edit self, id: Id, scene: Scene, turn: Turn) -> Ope
   none
 }
 
-// Says whether an operation is free to start, and parks its item if it clashes. One that's set
-// aside comes back with its retry.
-fn Agenda.may_start(edit self, operation: Operation, scene: Scene) -> Bool {
+// Says whether an operation is free to start, and parks its item if it clashes or has to wait for
+// room. One that's set aside comes back with its retry, and any other is still queued.
+fn Agenda.may_start(edit self, operation: Operation, scene: Scene, turn: Turn) -> Bool {
   if scene.set_aside.has(operation) { return false }
+  if not turn.allows(operation) {
+    if operation.takes_room() { @unsent.push_back(operation.item_id()) }
+    return false
+  }
+
   other = scene.find_clash(operation) else return true
   @until_reported.get_or_insert(other, []).push(operation.item_id())
   false

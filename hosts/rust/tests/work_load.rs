@@ -151,8 +151,10 @@ fn deep_folders() -> Result<()> {
 #[test]
 fn a_retry_does_not_go_through_the_folder_again() -> Result<()> {
     let before = with(files(1, |n| n), [(1, folder(ROOT, "old"))]);
-    for after in [with(rewritten(before.clone()), [(1, folder(ROOT, "new"))]), Items::new()] {
-        let (mut synced, mut failures) = (SyncedFolder::restore(&before, &after)?, 0);
+    let (moved, gone) = (with(rewritten(before.clone()), [(1, folder(ROOT, "new"))]), Items::new());
+    for (after, is_short) in [(&moved, false), (&gone, false), (&moved, true), (&gone, true)] {
+        let (mut synced, mut failures) = (SyncedFolder::restore(&before, after)?, 0);
+        synced.set_short_of_room(is_short)?;
         work("retries", &mut synced, |synced, job| {
             if digest(&job.operation).is_some() || failures == COUNT {
                 return succeed(synced, job);
@@ -245,5 +247,25 @@ fn chains_and_rescues_while_room_is_short() -> Result<()> {
     let gathered = |id: u64| if id % 2 == 0 { folder(ROOT, id) } else { file(id - 1, id) };
     let after = (10..COUNT + 10).map(|id| (id, gathered(id))).collect();
     assert_eq!(sync_while_short("ids taken by folders", &before, &after)?, 150_001);
+    Ok(())
+}
+
+/// The folders are renamed one at a time, and the delete ends early on or after them all.
+#[test]
+fn files_that_wait_for_room_are_not_looked_at_for_each_folder_above_them() -> Result<()> {
+    const DEPTH: u64 = 300;
+    let nested = |name| (1..=DEPTH).map(move |id| (id, folder(id - 1, name)));
+    let before = with(nested("a").collect(), [(DEPTH + 1, file(ROOT, "old"))]);
+    let after = with(nested("b").collect(), (1_000..21_000).map(|id| (id, file(DEPTH, id))));
+    assert_eq!(sync_while_short("a quick delete", &before, &after)?, 20_301);
+
+    let mut synced = short_of_room(&before, &after)?;
+    let (start, delete) = (Instant::now(), synced.ask_for_work(1)?.remove(0));
+    while let Some(job) = synced.ask_for_work(7)?.pop() {
+        succeed(&mut synced, &job)?;
+        assert!(start.elapsed() < LIMIT, "the renames took too long");
+    }
+    succeed(&mut synced, &delete)?;
+    assert_eq!(work("a slow delete", &mut synced, succeed)?, 20_000);
     Ok(())
 }
