@@ -50,6 +50,11 @@ pub type SyncedFolder {
   claim every _, entry in @jobs.entries { entry.job.number <= @last_number }
   claim every method except [ask_for_work] { @last_number == old @last_number }
   claim if @agenda is some(agenda) { agenda.leftovers.is_true_of(Sides(@confirmed, @current)) }
+  claim every method except [set_short_of_room] { @is_short_of_room == old @is_short_of_room }
+  claim if @agenda is some(agenda) {
+    agenda.is_short_of_room == @is_short_of_room
+      and agenda.awaits_deletes(Sides(@confirmed, @current), @jobs, @failed)
+  }
 
 // Why a report isn't accepted. These aren't cases of Refusal, which a client may match in full.
 pub type ReportRefusal = not_under_way(Number) | no_digest(Number)
@@ -93,7 +98,7 @@ spec fn would_spoil(operation: Operation, file: Id, remote: Tree) -> Bool {
 // Returns a folder that's empty, both here and on a remote that tells `b` from `B`.
 export fn SyncedFolder.new() -> SyncedFolder {
   claim result.confirmed.items.is_empty() and result.current.items.is_empty()
-  claim result.jobs.is_empty()
+  claim result.jobs.is_empty() and not result.is_short_of_room
   claim result.confirmed.case == :sensitive
 
   SyncedFolder.new_with(:sensitive)
@@ -102,7 +107,7 @@ export fn SyncedFolder.new() -> SyncedFolder {
 // Returns an empty folder, for a remote that treats case in this way.
 export fn SyncedFolder.new_with(case: Case) -> SyncedFolder {
   claim result.confirmed.items.is_empty() and result.current.items.is_empty()
-  claim result.jobs.is_empty()
+  claim result.jobs.is_empty() and not result.is_short_of_room
   claim result.confirmed.case == case
 
   SyncedFolder { confirmed: Tree(case), current: Tree(case) }
@@ -121,7 +126,7 @@ export fn SyncedFolder.restore(confirmed: Map<Id, Item>, current: Map<Id, Item>)
   }
 
   claim if succeeds {
-    result.confirmed.case == :sensitive and result.jobs.is_empty()
+    result.confirmed.case == :sensitive and result.jobs.is_empty() and not result.is_short_of_room
   }
 
   claim if is_tree(confirmed, :sensitive) and is_tree(current, :sensitive) { succeeds }
@@ -147,7 +152,10 @@ export fn SyncedFolder.restore_with(
     result.confirmed.items == confirmed and result.current.items == current
   }
 
-  claim if succeeds { result.confirmed.case == case and result.jobs.is_empty() }
+  claim if succeeds {
+    result.confirmed.case == case and result.jobs.is_empty() and not result.is_short_of_room
+  }
+
   claim if is_tree(confirmed, case) and is_tree(current, case) { succeeds }
   claim never panics
   claim terminates
@@ -167,6 +175,7 @@ export fn SyncedFolder.restore_with_work(
     result.confirmed.items == confirmed
       and result.current.items == current
       and result.confirmed.case == case
+      and not result.is_short_of_room
       and result.last_number >= work.last_number
       and can_coexist(work.under_way, result.confirmed)
       and every job: Job { result.jobs.has(job) == work.under_way.has(job) }
@@ -434,11 +443,24 @@ export fn SyncedFolder.ask_for_work(edit self, count: Size) -> List<Job> {
     }
   }
 
+  // While room is short, a file is only sent once the deletes have made all the room that they can.
+  claim every at, job in result {
+    if @is_short_of_room and job.operation.takes_room() { @has_made_room(old @jobs, result[..at]) }
+  }
+
   sides = Sides(@confirmed, @current)
   var agenda = @agenda.take() else Agenda(Scene(sides, @jobs, @failed), @is_short_of_room)
   var handed_out = List<Job>()
   while handed_out.size < count and @last_number < u64.max_value() {
     invariant agenda.leftovers.is_true_of(sides) and @jobs.suits(@confirmed)
+    invariant agenda.is_short_of_room == @is_short_of_room
+      and agenda.awaits_deletes(sides, @jobs, @failed)
+    invariant every at, job in handed_out {
+      if @is_short_of_room and job.operation.takes_room() {
+        @has_made_room(old @jobs, handed_out[..at])
+      }
+    }
+
     invariant every _, entry in @jobs.entries { entry.job.number <= @last_number }
     invariant handed_out.size <= count and @last_number == old @last_number + handed_out.size
     invariant every at, job in handed_out {
@@ -458,6 +480,17 @@ export fn SyncedFolder.ask_for_work(edit self, count: Size) -> List<Job> {
 
   @agenda = agenda
   handed_out
+}
+
+// Says whether none of these jobs is a delete, and all that's gone from here but is still on the
+// remote is covered by a delete that's set aside.
+spec fn SyncedFolder.has_made_room(self, under_way: UnderWay, just_started: [Job]) -> Bool {
+  (every job: Job {
+    if under_way.has(job) or just_started.has(job) { job.operation is not :delete(_) }
+  })
+    and every id, _ in @confirmed.items {
+      if Sides(@confirmed, @current).gap().is_doomed_top(id) { @failed.has(:delete(id)) }
+    }
 }
 
 // Reports that the remote has carried out an operation, even one that's no longer needed. For a
@@ -572,6 +605,9 @@ export fn SyncedFolder.retry_all(edit self) {
 // first, and no file's create or upload until they're done or set aside. This retries nothing, and
 // isn't saved.
 export fn SyncedFolder.set_short_of_room(edit self, is_short: Bool) {
+  claim identical(self, SyncedFolder { ..old self, is_short_of_room: is_short, agenda: @agenda })
+  claim if is_short == old @is_short_of_room { identical(self, old self) }
+
   // A client may say it again for each file that's refused, so that has to cost nothing.
   if is_short == @is_short_of_room { return }
   @is_short_of_room = is_short

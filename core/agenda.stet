@@ -15,9 +15,11 @@ import ./needs {
 }
 import ./planner { differing_ids }
 import ./queue { Queue }
-import ./scene { Scene }
+import ./scene { Scene, is_delete_to_come }
+import ./set_aside { SetAside }
 import ./sides { Sides }
 import ./tree { Id, Operation }
+import ./under_way { UnderWay }
 
 // What a look may find. It's always `anything` unless room is short.
 type Turn = deletes | no_files | anything
@@ -56,15 +58,56 @@ pub type Agenda {
   // The tasks that a search didn't go on to, since the job on an item might end the wait for them.
   suspects_once_reported: Map<Id, List<Task>> = Map(),
 }
+  claim every method { @is_short_of_room == old @is_short_of_room }
+
+// Says whether files are held up for an item.
+pub spec fn Agenda.awaits(self, id: Id) -> Bool { @unfinished.has(id) }
+
+// Says whether, if room is short, files are held up for each delete that's to come.
+pub spec fn Agenda.awaits_deletes(
+  self,
+  sides: Sides,
+  under_way: UnderWay,
+  set_aside: SetAside,
+) -> Bool {
+  not @is_short_of_room or every id: Id {
+    if is_delete_to_come(id, sides, under_way, set_aside) { @awaits(id) }
+  }
+}
+
+pub spec fn Agenda.is_true_of(self, scene: Scene) -> Bool {
+  @leftovers.is_true_of(scene.sides)
+    and @awaits_deletes(scene.sides, scene.under_way, scene.set_aside)
+}
+
+// Says whether an operation may be handed out. A delete has to hold up files from then on.
+pub spec fn Agenda.admits(self, operation: Operation, scene: Scene) -> Bool {
+  scene.admits(operation)
+    and (not @is_short_of_room
+      or if operation is :delete(id) {
+        @awaits(id)
+      } else {
+        not operation.takes_room() or scene.has_made_room()
+      })
+}
 
 pub fn Agenda.new(scene: Scene, is_short_of_room: Bool) -> Agenda {
-  claim result.leftovers.is_true_of(scene.sides)
+  claim result.is_true_of(scene) and result.is_short_of_room == is_short_of_room
 
   sides = scene.sides
   var agenda = Agenda { is_short_of_room }, ids = differing_ids(sides.goal, sides.remote)
   doomed = differing_ids(sides.remote, sides.goal).filter(id => is_doomed_top(sides, id))
   agenda.unfinished.extend(if is_short_of_room { doomed[..] } else { ids[..] })
-  for job in scene.under_way.jobs() {
+  jobs = scene.under_way.jobs()
+  for at, job in jobs {
+    invariant not is_short_of_room or every id: Id {
+      if sides.gap().is_doomed_top(id) { agenda.awaits(id) }
+    }
+
+    invariant not is_short_of_room or every earlier in jobs[..at] {
+      if earlier.operation is :delete(id) { agenda.awaits(id) }
+    }
+
     if (job.operation is :delete(_)) == is_short_of_room {
       agenda.unfinished.add(job.operation.item_id())
     }
@@ -81,6 +124,8 @@ pub fn Agenda.new(scene: Scene, is_short_of_room: Bool) -> Agenda {
   })
 
   for id in ids {
+    invariant agenda.is_true_of(scene) and agenda.is_short_of_room == is_short_of_room
+
     if agenda.look_at(id, scene, :anything) is not none { agenda.look_later(id) }
     if waits_to_place(sides, id).any(wait => wait.obstacle is not none) {
       agenda.suspects.add(:place(id))
@@ -93,9 +138,9 @@ pub fn Agenda.new(scene: Scene, is_short_of_room: Bool) -> Agenda {
 
 // Returns an operation that's needed and can start now, or none if all that's left must wait.
 pub fn Agenda.next(edit self, scene: Scene) -> Operation? {
-  proved require @leftovers.is_true_of(scene.sides)
-  claim @leftovers.is_true_of(scene.sides)
-  claim if result is some(operation) { scene.admits(operation) }
+  proved require @is_true_of(scene)
+  claim @is_true_of(scene)
+  claim if result is some(operation) { @admits(operation, scene) }
 
   if @is_short_of_room {
     if @next_delete(scene) is some(operation) { return operation }
@@ -118,9 +163,9 @@ pub fn Agenda.next(edit self, scene: Scene) -> Operation? {
 
 // Returns a delete that can start now.
 fn Agenda.next_delete(edit self, scene: Scene) -> Operation? {
-  proved require @leftovers.is_true_of(scene.sides)
-  claim @leftovers.is_true_of(scene.sides)
-  claim if result is some(operation) { scene.admits(operation) }
+  proved require @is_true_of(scene)
+  claim @is_true_of(scene)
+  claim if result is some(operation) { @admits(operation, scene) }
 
   while @first.pop_front() is some(id) {
     decreases @first.size()
@@ -133,9 +178,9 @@ fn Agenda.next_delete(edit self, scene: Scene) -> Operation? {
 
 // Returns a file that has waited for room. It's only called once no look could find a delete.
 fn Agenda.next_file(edit self, scene: Scene) -> Operation? {
-  proved require @leftovers.is_true_of(scene.sides)
-  claim @leftovers.is_true_of(scene.sides)
-  claim if result is some(operation) { scene.admits(operation) }
+  proved require @is_true_of(scene)
+  claim @is_true_of(scene)
+  claim if result is some(operation) { @admits(operation, scene) }
 
   while @unfinished.is_empty() and @unsent.pop_front() is some(id) {
     decreases @unsent.size()
@@ -147,9 +192,9 @@ fn Agenda.next_file(edit self, scene: Scene) -> Operation? {
 }
 
 fn Agenda.next_in_queue(edit self, scene: Scene) -> Operation? {
-  proved require @leftovers.is_true_of(scene.sides)
-  claim @leftovers.is_true_of(scene.sides)
-  claim if result is some(operation) { scene.admits(operation) }
+  proved require @is_true_of(scene)
+  claim @is_true_of(scene)
+  claim if result is some(operation) { @admits(operation, scene) }
 
   if @is_short_of_room and @next_delete(scene) is some(operation) { return operation }
 
@@ -186,6 +231,9 @@ pub fn Agenda.note_retry(edit self, operation: Operation, sides: Sides) {
 pub fn Agenda.note_change(edit self, operation: Operation, sides: Sides) {
   claim if (old @leftovers).is_true_of(sides) { @leftovers.is_true_of(sides) }
   claim @leftovers.is_clear_of(operation, sides)
+  claim every each: Id {
+    if (old self).awaits(each) or each == operation.item_id() { @awaits(each) }
+  }
 
   id = operation.item_id()
   @leftovers.note_change(operation, sides)
@@ -221,9 +269,13 @@ fn Agenda.look_later(edit self, id: Id) {
 
 // Returns an operation on an item that can start now. It parks the item for each that can't.
 fn Agenda.look_at(edit self, id: Id, scene: Scene, turn: Turn) -> Operation? {
-  proved require @leftovers.is_true_of(scene.sides)
-  claim @leftovers.is_true_of(scene.sides)
-  claim if result is some(operation) { scene.admits(operation) }
+  proved require @is_true_of(scene)
+  claim @is_true_of(scene)
+  claim if result is some(operation) { scene.admits(operation) and turn.allows(operation) }
+  claim if @is_short_of_room and result is some(:delete(top)) { @awaits(top) }
+  claim if turn == :anything { @unsent.size() == (old @unsent).size() }
+  claim if result is none { @first.size() == (old @first).size() }
+
   claim if result is none {
     @queue.size() == (old @queue).size() and @unfinished.size <= old @unfinished.size
   }
@@ -269,7 +321,7 @@ fn Agenda.has_delete_on_cycle(self, holder: Id) -> Bool {
 }
 
 fn Agenda.try_to_place(edit self, id: Id, scene: Scene, turn: Turn) -> Operation? {
-  claim if result is some(operation) { scene.admits(operation) }
+  claim if result is some(operation) { scene.admits(operation) and turn.allows(operation) }
 
   operation = try placing(scene.sides, id)
 
@@ -318,6 +370,10 @@ fn Agenda.try_to_delete(edit self, top: Id, scene: Scene) -> Operation? {
 
 // Leaves out each cycle that's known already, or that needs no way out for now.
 fn Agenda.look_for_cycles(edit self, scene: Scene) {
+  claim every id: Id {
+    if (old self).awaits(id) { @awaits(id) }
+  }
+
   starts = replace(edit @suspects, Set()).into_list()
   found = find_cycles(starts, scene.sides, wait => {
     if scene.find_job_ending(wait) is some(other) {
@@ -339,9 +395,9 @@ fn Agenda.look_for_cycles(edit self, scene: Scene) {
 // Returns a way out of the cycle that's kept under an item, if that still needs one.
 fn Agenda.try_to_break_cycle(edit self, id: Id, scene: Scene, turn: Turn) -> Operation? {
   claim if result is some(operation) {
-    scene.admits(operation)
+    scene.admits(operation) and turn.allows(operation)
   } else {
-    @queue.size() == (old @queue).size()
+    @queue.size() == (old @queue).size() and @first.size() == (old @first).size()
   }
 
   if turn == :deletes and not @has_delete_on_cycle(id) { return none }

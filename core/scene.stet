@@ -29,9 +29,26 @@ pub spec fn Scene.admits(self, operation: Operation) -> Bool {
 }
 
 // Says whether an item's delete is under way, or is needed and isn't set aside.
+pub spec fn is_delete_to_come(
+  id: Id,
+  sides: Sides,
+  under_way: UnderWay,
+  set_aside: SetAside,
+) -> Bool {
+  (under_way.entries.get(id) is some(entry) and entry.job.operation is :delete(_))
+    or (sides.gap().is_doomed_top(id) and not set_aside.has(:delete(id)))
+}
+
 pub fn Scene.has_delete_to_come(self, id: Id) -> Bool {
+  claim result == is_delete_to_come(id, @sides, @under_way, @set_aside)
+
   @under_way.operation_on(id) is some(:delete(_))
     or (is_doomed_top(@sides, id) and not @set_aside.has(:delete(id)))
+}
+
+// Says whether a file may be sent though room is short.
+pub spec fn Scene.has_made_room(self) -> Bool {
+  every id: Id { not is_delete_to_come(id, @sides, @under_way, @set_aside) }
 }
 
 // Returns the item of a job that an operation clashes with.

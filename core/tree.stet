@@ -45,6 +45,12 @@ pub fn Operation.relocates(self) -> Bool { self is :move(_, _, _) | :delete(_) }
 
 // Says whether an operation sends a file's contents, and so takes room on the remote.
 pub fn Operation.takes_room(self) -> Bool {
+  claim result == match self {
+    :create(_, item) => item.kind is not :folder
+    :upload(_, _) => true
+    :move(_, _, _) | :delete(_) => false
+  }
+
   self is :create(_, Item { kind: :file(_), .. }) | :upload(_, _)
 }
 
