@@ -82,5 +82,6 @@ proof fn delete_takes_the_same(before: Tree, done: Operation, after: Tree, top: 
   require before.items.has(top), not are_clashing(before, done, :delete(top))
   claim after.lies_within(id, top) == before.lies_within(id, top) or not after.items.has(id)
 
+  // An operation that doesn't clash with the delete puts nothing in its folder.
   nothing_enters(before, done, after, id, top)
 }
