@@ -1,7 +1,7 @@
 # Notes
 
 ## Open questions about the spec
-None.
+- Is it all right that asks can be slow in a third contrived shape? It takes a remote that's short of room, and a file in a deleted folder whose id has gone to a new folder (README.md, Limits). They could be quick if that file's delete could sometimes come after a move, but the ticket puts deletes first.
 
 ## Rules that must always hold
 1. Running the list in order leaves the remote exactly like my folder, down to the case of each name.
@@ -40,11 +40,11 @@ None.
 - A temporary name is only handed out for a cycle that nothing under way is already breaking. If that move fails, the cycle waits for its retry, and no other item on it steps aside.
 - A failed operation stays set aside until it's retried or the client restarts, even if edits make it needless and then needed again.
 - A report that a file's create or upload is done is refused if it has no digest. A digest with any other report is ignored.
-- Only the first ask after an edit, a restore or a change in whether room is short may go through the whole folder. Later ones may be slow in the two contrived shapes that README.md gives.
+- Only the first ask after an edit, a restore or a change in whether room is short may go through the whole folder. Later ones may be slow in the two contrived shapes that README.md gives. The open question is about a third.
 - A restore goes on from the highest number in what was saved, even if that's above the saved last number.
 - Retrying an operation that isn't set aside does nothing.
 - While room is short, moves and new folders don't wait for deletes. Every file's create or upload does, even one that would make the file smaller.
 - Even while room is short, a folder's delete waits until all that's to stay has been moved out (rule 3). It's needed meanwhile, so files wait too, even if one of those moves is set aside.
-- While room is short, a file in a deleted folder still gets a delete of its own only to break a cycle. That goes first like any other, and files wait for it.
+- While room is short, a file in a deleted folder still gets a delete of its own only to break a cycle. That goes first like any other, and files wait for it. It isn't needed where a temporary name is to break the cycle, so if cycles overlap it can follow one in the same ask.
 - Saying that room is short, or no longer is, retries nothing and leaves what's under way alone. Saying what's already so does nothing.
 - A new or restored folder isn't short of room.

@@ -4,7 +4,7 @@
 // could let it go on. A look starts afresh from the two trees, so one too many does no harm. An
 // agenda is for one goal, and has to be told of each change to the remote and of each report.
 //
-// Deletes usually come last. While the remote is short of room they come first, and files last.
+// Deletes usually come last. While the remote is short of room they come first, and files wait.
 
 import ./cycles { Cycle, cycle_is_real, find_cycles, holder_of, obstacle_cleared_by, way_out }
 import ./gap { Task }

@@ -10,7 +10,7 @@ cargo run --offline --release --quiet --manifest-path hosts/rust/Cargo.toml
 # Each example is cut out of README.md each time, so that what runs is what a reader would copy.
 mkdir -p dist/readme/src
 sed 's/"mirror"/"readme"/' hosts/rust/Cargo.toml > dist/readme/Cargo.toml
-for number in 1 2; do
+for number in 1 2 3; do
   awk -v wanted=$number '/^```/ { inside = /rust/ && ++seen == wanted; next } inside' README.md \
     > dist/readme/src/main.rs
   cargo run --offline --release --quiet --manifest-path dist/readme/Cargo.toml
@@ -24,4 +24,8 @@ Move { id: 1, parent: 0, name: "b.txt" }
 1 Create { id: 1, item: Item { parent: 0, name: "photos", kind: Folder } }
 3 Create { id: 3, item: Item { parent: 1, name: "b.jpg", kind: File("hash of b") } }
 2 Create { id: 2, item: Item { parent: 1, name: "a.jpg", kind: File("hash of a") } }
+sent video.mp4
+no room for photo.jpg
+deleted 1
+sent photo.jpg
 END
