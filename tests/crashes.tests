@@ -1,9 +1,11 @@
 // A client that does just what README.md says, crashes, and syncs to a remote that knows only
 // paths.
 
-import /core/model { Model, file }
+import random
+import /core/model { Model, file, random_operation, worlds }
 import /core/tree { Id, Item, Kind, Operation, root }
 import /pending { SyncedFolder }
+import ./large_worlds { random_tree }
 import ./sessions { report_edit }
 
 type Crash {}
@@ -18,6 +20,8 @@ type Client {
   remote: Model,
   files_sent: Int = 0,
   moments_to_crash: Int? = none,
+  // One of these is made at each moment, while a sync goes on.
+  edits_to_come: List<Operation> = [],
 }
 
 // Starts with both sides the same, and that saved.
@@ -38,7 +42,13 @@ fn Client.edit_disk(edit self, change: Operation) {
   if @disk.apply(change) { report_edit(edit @synced, change) }
 }
 
+fn Client.expect_truthful(self) {
+  if @synced.is_synced() { expect contents_of(@remote) == contents_of(@disk) }
+}
+
 fn Client.pass_moment(edit self) {
+  if @edits_to_come.pop() is some(change) { @edit_disk(change) }
+  @expect_truthful()
   left = @moments_to_crash else return
   @moments_to_crash = if left == 0 { none } else { left - 1 }
   if left == 0 { fail Crash {} }
@@ -63,19 +73,31 @@ fn Client.request_for(self, operation: Operation) -> Operation? {
   }
 }
 
-// The remote has to accept all that it's sent. A crash may come just before that, or just after.
-fn Client.send(edit self, operation: Operation) {
+// Returns an operation with the contents that its file has now, or none if the file has gone.
+fn Client.as_read(self, operation: Operation) -> Operation? {
+  if not operation.takes_room() { return operation }
+  :file(digest) = (try @disk.entry(operation.item_id())).kind else return none
+  match operation {
+    :create(id, item) => :create(id, Item { ..item, kind: :file(digest) })
+    else => :upload(operation.item_id(), digest)
+  }
+}
+
+// Returns what was done, and the remote has to accept it. A crash may come just before or after.
+fn Client.send(edit self, operation: Operation) -> Operation? {
   @pass_moment()
-  expect @request_for(operation) is some(request) and @remote.apply(request)
-  if operation.takes_room() { @files_sent += 1 }
+  done = try @as_read(operation)
+  expect @request_for(done) is some(request) and @remote.apply(request)
+  if done.takes_room() { @files_sent += 1 }
   @pass_moment()
+  done
 }
 
 fn Client.sync(edit self) {
   @saved = state_of(@synced)
   for operation in @synced.plan() {
-    @send(operation)
-    @synced.confirm(operation)
+    done = @send(operation) else break
+    @synced.confirm(done)
   }
 
   @saved = state_of(@synced)
@@ -101,4 +123,37 @@ test "two files that swap names end up right, whichever move a crash comes befor
   expect contents_of(client.remote)
     == Map<Text, Kind>.of_pairs([("", :folder), ("a", :file("two")), ("b", :file("one"))])
   expect client.files_sent == 0 and client.synced.is_synced()
+}
+
+test "no crash leaves the folder stuck, or shown as synced while the remote differs" (seed: u64) {
+  set_time_limit(120s)
+  world = each(worlds)
+  var rng = random.new(seed)
+  for _ in 0..10 {
+    count = 3 + rng.below(8)
+    var client = Client(random_tree(edit rng, count, world.names, world.case))
+    for _ in 0..rng.below(12) {
+      changes = List.filled_by(rng.below(40), _ => random_operation(edit rng, count, world.names))
+      match rng.below(4) {
+        // The client crashes between syncs, and the disk changes while it's down.
+        0 => {
+          for change in changes { _ = client.disk.apply(change) }
+          client.restart()
+        }
+        1 => for change in changes { client.edit_disk(change) }
+        else => {
+          client.edits_to_come = changes
+          client.moments_to_crash = rng.below(12)
+          client.sync() catch Crash {} { client.restart() }
+        }
+      }
+
+      client.expect_truthful()
+    }
+
+    client.edits_to_come = []
+    client.moments_to_crash = none
+    client.sync()
+    expect client.synced.is_synced() and contents_of(client.remote) == contents_of(client.disk)
+  }
 }
