@@ -18,6 +18,7 @@
 12. No number is handed out twice, even after a restart.
 13. While the remote is short of room, no file is handed out to be sent while a delete is under way, or is needed and isn't set aside.
 14. A client that never says that room is short gets the same answers as if it couldn't, as fast.
+15. If my client follows README.md, a crash at any moment never leaves my folder stuck, or shown as synced while the remote differs.
 
 ## Other rules
 - Unicode isn't normalized: `é` as one character and as two are different names.

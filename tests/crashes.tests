@@ -4,13 +4,15 @@
 import random
 import /core/model { Model, file, random_operation, worlds }
 import /core/tree { Id, Item, Kind, Operation, root }
+import /core/under_way { Job, SavedWork }
 import /pending { SyncedFolder }
 import ./large_worlds { random_tree }
 import ./sessions { report_edit }
 
 type Crash {}
 
-data Saved { confirmed: Map<Id, Item>, current: Map<Id, Item> }
+// The current tree isn't needed, since a restart scans the disk.
+data Saved { confirmed: Map<Id, Item>, work: SavedWork }
 
 type Client {
   synced: SyncedFolder,
@@ -18,6 +20,8 @@ type Client {
   disk: Model,
   // Its ids mean nothing to the client, which finds an item there by its path alone.
   remote: Model,
+  tells_digests: Bool = true,
+  batch_size: Size = 8,
   files_sent: Int = 0,
   moments_to_crash: Int? = none,
   // One of these is made at each moment, while a sync goes on.
@@ -31,7 +35,7 @@ fn Client.new(disk: Model) -> Client {
 }
 
 fn state_of(synced: SyncedFolder) -> Saved {
-  Saved { confirmed: synced.confirmed_items(), current: synced.current_items() }
+  Saved { confirmed: synced.confirmed_items(), work: synced.saved_work() }
 }
 
 fn contents_of(model: Model) -> Map<Text, Kind> {
@@ -94,17 +98,50 @@ fn Client.send(edit self, operation: Operation) -> Operation? {
 }
 
 fn Client.sync(edit self) {
-  @saved = state_of(@synced)
-  for operation in @synced.plan() {
-    done = @send(operation) else break
-    @synced.confirm(done)
+  var running = List<Job>()
+  loop {
+    jobs = @synced.ask_for_work(@batch_size - running.size)
+    if not jobs.is_empty() { @saved = state_of(@synced) }
+    running.append(jobs)
+
+    job = running.pop() else break
+    match @send(job.operation) {
+      some(:create(_, Item { kind: :file(digest), .. }) | :upload(_, digest)) =>
+        @synced.report_done(job.number, digest)
+      some(_) => @synced.report_done(job.number, none)
+      none => @synced.report_failed(job.number)
+    }
   }
 
-  @saved = state_of(@synced)
+  // All that failed here was a file that had gone, and it may come back.
+  @synced.retry_all()
 }
 
 fn Client.restart(edit self) {
-  @synced = SyncedFolder.restore_with(@saved.confirmed, @saved.current, @disk.case)
+  @synced = SyncedFolder.restore_with_work(@saved.confirmed, @disk.items(), @disk.case, @saved.work)
+  for job in @synced.under_way() {
+    found = @look_at_remote(job.operation)
+    if (found is none) != (job.operation is :delete(_)) {
+      @synced.report_failed(job.number)
+    } else if found is some(:file(digest)) {
+      @synced.report_done(job.number, if @tells_digests { digest } else { "unknown" })
+    } else {
+      @synced.report_done(job.number, none)
+    }
+  }
+
+  @synced.retry_all()
+}
+
+// Returns what's at an operation's new path, or else at its item's.
+fn Client.look_at_remote(self, operation: Operation) -> Kind? {
+  path = if operation.destination() is some(place) {
+    "{try @synced.confirmed_path(place.parent)}/{place.name}"
+  } else {
+    try @synced.confirmed_path(operation.item_id())
+  }
+
+  contents_of(@remote).get(path.trim_prefix("/"))
 }
 
 test "two files that swap names end up right, whichever move a crash comes before or after" {
@@ -132,6 +169,8 @@ test "no crash leaves the folder stuck, or shown as synced while the remote diff
   for _ in 0..10 {
     count = 3 + rng.below(8)
     var client = Client(random_tree(edit rng, count, world.names, world.case))
+    client.tells_digests = rng.below(2) == 0
+    client.batch_size = 1 + rng.below(8)
     for _ in 0..rng.below(12) {
       changes = List.filled_by(rng.below(40), _ => random_operation(edit rng, count, world.names))
       match rng.below(4) {

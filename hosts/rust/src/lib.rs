@@ -81,7 +81,8 @@ impl Client {
         Ok(self.folder.delete(id)?)
     }
 
-    /// Brings the remote up to date one operation at a time, and returns a line for each.
+    /// Brings the remote up to date one operation at a time, and returns a line for each. A client
+    /// that has to outlive a crash mustn't do it this way, and asks for work instead.
     pub fn sync(&mut self) -> Result<Vec<String>> {
         let mut log = Vec::new();
         for operation in self.folder.plan()? {
@@ -105,7 +106,7 @@ impl Client {
         thread::scope(|scope| loop {
             let jobs = self.folder.ask_for_work(threads - running)?;
 
-            // A client that outlives a restart saves both trees and `saved_work` here.
+            // A client that outlives a crash saves both trees and `saved_work` here.
             for Job { number, operation } in jobs {
                 let (line, step) = (self.describe(&operation)?, self.prepare(&operation));
                 let (spare, sender) = (self.scratch.join(number.to_string()), sender.clone());
