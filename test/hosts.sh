@@ -29,3 +29,10 @@ no room for photo.jpg
 deleted 1
 sent photo.jpg
 END
+
+# The last of them, the client for a full remote, has tests of its own.
+rm -rf dist/readme/tests
+mkdir -p dist/readme/tests/full_remote
+cp test/readme/full_remote.rs dist/readme/tests/full_remote/main.rs
+cp dist/readme/src/main.rs dist/readme/tests/full_remote/client.rs
+cargo test --offline --release --quiet --manifest-path dist/readme/Cargo.toml
