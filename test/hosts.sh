@@ -34,5 +34,6 @@ END
 rm -rf dist/readme/tests
 mkdir -p dist/readme/tests/full_remote
 cp test/readme/full_remote.rs dist/readme/tests/full_remote/main.rs
+cp hosts/rust/tests/dice/mod.rs dist/readme/tests/full_remote/dice.rs
 cp dist/readme/src/main.rs dist/readme/tests/full_remote/client.rs
 cargo test --offline --release --quiet --manifest-path dist/readme/Cargo.toml

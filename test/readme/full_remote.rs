@@ -1,6 +1,11 @@
 //! Runs README.md's client for a full remote. test/hosts.sh cuts that out, and puts it beside this.
 
+mod dice;
+
 use std::cell::RefCell;
+use std::collections::BTreeMap;
+
+use dice::Dice;
 
 thread_local! {
     static PRINTED: RefCell<Vec<String>> = RefCell::default();
@@ -61,5 +66,44 @@ fn room_that_is_bought_is_used_without_an_edit() -> Result<()> {
     folder.delete(1)?;
     assert_eq!(sync_and_listen(&mut folder, &mut room)?, ["deleted 1", "sent song"]);
     assert!(folder.is_synced()?);
+    Ok(())
+}
+
+/// Many of these don't fit the folder, and are refused. Files have odd ids.
+fn edit_at_random(folder: &mut SyncedFolder, dice: &mut Dice) {
+    for _ in 0..dice.below(4) * dice.below(8) {
+        let (id, parent) = (1 + dice.below(12), 2 * dice.below(4));
+        let (name, digest) = (dice.below(4).to_string(), dice.below(4).to_string());
+        let _ = match dice.below(8) {
+            0..=3 if id % 2 == 0 => folder.create_folder(id, parent, &name),
+            0..=3 => folder.create_file(id, parent, &name, &digest),
+            4..=5 => folder.move_to(id, parent, &name),
+            6 => folder.write(id, &digest),
+            _ => folder.delete(id),
+        };
+    }
+}
+
+fn count_files(items: &BTreeMap<u64, Item>) -> u32 {
+    items.values().filter(|item| item.kind != Kind::Folder).count() as u32
+}
+
+#[test]
+fn each_sync_leaves_only_what_does_not_fit_and_says_so() -> Result<()> {
+    for seed in 0..5_000 {
+        let (mut folder, mut dice) = (SyncedFolder::new()?, Dice(seed));
+        for _ in 0..20 {
+            edit_at_random(&mut folder, &mut dice);
+            let mut room = dice.below(5).saturating_sub(2) as u32;
+            let capacity = room + count_files(&folder.confirmed_items()?);
+            let says_full = sync_and_listen(&mut folder, &mut room)?.contains(&STILL_FULL.into());
+
+            let wanted = count_files(&folder.current_items()?);
+            assert_eq!(says_full, wanted > capacity, "seed {seed}");
+            assert_eq!(folder.is_synced()?, !says_full, "seed {seed}");
+            assert_eq!(room, capacity.saturating_sub(wanted), "seed {seed}");
+            assert_eq!(folder.plan()?.len() as u32, wanted.saturating_sub(capacity), "seed {seed}");
+        }
+    }
     Ok(())
 }
