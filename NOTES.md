@@ -19,6 +19,7 @@
 13. While the remote is short of room, no file is handed out to be sent while a delete is under way, or is needed and isn't set aside.
 14. A client that never says that room is short gets the same answers as if it couldn't, as fast.
 15. If my client follows README.md, a crash at any moment never leaves my folder stuck, or shown as synced while the remote differs.
+16. If my folder fits on the remote, one sync by README.md's client for a full remote leaves the remote exactly like it, whatever earlier syncs met.
 
 ## Other rules
 - Unicode isn't normalized: `é` as one character and as two are different names.
@@ -49,3 +50,4 @@
 - While room is short, a file in a deleted folder still gets a delete of its own only to break a cycle. That goes first like any other, and files wait for it. It isn't needed where a temporary name is to break the cycle, so if cycles overlap it can follow one in the same ask.
 - Saying that room is short, or no longer is, retries nothing and leaves what's under way alone. Saying what's already so does nothing.
 - A new or restored folder isn't short of room.
+- README.md's client for a full remote retries all that's set aside at each sync, and says that the remote is still full whenever it leaves a file unsent for lack of room.
