@@ -31,9 +31,10 @@ sent photo.jpg
 END
 
 # The last of them, the client for a full remote, has tests of its own.
-rm -rf dist/readme/tests
-mkdir -p dist/readme/tests/full_remote
-cp test/readme/full_remote.rs dist/readme/tests/full_remote/main.rs
-cp hosts/rust/tests/dice/mod.rs dist/readme/tests/full_remote/dice.rs
-cp dist/readme/src/main.rs dist/readme/tests/full_remote/client.rs
+tests=dist/readme/tests/full_remote
+mkdir -p $tests
+cp test/readme/full_remote.rs $tests/main.rs
+cp hosts/rust/tests/dice/mod.rs $tests/dice.rs
+cp dist/readme/src/main.rs $tests/client.rs
+sed '/Stands in for your remote/,$d' $tests/client.rs > $tests/client_without_remote.rs
 cargo test --offline --release --quiet --manifest-path dist/readme/Cargo.toml

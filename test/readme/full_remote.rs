@@ -107,3 +107,52 @@ fn each_sync_leaves_only_what_does_not_fit_and_says_so() -> Result<()> {
     }
     Ok(())
 }
+
+/// The same client, on a remote whose room is in bytes. A file's digest is its size.
+mod in_bytes {
+    #![allow(dead_code)] // The example's own `main`.
+
+    use std::collections::BTreeMap;
+
+    use super::{edit_at_random, Dice, PRINTED, STILL_FULL};
+
+    include!("client_without_remote.rs");
+
+    fn size_of(items: &BTreeMap<u64, Item>) -> u32 {
+        let size = |item: &Item| match &item.kind {
+            Kind::File(digest) => digest.parse().unwrap(),
+            Kind::Folder => 0,
+        };
+        items.values().map(size).sum()
+    }
+
+    fn send(folder: &SyncedFolder, operation: &Operation, room: &mut u32) -> Result<bool> {
+        let before = folder.confirmed_items()?;
+        let mut remote = SyncedFolder::restore(&before, &before)?;
+        remote.confirm(operation)?;
+        let left = (*room + size_of(&before)).checked_sub(size_of(&remote.confirmed_items()?));
+        *room = left.unwrap_or(*room);
+        Ok(left.is_some())
+    }
+
+    #[test]
+    fn a_file_that_shrinks_makes_room_too() -> Result<()> {
+        for seed in 0..3_000 {
+            let (mut folder, mut dice) = (SyncedFolder::new()?, Dice(seed));
+            for _ in 0..20 {
+                edit_at_random(&mut folder, &mut dice);
+                let mut room = dice.below(8).saturating_sub(3) as u32;
+                let capacity = room + size_of(&folder.confirmed_items()?);
+                sync(&mut folder, &mut room)?;
+
+                let fits = size_of(&folder.current_items()?) <= capacity;
+                assert_eq!(folder.is_synced()?, fits, "seed {seed}");
+                assert_eq!(PRINTED.take().contains(&STILL_FULL.into()), !fits, "seed {seed}");
+                for operation in folder.plan()? {
+                    assert!(!send(&folder, &operation, &mut room)?, "seed {seed}");
+                }
+            }
+        }
+        Ok(())
+    }
+}
