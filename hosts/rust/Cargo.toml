@@ -5,3 +5,8 @@ edition = "2021"
 
 [dependencies]
 stet_pending = { path = "../../dist/rust" }
+
+# test/growth.sh runs this one.
+[[test]]
+name = "growth"
+test = false
