@@ -7,4 +7,4 @@ rm -rf dist/growth/hosts/rust/src dist/growth/hosts/rust/tests
 cp -R hosts/rust/Cargo.toml hosts/rust/src hosts/rust/tests dist/growth/hosts/rust
 stet build --lib rust pending.stet -o dist/growth/dist/rust
 cargo test --offline --release --quiet --manifest-path dist/growth/hosts/rust/Cargo.toml \
-  --test growth
+  --test growth --test mass_edits
