@@ -1,16 +1,18 @@
 //! Edits to thousands of items at once. Pass --nocapture to see the times.
 
-use std::collections::BTreeMap;
+mod album;
+mod dice;
+
+use std::ops::Range;
 use std::time::{Duration, Instant};
 
+use album::{file, Album, Items, SIZE};
+use dice::Dice;
 use mirror::Result;
 use stet_pending::{Item, Job, Kind, Operation, SyncedFolder, ROOT};
 
-type Items = BTreeMap<u64, Item>;
-
-fn file(parent: u64, name: impl ToString) -> Item {
-    Item { parent, name: name.to_string(), kind: Kind::File("0".repeat(64)) }
-}
+/// A drawn session usually costs 1 to 10, and one that's quadratic costs hundreds.
+const MOST_COST: u32 = 40;
 
 struct Timer {
     start: Instant,
@@ -20,6 +22,17 @@ struct Timer {
 impl Timer {
     fn five_seconds() -> Timer {
         Timer { start: Instant::now(), limit: Duration::from_secs(5) }
+    }
+
+    /// Allows a multiple of the time that `restore` takes for both trees and a full album, which
+    /// visits each item once. That's much the same on any machine.
+    fn in_step_with(synced: &SyncedFolder) -> Result<Timer> {
+        let (confirmed, current) = (synced.confirmed_items()?, synced.current_items()?);
+        let full: Items = (1..=SIZE).map(|id| (id, file(ROOT, id))).collect();
+        let start = Instant::now();
+        SyncedFolder::restore(&confirmed, &current)?;
+        SyncedFolder::restore(&full, &full)?;
+        Ok(Timer { limit: MOST_COST * start.elapsed(), start: Instant::now() })
     }
 
     fn check(&self) -> Result<()> {
@@ -42,6 +55,42 @@ fn succeed(synced: &mut SyncedFolder, job: &Job) -> Result<()> {
         _ => None,
     };
     Ok(synced.report_done(job.number, sent)?)
+}
+
+/// Returns edits that would make the folder like the album.
+fn edits_for(synced: &SyncedFolder, album: &Album) -> Result<Vec<Operation>> {
+    Ok(SyncedFolder::restore(&synced.current_items()?, &album.items)?.plan()?)
+}
+
+fn edit(synced: &mut SyncedFolder, change: &Operation) -> Result<()> {
+    Ok(match change {
+        Operation::Create { id, item: Item { parent, name, kind } } => match kind {
+            Kind::Folder => synced.create_folder(*id, *parent, name),
+            Kind::File(digest) => synced.create_file(*id, *parent, name, digest),
+        },
+        Operation::Move { id, parent, name } => synced.move_to(*id, *parent, name),
+        Operation::Upload { id, digest } => synced.write(*id, digest),
+        Operation::Delete { id } => synced.delete(*id),
+    }?)
+}
+
+type Session = fn(&mut SyncedFolder, &mut Album, &mut Dice) -> Result<()>;
+
+/// Runs a session on drawn albums that start out synced. One that's too slow gets three tries, in
+/// case the machine was busy.
+fn expect_quick(seeds: Range<u64>, session: Session) {
+    for seed in seeds {
+        let attempt = || {
+            let mut dice = Dice(seed);
+            let mut album = Album::draw(&mut dice);
+            let mut synced = SyncedFolder::restore(&album.items, &album.items).unwrap();
+            album.story.push("sync".into());
+            session(&mut synced, &mut album, &mut dice)
+                .map_err(|error| format!("seed {seed} ({}): {error}", album.story.join(", ")))
+                .inspect(|()| assert!(synced.is_synced().unwrap(), "seed {seed}"))
+        };
+        attempt().or_else(|_| attempt()).or_else(|_| attempt()).unwrap();
+    }
 }
 
 #[test]
@@ -67,4 +116,32 @@ fn progress_is_shown_after_each_confirmation_or_report() -> Result<()> {
         timer.finish("showing progress")?;
     }
     Ok(())
+}
+
+#[test]
+fn progress_can_be_shown_after_each_step_of_any_change() {
+    expect_quick(0..40, |synced, album, dice| {
+        album.change(dice);
+        let (edits, timer) = (edits_for(synced, album)?, Timer::in_step_with(synced)?);
+        let show_progress = |synced: &SyncedFolder, id: u64| {
+            synced.is_synced()?;
+            synced.is_uploaded(id)?;
+            timer.check()
+        };
+        for (id, change) in (1..).zip(&edits) {
+            edit(synced, change)?;
+            show_progress(synced, id)?;
+        }
+        if dice.below(2) == 0 {
+            for (id, operation) in (1..).zip(synced.plan()?) {
+                synced.confirm(&operation)?;
+                show_progress(synced, id)?;
+            }
+        }
+        while let Some(job) = synced.ask_for_work(1)?.pop() {
+            succeed(synced, &job)?;
+            show_progress(synced, job.number)?;
+        }
+        (1..=SIZE).try_for_each(|id| show_progress(synced, id))
+    });
 }
