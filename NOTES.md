@@ -43,6 +43,7 @@
 - A failed operation stays set aside until it's retried or the client restarts, even if edits make it needless and then needed again.
 - A report that a file's create or upload is done is refused if it has no digest. A digest with any other report is ignored.
 - Only the first ask after an edit, a restore or a change in whether room is short may go through the whole folder. Later ones may be slow in the two contrived shapes that README.md gives. The open question is about a third.
+- Asking whether the folder is synced is cheap enough to do after every edit, confirmation or report.
 - A restore goes on from the highest number in what was saved, even if that's above the saved last number.
 - Retrying an operation that isn't set aside does nothing.
 - While room is short, moves and new folders don't wait for deletes. Every file's create or upload does, even one that would make the file smaller.

@@ -8,6 +8,7 @@ import ./core/agenda { Agenda }
 import ./core/audit
 import ./core/clash { has_same_paths }
 import ./core/cycles { is_on_cycle, obstacle_cleared_by }
+import ./core/differences { Differences }
 import ./core/gap
 import ./core/leftovers { leftovers_stay_true }
 import ./core/names { Case }
@@ -28,6 +29,7 @@ import ./core/under_way {
 pub type SyncedFolder {
   confirmed: Tree,
   current: Tree,
+  differences: Differences,
   jobs: UnderWay = UnderWay(),
   last_number: Number = 0,
   failed: SetAside = SetAside(),
@@ -40,6 +42,7 @@ pub type SyncedFolder {
   // Both trees compare names as the remote does, for as long as the folder lasts.
   claim @current.case == @confirmed.case
   claim every method { @confirmed.case == old @confirmed.case }
+  claim @differences.is_true_of(@confirmed, @current)
   // Each operation under way fits the confirmed tree, and no two clash.
   claim @jobs.suits(@confirmed)
   // Only an ask or a report changes what's under way.
@@ -110,7 +113,14 @@ export fn SyncedFolder.new_with(case: Case) -> SyncedFolder {
   claim result.jobs.is_empty() and not result.is_short_of_room
   claim result.confirmed.case == case
 
-  SyncedFolder { confirmed: Tree(case), current: Tree(case) }
+  SyncedFolder.of(Tree(case), Tree(case))
+}
+
+fn SyncedFolder.of(take confirmed: Tree, take current: Tree) -> SyncedFolder {
+  proved require confirmed.case == current.case
+
+  differences = Differences(confirmed, current)
+  SyncedFolder { confirmed, current, differences }
 }
 
 // Picks up from what `confirmed_items` and `current_items` returned, or from a scan of each side,
@@ -160,7 +170,7 @@ export fn SyncedFolder.restore_with(
   claim never panics
   claim terminates
 
-  SyncedFolder { confirmed: Tree.of(confirmed, case), current: Tree.of(current, case) }
+  SyncedFolder.of(Tree.of(confirmed, case), Tree.of(current, case))
 }
 
 // Does as `restore_with` does, and picks up from what `saved_work` returned. What was under way
@@ -214,7 +224,13 @@ export fn SyncedFolder.restore_with_work(
     last_number = max(last_number, job.number)
   }
 
-  SyncedFolder { confirmed: take synced.confirmed, current: take synced.current, jobs, last_number }
+  SyncedFolder {
+    confirmed: take synced.confirmed,
+    current: take synced.current,
+    differences: take synced.differences,
+    jobs,
+    last_number,
+  }
 }
 
 // A client can always restart: whatever state it saves is accepted, and comes back the same.
@@ -307,7 +323,7 @@ export fn SyncedFolder.delete(edit self, id: Id) fails Refusal {
 fn SyncedFolder.edit_current(edit self, change: Operation) fails Refusal {
   claim is_outcome(old @current, change, succeeds, @current)
 
-  @current.apply(change)
+  @differences.apply(change, edit @current, @confirmed)
   @agenda = none
 }
 
@@ -400,7 +416,7 @@ fn SyncedFolder.record(edit self, operation: Operation) fails Refusal {
     agenda.note_change(operation, Sides(@confirmed, @current))
   }
 
-  @confirmed.apply(operation)
+  @differences.apply(operation, edit @confirmed, @current)
   proof {
     rest_are_undisturbed(@jobs, old @confirmed, operation, @confirmed)
     if @agenda is some(agenda) {
@@ -614,7 +630,8 @@ export fn SyncedFolder.set_short_of_room(edit self, is_short: Bool) {
   @agenda = none
 }
 
-// Says whether the remote is known to have exactly what's here, with nothing under way.
+// Says whether the remote is known to have exactly what's here, with nothing under way. It
+// takes no longer in a large folder.
 export fn SyncedFolder.is_synced(self) -> Bool {
   claim result
     == (@jobs.is_empty() and every id: Id { @confirmed.items.get(id) == @current.items.get(id) })
@@ -624,7 +641,7 @@ export fn SyncedFolder.is_synced(self) -> Bool {
     if result and item.kind is :file(digest) { has_contents(@confirmed, id, digest) }
   }
 
-  @jobs.is_empty() and @confirmed.items == @current.items
+  @jobs.is_empty() and @differences.is_empty()
 }
 
 // Says whether the remote is known to have the contents that a file has now, under whatever name.

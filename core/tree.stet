@@ -535,6 +535,34 @@ pub inline fn Tree.walk(self, top: Id, opens: pure fn(Id) -> Bool) -> Set<Id> {
   ids
 }
 
+// Returns an item and all that's under it.
+pub fn Tree.all_within(self, top: Id) -> List<Id> {
+  claim every id: Id {
+    if @lies_within(id, top) { result.has(id) }
+  }
+
+  reached = @walk(top, _ => true)
+  prove every id: Id {
+    if @lies_within(id, top) { reached.has(id) }
+  } by {
+    walk_misses_nothing(self, reached, top, id)
+  }
+
+  reached.into_list()
+}
+
+proof fn walk_misses_nothing(tree: Tree, reached: Set<Id>, top: Id, id: Id) {
+  require reached.has(top)
+  require every child, item in tree.items {
+    if reached.has(item.parent) { reached.has(child) }
+  }
+
+  claim if tree.lies_within(id, top) { reached.has(id) }
+  decreases rank(tree.ranks, id)
+
+  if tree.items.get(id) is some(item) { walk_misses_nothing(tree, reached, top, item.parent) }
+}
+
 pub fn Tree.children(self, id: Id) -> List<Id> {
   claim every child, item in @items {
     if item.parent == id { result.has(child) }
