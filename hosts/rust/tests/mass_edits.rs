@@ -6,7 +6,7 @@ mod dice;
 use std::ops::Range;
 use std::time::{Duration, Instant};
 
-use album::{file, Album, Items, SIZE};
+use album::{file, folder, Album, Items, SIZE};
 use dice::Dice;
 use mirror::Result;
 use stet_pending::{Item, Job, Kind, Operation, SyncedFolder, ROOT};
@@ -55,6 +55,21 @@ fn succeed(synced: &mut SyncedFolder, job: &Job) -> Result<()> {
         _ => None,
     };
     Ok(synced.report_done(job.number, sent)?)
+}
+
+/// Asks for eight at a time and fails them all, as when the laptop is offline. Returns what failed.
+fn fail_all(synced: &mut SyncedFolder) -> Result<Vec<Operation>> {
+    let mut failed = Vec::new();
+    loop {
+        let jobs = synced.ask_for_work(8)?;
+        if jobs.is_empty() {
+            return Ok(failed);
+        }
+        for job in jobs {
+            synced.report_failed(job.number)?;
+            failed.push(job.operation);
+        }
+    }
 }
 
 /// Returns edits that would make the folder like the album.
@@ -144,4 +159,50 @@ fn progress_can_be_shown_after_each_step_of_any_change() {
         }
         (1..=SIZE).try_for_each(|id| show_progress(synced, id))
     });
+}
+
+const FILES: u64 = 60_000;
+
+/// Folder 1 has the files 2 and up, each named for its id.
+fn synced_folder_of_files() -> Result<SyncedFolder> {
+    let mut items: Items = (2..FILES + 2).map(|id| (id, file(1, id))).collect();
+    items.insert(1, folder(ROOT, "photos"));
+    Ok(SyncedFolder::restore(&items, &items)?)
+}
+
+#[test]
+fn a_folder_is_deleted_after_the_deletes_of_its_files_have_failed() -> Result<()> {
+    let (mut synced, timer) = (synced_folder_of_files()?, Timer::five_seconds());
+    for id in 2..FILES + 2 {
+        synced.delete(id)?;
+    }
+    let deletes = fail_all(&mut synced)?;
+    assert_eq!(deletes.len(), 60_000);
+    synced.delete(1)?;
+    assert_eq!(fail_all(&mut synced)?, [Operation::Delete { id: 1 }]);
+    assert_eq!(synced.set_aside()?, [Operation::Delete { id: 1 }]);
+    for delete in &deletes {
+        synced.retry(delete)?;
+        assert_eq!(synced.ask_for_work(8)?, []);
+        timer.check()?;
+    }
+    timer.finish("failed deletes")
+}
+
+#[test]
+fn a_folder_is_deleted_after_moves_to_temporary_names_have_failed_in_it() -> Result<()> {
+    let (mut synced, timer) = (synced_folder_of_files()?, Timer::five_seconds());
+    for id in 2..FILES / 2 + 2 {
+        let other = FILES + 3 - id;
+        synced.move_to(id, 1, "swap")?;
+        synced.move_to(other, 1, &id.to_string())?;
+        synced.move_to(id, 1, &other.to_string())?;
+    }
+    fail_all(&mut synced)?;
+    let listed = synced.set_aside()?;
+    assert_eq!(listed.len(), 30_000);
+    assert!(listed.iter().all(|operation| matches!(operation, Operation::Move { .. })));
+    synced.delete(1)?;
+    assert_eq!(synced.set_aside()?, []);
+    timer.finish("failed moves")
 }
