@@ -3,6 +3,7 @@
 mod album;
 mod dice;
 
+use std::collections::VecDeque;
 use std::ops::Range;
 use std::time::{Duration, Instant};
 
@@ -87,6 +88,33 @@ fn edit(synced: &mut SyncedFolder, change: &Operation) -> Result<()> {
         Operation::Upload { id, digest } => synced.write(*id, digest),
         Operation::Delete { id } => synced.delete(*id),
     }?)
+}
+
+fn change(synced: &mut SyncedFolder, album: &mut Album, dice: &mut Dice) -> Result<()> {
+    album.change(dice);
+    edits_for(synced, album)?.iter().try_for_each(|change| edit(synced, change))
+}
+
+#[derive(Clone, Copy, Debug)]
+enum Order {
+    OldestFirst,
+    NewestFirst,
+    FromBothEnds,
+    Shuffled,
+}
+
+const ORDERS: [Order; 4] =
+    [Order::OldestFirst, Order::NewestFirst, Order::FromBothEnds, Order::Shuffled];
+
+impl Order {
+    fn take<T>(self, from: &mut VecDeque<T>, dice: &mut Dice) -> Option<T> {
+        match self {
+            Order::OldestFirst => from.pop_front(),
+            Order::FromBothEnds if dice.below(2) == 0 => from.pop_front(),
+            Order::NewestFirst | Order::FromBothEnds => from.pop_back(),
+            Order::Shuffled => from.swap_remove_back(dice.below(from.len().max(1) as u64) as usize),
+        }
+    }
 }
 
 type Session = fn(&mut SyncedFolder, &mut Album, &mut Dice) -> Result<()>;
@@ -205,4 +233,37 @@ fn a_folder_is_deleted_after_moves_to_temporary_names_have_failed_in_it() -> Res
     synced.delete(1)?;
     assert_eq!(synced.set_aside()?, []);
     timer.finish("failed moves")
+}
+
+/// Each failure is retried with an ask after it, while the remote is back or is still away.
+#[test]
+fn failures_can_be_listed_and_retried_after_any_change() {
+    expect_quick(0..150, |synced, album, dice| {
+        change(synced, album, dice)?;
+        synced.set_short_of_room(dice.below(4) == 0)?;
+        let mut failed = VecDeque::from(fail_all(synced)?);
+        album.story.push("fail".into());
+        change(synced, album, dice)?;
+
+        let (order, is_back) = (ORDERS[dice.below(4) as usize], dice.below(2) == 0);
+        let timer = Timer::in_step_with(synced)?;
+        album.story.push(format!("retry {order:?}"));
+        fail_all(synced)?;
+        synced.set_aside()?;
+        while let Some(operation) = order.take(&mut failed, dice) {
+            synced.retry(&operation)?;
+            for job in synced.ask_for_work(8)? {
+                match is_back {
+                    true => succeed(synced, &job)?,
+                    false => synced.report_failed(job.number)?,
+                }
+            }
+            timer.check()?;
+        }
+        synced.retry_all()?;
+        while let Some(job) = synced.ask_for_work(1)?.pop() {
+            succeed(synced, &job)?;
+        }
+        timer.check()
+    });
 }
