@@ -7,7 +7,7 @@ must terminate
 import ./core/agenda { Agenda }
 import ./core/audit
 import ./core/clash { has_same_paths }
-import ./core/cycles { is_on_cycle, obstacle_cleared_by }
+import ./core/cycles { obstacle_cleared_by, obstacles_on_cycles }
 import ./core/differences { Differences }
 import ./core/gap
 import ./core/leftovers { leftovers_stay_true }
@@ -599,9 +599,15 @@ export fn SyncedFolder.under_way(self) -> List<Job> {
 // Returns the operations that have failed, haven't been retried, and are still needed.
 export fn SyncedFolder.set_aside(self) -> List<Operation> {
   sides = Sides(@confirmed, @current)
-  @failed.operations().filter(operation => {
+  operations = @failed.operations()
+  obstacles = operations.filter_map(operation => {
+    if is_needed(sides, operation) { none } else { obstacle_cleared_by(operation, sides) }
+  })
+
+  on_cycles = obstacles_on_cycles(obstacles, sides)
+  operations.filter(operation => {
     is_needed(sides, operation)
-      or (obstacle_cleared_by(operation, sides) is some(obstacle) and is_on_cycle(obstacle, sides))
+      or (obstacle_cleared_by(operation, sides) is some(obstacle) and on_cycles.has(obstacle))
   })
 }
 

@@ -2,6 +2,7 @@
 
 import ./chain { Chain, Obstacle, Wait, is_lower, plain_wait_goes_lower }
 import ./gap { Task }
+import ./groups { waits_on_cycles }
 import ./needs { is_real, is_wanted, task_that_clears, waiters_of, waits_of }
 import ./planner { temporary_name }
 import ./sides { Sides }
@@ -70,16 +71,14 @@ pub fn obstacle_cleared_by(operation: Operation, sides: Sides) -> Obstacle? {
   }
 }
 
-// Says whether a task is held up by an obstacle which can't be cleared in turn until that task
-// runs.
-pub fn is_on_cycle(obstacle: Obstacle, sides: Sides) -> Bool {
-  var is_found = false
-  _ = waits_from([task_that_clears(sides, holder_of(obstacle))], sides, wait => {
-    if wait.obstacle == obstacle { is_found = true }
-    not is_found
-  })
-
-  is_found
+// Says which of some obstacles hold up a task, and can't be cleared in turn until that task runs.
+// It may add others that it meets. One search does for all, since it may go through much of the
+// folder.
+pub fn obstacles_on_cycles(obstacles: [Obstacle], sides: Sides) -> Set<Obstacle> {
+  starts = obstacles.map(obstacle => task_that_clears(sides, holder_of(obstacle)))
+  var waits = List<Wait>()
+  for _, each in waits_from(starts, sides, _ => true) { waits.extend(each) }
+  Set.of(waits_on_cycles(waits).filter_map(wait => wait.obstacle))
 }
 
 spec fn is_graph(graph: Map<Task, List<Wait>>, sides: Sides) -> Bool {
