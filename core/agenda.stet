@@ -6,7 +6,9 @@
 //
 // Deletes usually come last. While the remote is short of room they come first, and files wait.
 
-import ./cycles { Cycle, cycle_is_real, find_cycles, holder_of, obstacle_cleared_by, way_out }
+import ./cycles {
+  Cycle, cycle_is_real, find_cycles, holder_of, holds_up_a_task, obstacle_cleared_by, way_out,
+}
 import ./gap { Task }
 import ./leftovers { Leftovers }
 import ./needs {
@@ -18,6 +20,7 @@ import ./queue { Queue }
 import ./scene { Scene, is_delete_to_come }
 import ./set_aside { SetAside }
 import ./sides { Sides }
+import ./suspects { Suspects }
 import ./tree { Id, Operation }
 import ./under_way { UnderWay }
 
@@ -53,8 +56,7 @@ pub type Agenda {
   cycles: Map<Id, Cycle> = Map(),
   // While room is short, the files whose delete could be the way out of a cycle.
   id_holders: Set<Id> = Set(),
-  // Tasks that may lead to a cycle which hasn't been found.
-  suspects: Set<Task> = Set(),
+  suspects: Suspects = Suspects(),
   // The tasks that a search didn't go on to, since the job on an item might end the wait for them.
   suspects_once_reported: Map<Id, List<Task>> = Map(),
 }
@@ -212,7 +214,7 @@ fn Agenda.next_in_queue(edit self, scene: Scene) -> Operation? {
 
 // Notes that the job on an item has ended.
 pub fn Agenda.note_report(edit self, id: Id) {
-  @suspects.extend(@suspects_once_reported.swap_remove(id) else [])
+  for task in @suspects_once_reported.swap_remove(id) else [] { @suspects.add(task) }
   for waiter in @until_reported.swap_remove(id) else [] { @look_later(waiter) }
   @look_later(id)
 }
@@ -222,9 +224,9 @@ pub fn Agenda.note_retry(edit self, operation: Operation, sides: Sides) {
   id = operation.item_id()
   @look_later(id)
   if @is_short_of_room { @unfinished.add(id) }
-  if obstacle_cleared_by(operation, sides) is not none {
-    @suspects.add(task_that_clears(sides, id))
-  }
+  obstacle = obstacle_cleared_by(operation, sides) else return
+  task = task_that_clears(sides, id)
+  if holds_up_a_task(obstacle, sides) { @suspects.add(task) } else { @suspects.add_bystander(task) }
 }
 
 // Notes an operation that the remote has done, while `sides` still has it as it was before.
@@ -368,14 +370,25 @@ fn Agenda.try_to_delete(edit self, top: Id, scene: Scene) -> Operation? {
   none
 }
 
-// Leaves out each cycle that's known already, or that needs no way out for now.
 fn Agenda.look_for_cycles(edit self, scene: Scene) {
   claim every id: Id {
     if (old self).awaits(id) { @awaits(id) }
   }
 
-  starts = replace(edit @suspects, Set()).into_list()
-  found = find_cycles(starts, scene.sides, wait => {
+  // Bystanders only join a search that will find something.
+  suspects = replace(edit @suspects, Suspects())
+  if suspects.has_bystander() and @new_cycles(suspects.leads(), scene).is_empty() { return }
+
+  for cycle in @new_cycles(suspects.all(), scene) {
+    @look_later(cycle.holder)
+    if @is_short_of_room and cycle.has_delete { @unfinished.add(cycle.holder) }
+    @cycles[cycle.holder] = cycle
+  }
+}
+
+// Leaves out each cycle that's known already, or that needs no way out for now.
+fn Agenda.new_cycles(edit self, starts: [Task], scene: Scene) -> List<Cycle> {
+  find_cycles(starts, scene.sides, wait => {
     if scene.find_job_ending(wait) is some(other) {
       @suspects_once_reported.get_or_insert(other, []).push(wait.needs)
       return false
@@ -384,12 +397,6 @@ fn Agenda.look_for_cycles(edit self, scene: Scene) {
     is_known = wait.obstacle is some(obstacle) and @cycles.has(holder_of(obstacle))
     not is_known and not scene.has_failed_to_end(wait)
   })
-
-  for cycle in take found {
-    @look_later(cycle.holder)
-    if @is_short_of_room and cycle.has_delete { @unfinished.add(cycle.holder) }
-    @cycles[cycle.holder] = cycle
-  }
 }
 
 // Returns a way out of the cycle that's kept under an item, if that still needs one.

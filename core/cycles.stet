@@ -3,7 +3,7 @@
 import ./chain { Chain, Obstacle, Wait, is_lower, plain_wait_goes_lower }
 import ./gap { Task }
 import ./groups { waits_on_cycles }
-import ./needs { is_real, is_wanted, task_that_clears, waiters_of, waits_of }
+import ./needs { is_in_way, is_real, is_wanted, task_that_clears, waiters_of, waits_of }
 import ./planner { temporary_name }
 import ./sides { Sides }
 import ./tree { Id, Operation, file_holds_nothing, parent_is_outside }
@@ -68,6 +68,14 @@ pub fn obstacle_cleared_by(operation: Operation, sides: Sides) -> Obstacle? {
         and sides.goal.find(parent, name) is none => :name_holder(id)
     :delete(_) if there.kind is :file(_) and sides.is_doomed(id) => :id_holder(id)
     else => none
+  }
+}
+
+// Says whether the goal needs the name or the id that an obstacle has for another item.
+pub fn holds_up_a_task(obstacle: Obstacle, sides: Sides) -> Bool {
+  match obstacle {
+    :name_holder(id) => is_in_way(sides, id)
+    :id_holder(id) => sides.goal.items.has(id)
   }
 }
 

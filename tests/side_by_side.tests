@@ -419,3 +419,23 @@ test "a needless move can close a long cycle through a folder that's turned insi
   synced.move_to(3, root, "b")
   expect finish_all(edit synced).count(is_temporary) == 1 and synced.is_synced()
 }
+
+test "a needless retry starts no search for cycles, but has its place in one that another starts" {
+  remote = Map<Id, Item>.of_pairs([
+    (1, folder(root, "a")),
+    (2, folder(1, "a")),
+    (3, folder(root, "b")),
+    (4, folder(3, "a")),
+  ])
+  goal = Map<Id, Item>.of_pairs([(4, folder(root, "a")), (2, folder(root, "b"))])
+  needless = Operation.move(2, 1, ".pending-2")
+  work = SavedWork { last_number: 1, under_way: [Job { number: 1, operation: needless }] }
+  var synced = SyncedFolder.restore_with_work(remote, goal, :sensitive, work)
+  expect ask(edit synced) == [:move(3, root, ".pending-3")]
+  for id in [u64(2), 3] { fail_on(edit synced, id) }
+  expect ask(edit synced) == []
+
+  synced.retry(needless)
+  synced.retry(:move(3, root, ".pending-3"))
+  expect ask(edit synced) == [:move(1, root, ".pending-1")]
+}
