@@ -267,3 +267,22 @@ fn failures_can_be_listed_and_retried_after_any_change() {
         timer.check()
     });
 }
+
+#[test]
+fn failed_moves_to_temporary_names_are_retried_once_their_files_are_on_one_ring() -> Result<()> {
+    let named = |name: fn(u64) -> u64| (0..FILES).map(|n| (n + 1, file(ROOT, name(n)))).collect();
+    let (swapped, ring): (Items, Items) = (named(|n| n ^ 1), named(|n| (n + 1) % FILES));
+    let (mut synced, timer) =
+        (SyncedFolder::restore(&named(|n| n), &swapped)?, Timer::five_seconds());
+    let moves = fail_all(&mut synced)?;
+    for change in SyncedFolder::restore(&swapped, &ring)?.plan()? {
+        edit(&mut synced, &change)?;
+    }
+    assert_eq!(synced.set_aside()?.len(), 30_000);
+    for (left, operation) in moves.iter().enumerate().rev() {
+        synced.retry(operation)?;
+        assert_eq!(synced.ask_for_work(8)?.len(), usize::from(left == 0));
+        timer.check()?;
+    }
+    timer.finish("one ring")
+}
