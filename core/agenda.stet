@@ -23,6 +23,7 @@ import ./sides { Sides }
 import ./suspects { Suspects }
 import ./tree { Id, Operation }
 import ./under_way { UnderWay }
+import ./upstream { Upstream }
 
 // What a look may find. It's always `anything` unless room is short.
 type Turn = deletes | no_files | anything
@@ -388,7 +389,9 @@ fn Agenda.look_for_cycles(edit self, scene: Scene) {
 
 // Leaves out each cycle that's known already, or that needs no way out for now.
 fn Agenda.new_cycles(edit self, starts: [Task], scene: Scene) -> List<Cycle> {
+  var upstream = Upstream(starts)
   find_cycles(starts, scene.sides, wait => {
+    if not upstream.may_have(wait.needs, scene) { return false }
     if scene.find_job_ending(wait) is some(other) {
       @suspects_once_reported.get_or_insert(other, []).push(wait.needs)
       return false

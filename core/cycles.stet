@@ -3,7 +3,7 @@
 import ./chain { Chain, Obstacle, Wait, is_lower, plain_wait_goes_lower }
 import ./gap { Task }
 import ./groups { waits_on_cycles }
-import ./needs { is_in_way, is_real, is_wanted, task_that_clears, waiters_of, waits_of }
+import ./needs { is_in_way, is_real, is_wanted, task_that_clears, waits_of }
 import ./planner { temporary_name }
 import ./sides { Sides }
 import ./tree { Id, Operation, file_holds_nothing, parent_is_outside }
@@ -134,31 +134,11 @@ inline fn waits_from(
 // Finds cycles among the waits that `counts` accepts. There are enough of them that none would be
 // left through any of `starts`, if each one's holder gave way.
 pub inline fn find_cycles(starts: [Task], sides: Sides, counts: fn(Wait) -> Bool) -> List<Cycle> {
-  var upstream = Upstream { tasks: Set.of(starts) }
-  var untried =
-    waits_from(starts, sides, wait => upstream.may_have(wait.needs, sides) and counts(wait))
+  var untried = waits_from(starts, sides, counts)
   var cycles = List<Cycle>()
   for task in untried.keys() { follow(task, edit untried, edit cycles, sides) }
 
   cycles
-}
-
-// The tasks that lead to where a search started. They're found in step with it, so that a search
-// from near the end of a long chain doesn't have to follow all of that.
-type Upstream { tasks: Set<Task>, next: Size = 0, is_given_up: Bool = false }
-
-fn Upstream.may_have(edit self, task: Task, sides: Sides) -> Bool {
-  if @is_given_up { return true }
-  if @next >= @tasks.size { return @tasks.has(task) }
-
-  if waiters_of(sides, @tasks.key_at(@next)) is some(waiters) {
-    @tasks.extend(waiters)
-  } else {
-    @is_given_up = true
-  }
-
-  @next += 1
-  true
 }
 
 // Goes depth first until a task has no wait that's untried.

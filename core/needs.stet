@@ -102,26 +102,31 @@ pub fn waits_of(sides: Sides, task: Task) -> List<Wait> {
   }
 }
 
-// Returns every task that waits for one, and perhaps some others. It returns none for a delete, a
-// new folder or a stranded item, where finding them could take long.
-pub fn waiters_of(sides: Sides, task: Task) -> List<Task>? {
-  :place(id) = task else return none
-  var waiters = List<Task>()
-  here = sides.goal.items.get(id) else return waiters
+// Returns every wait that needs a task, and perhaps some that aren't real. It returns none for a
+// delete, a new folder or a stranded item, where finding them could take long.
+pub fn waits_on(sides: Sides, needs: Task) -> List<Wait>? {
+  :place(id) = needs else return none
+  var waits = List<Wait>()
+  here = sides.goal.items.get(id) else return waits
   if not sides.is_kept(id) {
-    return if here.kind is :folder { none } else { waiters }
+    return if here.kind is :folder { none } else { waits }
   }
 
   there = sides.remote.items[id]
   if sides.is_doomed(there.parent) { return none }
-  if sides.goal.find(there.parent, there.name) is some(heir) { waiters.push(:place(heir)) }
+  if sides.goal.find(there.parent, there.name) is some(heir) {
+    waits.push(Wait { task: :place(heir), needs, obstacle: :name_holder(id) })
+  }
+
   if here.kind is :folder and here.parent != there.parent {
     for above in sides.remote.lineage(there.parent) {
-      if sides.is_kept(above) and not sides.is_placed(above) { waiters.push(:place(above)) }
+      if sides.is_kept(above) and not sides.is_placed(above) {
+        waits.push(Wait { task: :place(above), needs, is_trapped: true })
+      }
     }
   }
 
-  waiters
+  waits
 }
 
 // Says whether a wait that was found earlier is still there.
