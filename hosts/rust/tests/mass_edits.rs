@@ -286,3 +286,40 @@ fn failed_moves_to_temporary_names_are_retried_once_their_files_are_on_one_ring(
     }
     timer.finish("one ring")
 }
+
+/// Keeps a batch under way, and asks again after each report. Returns how many there were in all.
+fn finish_batch(
+    synced: &mut SyncedFolder,
+    batch: Vec<Job>,
+    order: Order,
+    timer: &Timer,
+) -> Result<usize> {
+    let (size, mut jobs, mut dice) = (batch.len().max(1), VecDeque::from(batch), Dice(1));
+    let mut count = 0;
+    loop {
+        jobs.extend(synced.ask_for_work(size - jobs.len())?);
+        let Some(job) = order.take(&mut jobs, &mut dice) else { return Ok(count) };
+        succeed(synced, &job)?;
+        count += 1;
+        timer.check()?;
+    }
+}
+
+#[test]
+fn folders_are_renumbered_while_their_creates_are_under_way() -> Result<()> {
+    const COUNT: u64 = 30_000;
+    for order in ORDERS {
+        let (mut synced, timer) = (SyncedFolder::new()?, Timer::five_seconds());
+        for id in 1..=COUNT {
+            synced.create_folder(id, ROOT, &id.to_string())?;
+        }
+        let batch = synced.ask_for_work(30_000)?;
+        for id in 1..=COUNT {
+            synced.move_to(id, ROOT, &(id - 1).to_string())?;
+        }
+        assert_eq!(finish_batch(&mut synced, batch, order, &timer)?, 60_000);
+        assert!(synced.is_synced()?);
+        timer.finish(&format!("renumbered folders, {order:?}"))?;
+    }
+    Ok(())
+}
