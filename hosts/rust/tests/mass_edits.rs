@@ -323,3 +323,28 @@ fn folders_are_renumbered_while_their_creates_are_under_way() -> Result<()> {
     }
     Ok(())
 }
+
+#[test]
+fn any_change_can_be_made_while_a_large_batch_is_under_way() {
+    expect_quick(0..150, |synced, album, dice| {
+        change(synced, album, dice)?;
+        synced.set_short_of_room(dice.below(4) == 0)?;
+
+        // The large batch may have to wait for a folder or two.
+        let mut batch = synced.ask_for_work(SIZE as usize)?;
+        for _ in 0..2 {
+            if batch.len() > 2 {
+                break;
+            }
+            batch.iter().try_for_each(|job| succeed(synced, job))?;
+            batch = synced.ask_for_work(SIZE as usize)?;
+        }
+        album.story.push(format!("ask for {}", batch.len()));
+        change(synced, album, dice)?;
+
+        let order = ORDERS[dice.below(4) as usize];
+        album.story.push(format!("report {order:?}"));
+        let timer = Timer::in_step_with(synced)?;
+        finish_batch(synced, batch, order, &timer).map(drop)
+    });
+}

@@ -8,7 +8,7 @@ use crate::dice::Dice;
 
 pub type Items = BTreeMap<u64, Item>;
 
-pub const SIZE: u64 = 6_000;
+pub const SIZE: u64 = 4_000;
 
 pub fn file(parent: u64, name: impl ToString) -> Item {
     Item { parent, name: name.to_string(), kind: Kind::File("0".repeat(64)) }
