@@ -1,7 +1,7 @@
 # Notes
 
 ## Open questions about the spec
-- Is it all right that asks can be slow in a third contrived shape? It takes a remote that's short of room, and a file in a deleted folder whose id has gone to a new folder (README.md, Limits). They could be quick if that file's delete could sometimes come after a move, but the ticket puts deletes first.
+- Is it all right that a reused id also keeps asks slow when folders are renumbered during their creates (README.md, Limits)? I took it to be, since that's why the third contrived shape may be slow. Making it quick sometimes changes which item gets a temporary name.
 
 ## Rules that must always hold
 1. Running the list in order leaves the remote exactly like my folder, down to the case of each name.
@@ -42,7 +42,8 @@
 - A temporary name is only handed out for a cycle that nothing under way is already breaking. If that move fails, the cycle waits for its retry, and no other item on it steps aside.
 - A failed operation stays set aside until it's retried or the client restarts, even if edits make it needless and then needed again.
 - A report that a file's create or upload is done is refused if it has no digest. A digest with any other report is ignored.
-- Only the first ask after an edit, a restore or a change in whether room is short may go through the whole folder. Later ones may be slow in the two contrived shapes that README.md gives. The open question is about a third.
+- Only the first ask after an edit, a restore or a change in whether room is short may go through the whole folder. Later ones may be slow in the three contrived shapes that README.md gives. The third may stay slow because it needs an id to be reused, which a client is told never to do. The open question is about another that does.
+- Listing what's set aside, or retrying each failure with an ask after it, takes time in step with the number of items, whatever was edited since the failures.
 - Asking whether the folder is synced is cheap enough to do after every edit, confirmation or report.
 - A restore goes on from the highest number in what was saved, even if that's above the saved last number.
 - Retrying an operation that isn't set aside does nothing.

@@ -19,7 +19,7 @@ import ./planner { differing_ids }
 import ./queue { Queue }
 import ./scene { Scene, is_delete_to_come }
 import ./set_aside { SetAside }
-import ./sides { Sides }
+import ./sides { Sides, is_same_type }
 import ./suspects { Suspects }
 import ./tree { Id, Operation }
 import ./under_way { UnderWay }
@@ -57,6 +57,8 @@ pub type Agenda {
   cycles: Map<Id, Cycle> = Map(),
   // While room is short, the files whose delete could be the way out of a cycle.
   id_holders: Set<Id> = Set(),
+  // Whether the remote has had a file with the id of a folder in the goal, or the reverse.
+  has_reused_id: Bool,
   suspects: Suspects = Suspects(),
   // The tasks that a search didn't go on to, since the job on an item might end the wait for them.
   suspects_once_reported: Map<Id, List<Task>> = Map(),
@@ -98,7 +100,8 @@ pub fn Agenda.new(scene: Scene, is_short_of_room: Bool) -> Agenda {
   claim result.is_true_of(scene) and result.is_short_of_room == is_short_of_room
 
   sides = scene.sides
-  var agenda = Agenda { is_short_of_room }, ids = differing_ids(sides.goal, sides.remote)
+  var ids = differing_ids(sides.goal, sides.remote)
+  var agenda = Agenda { is_short_of_room, has_reused_id: ids.any(id => sides.is_doomed(id)) }
   doomed = differing_ids(sides.remote, sides.goal).filter(id => is_doomed_top(sides, id))
   agenda.unfinished.extend(if is_short_of_room { doomed[..] } else { ids[..] })
   jobs = scene.under_way.jobs()
@@ -239,6 +242,10 @@ pub fn Agenda.note_change(edit self, operation: Operation, sides: Sides) {
   }
 
   id = operation.item_id()
+  if operation is :create(_, made) and sides.goal.items.get(id) is some(here) {
+    if not is_same_type(made, here) { @has_reused_id = true }
+  }
+
   @leftovers.note_change(operation, sides)
   for parent in [sides.remote.items.get(id)?.parent, operation.destination()?.parent] {
     if parent is some(folder) and sides.is_doomed(folder) { @look_soon(sides.doomed_top(folder)) }
@@ -389,7 +396,7 @@ fn Agenda.look_for_cycles(edit self, scene: Scene) {
 
 // Leaves out each cycle that's known already, or that needs no way out for now.
 fn Agenda.new_cycles(edit self, starts: [Task], scene: Scene) -> List<Cycle> {
-  var upstream = Upstream(starts)
+  var upstream = Upstream(starts, @has_reused_id)
   find_cycles(starts, scene.sides, wait => {
     if not upstream.may_have(wait.needs, scene) { return false }
     if scene.find_job_ending(wait) is some(other) {

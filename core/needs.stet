@@ -102,22 +102,24 @@ pub fn waits_of(sides: Sides, task: Task) -> List<Wait> {
   }
 }
 
-// Returns every wait that needs a task, and perhaps some that aren't real. It returns none for a
-// delete, a new folder or a stranded item, where finding them could take long.
-pub fn waits_on(sides: Sides, needs: Task) -> List<Wait>? {
-  :place(id) = needs else return none
+// Returns the waits that need a task, and perhaps some that aren't real. It leaves out those that
+// may be many, which are for a new folder to be made or for a delete to free an id.
+pub fn waits_on(sides: Sides, needs: Task) -> List<Wait> {
+  :place(id) | :remove(id) = needs
   var waits = List<Wait>()
-  here = sides.goal.items.get(id) else return waits
-  if not sides.is_kept(id) {
-    return if here.kind is :folder { none } else { waits }
-  }
+  there = sides.remote.items.get(id) else return waits
+  if needs != task_that_clears(sides, id) { return waits }
 
-  there = sides.remote.items[id]
-  if sides.is_doomed(there.parent) { return none }
   if sides.goal.find(there.parent, there.name) is some(heir) {
     waits.push(Wait { task: :place(heir), needs, obstacle: :name_holder(id) })
   }
 
+  if not sides.is_kept(id) { return waits }
+  if sides.is_doomed(there.parent) {
+    waits.push(Wait { task: sides.task_that_removes(there.parent), needs })
+  }
+
+  here = sides.goal.items[id]
   if here.kind is :folder and here.parent != there.parent {
     for above in sides.remote.lineage(there.parent) {
       if sides.is_kept(above) and not sides.is_placed(above) {

@@ -15,7 +15,7 @@ pub fn Sides.new(remote: Tree, goal: Tree) -> Sides {
 pub spec fn Sides.gap(self) -> Gap { Gap { remote: @remote, goal: @goal } }
 
 // A disk may give a deleted file's id to a new folder, or the reverse. No operation does that.
-fn is_same_type(a: Item, b: Item) -> Bool { (a.kind is :folder) == (b.kind is :folder) }
+pub fn is_same_type(a: Item, b: Item) -> Bool { (a.kind is :folder) == (b.kind is :folder) }
 
 // Says whether the remote has an item that's to stay, though perhaps not where it is.
 pub fn Sides.is_kept(self, id: Id) -> Bool {

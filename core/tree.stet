@@ -572,6 +572,12 @@ pub fn Tree.children(self, id: Id) -> List<Id> {
   listing.values()
 }
 
+// Returns one of the items in a folder by its position, which lasts until the folder changes.
+pub fn Tree.child_at(self, id: Id, at: Size) -> Id? {
+  listing = try @listings.get(id)
+  if at < listing.size { listing.value_at(at) } else { none }
+}
+
 // Says whether `apply` would accept an operation.
 pub fn Tree.fits(self, operation: Operation) -> Bool {
   claim result == @allows(operation)

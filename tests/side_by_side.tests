@@ -439,3 +439,23 @@ test "a needless retry starts no search for cycles, but has its place in one tha
   synced.retry(:move(3, root, ".pending-3"))
   expect ask(edit synced) == [:move(1, root, ".pending-1")]
 }
+
+test "a long cycle is found through an id that a needless create has taken" {
+  var synced = synced_with([(1, folder(root, "old")), (2, file(1, "kept"))])
+  synced.create_file(3, 1, "draft", "v1")
+  synced.move_to(2, root, "kept")
+  expect ask(edit synced).size == 2
+
+  // Folder 3 needs the draft's id, which goes with folder 1, once file 2 has a place inside 3.
+  synced.delete(1)
+  for id in [u64(3), 4, 5] {
+    synced.create_folder(id, if id == 3 { root } else { id - 1 }, "new")
+  }
+
+  synced.move_to(2, 5, "kept")
+  expect ask(edit synced) == []
+  finish(edit synced, 3)
+  expect ask(edit synced) == []
+  fail_on(edit synced, 2)
+  expect ask(edit synced) == [:delete(3)]
+}
