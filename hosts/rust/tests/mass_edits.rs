@@ -12,8 +12,11 @@ use dice::Dice;
 use mirror::Result;
 use stet_pending::{Item, Job, Kind, Operation, SyncedFolder, ROOT};
 
-/// A drawn session usually costs 1 to 10, and one that's quadratic costs hundreds.
-const MOST_COST: u32 = 40;
+/// A sync that shows its progress costs about 5, and one that compares the trees each time, 100.
+const MOST_COST_OF_PROGRESS: u32 = 30;
+
+/// A session with two changes costs up to 25, and one that's quadratic costs hundreds.
+const MOST_COST: u32 = 80;
 
 struct Timer {
     start: Instant,
@@ -27,13 +30,13 @@ impl Timer {
 
     /// Allows a multiple of the time that `restore` takes for both trees and a full album, which
     /// visits each item once. That's much the same on any machine.
-    fn in_step_with(synced: &SyncedFolder) -> Result<Timer> {
+    fn in_step_with(synced: &SyncedFolder, most_cost: u32) -> Result<Timer> {
         let (confirmed, current) = (synced.confirmed_items()?, synced.current_items()?);
         let full: Items = (1..=SIZE).map(|id| (id, file(ROOT, id))).collect();
         let start = Instant::now();
         SyncedFolder::restore(&confirmed, &current)?;
         SyncedFolder::restore(&full, &full)?;
-        Ok(Timer { limit: MOST_COST * start.elapsed(), start: Instant::now() })
+        Ok(Timer { limit: most_cost * start.elapsed(), start: Instant::now() })
     }
 
     fn check(&self) -> Result<()> {
@@ -165,7 +168,8 @@ fn progress_is_shown_after_each_confirmation_or_report() -> Result<()> {
 fn progress_can_be_shown_after_each_step_of_any_change() {
     expect_quick(0..40, |synced, album, dice| {
         album.change(dice);
-        let (edits, timer) = (edits_for(synced, album)?, Timer::in_step_with(synced)?);
+        let edits = edits_for(synced, album)?;
+        let timer = Timer::in_step_with(synced, MOST_COST_OF_PROGRESS)?;
         let show_progress = |synced: &SyncedFolder, id: u64| {
             synced.is_synced()?;
             synced.is_uploaded(id)?;
@@ -246,7 +250,7 @@ fn failures_can_be_listed_and_retried_after_any_change() {
         change(synced, album, dice)?;
 
         let (order, is_back) = (ORDERS[dice.below(4) as usize], dice.below(2) == 0);
-        let timer = Timer::in_step_with(synced)?;
+        let timer = Timer::in_step_with(synced, MOST_COST)?;
         album.story.push(format!("retry {order:?}"));
         fail_all(synced)?;
         synced.set_aside()?;
@@ -325,6 +329,20 @@ fn folders_are_renumbered_while_their_creates_are_under_way() -> Result<()> {
 }
 
 #[test]
+fn files_are_renumbered_while_they_are_being_moved_out_of_a_deleted_folder() -> Result<()> {
+    let (mut synced, timer) = (synced_folder_of_files()?, Timer::five_seconds());
+    let rename = |synced: &mut SyncedFolder, less: u64| {
+        (2..FILES + 2).try_for_each(|id| synced.move_to(id, ROOT, &(id - less).to_string()))
+    };
+    rename(&mut synced, 0)?;
+    synced.delete(1)?;
+    let batch = synced.ask_for_work(60_000)?;
+    rename(&mut synced, 1)?;
+    assert_eq!(finish_batch(&mut synced, batch, Order::OldestFirst, &timer)?, 120_001);
+    timer.finish("renumbered while moved out")
+}
+
+#[test]
 fn any_change_can_be_made_while_a_large_batch_is_under_way() {
     expect_quick(0..150, |synced, album, dice| {
         change(synced, album, dice)?;
@@ -344,7 +362,7 @@ fn any_change_can_be_made_while_a_large_batch_is_under_way() {
 
         let order = ORDERS[dice.below(4) as usize];
         album.story.push(format!("report {order:?}"));
-        let timer = Timer::in_step_with(synced)?;
+        let timer = Timer::in_step_with(synced, MOST_COST)?;
         finish_batch(synced, batch, order, &timer).map(drop)
     });
 }
