@@ -73,3 +73,7 @@ All of it ran from Rust, against a release of the crate.
 - Every Unicode character where case is ignored, against Rust's tables. Only `ı` and `I` differ, as simple folding says they should.
 - 200,000 nested folders on a 64 KiB stack, ids that differ only in their high bits, and empty digests.
 - A thousand shuffled nested folders took 6 s, within README.md's figure. Its other contrived shapes weren't timed.
+
+## Since then
+
+Bugs 1 to 6 are fixed, and README.md now says what a client does to outlive a crash. The other gaps stand.
