@@ -9,7 +9,7 @@ cargo run --offline --release --quiet --manifest-path hosts/rust/Cargo.toml
 
 # Each example is cut out of README.md each time, so that what runs is what a reader would copy.
 mkdir -p dist/readme/src
-sed 's/"mirror"/"readme"/' hosts/rust/Cargo.toml > dist/readme/Cargo.toml
+sed -e 's/"mirror"/"readme"/' -e '/growth.sh/,$d' hosts/rust/Cargo.toml > dist/readme/Cargo.toml
 for number in 1 2 3; do
   awk -v wanted=$number '/^```/ { inside = /rust/ && ++seen == wanted; next } inside' README.md \
     > dist/readme/src/main.rs
