@@ -43,7 +43,7 @@
 - A failed operation stays set aside until it's retried or the client restarts, even if edits make it needless and then needed again.
 - A report that a file's create or upload is done is refused if it has no digest. A digest with any other report is ignored.
 - Only the first ask after an edit, a restore or a change in whether room is short may go through the whole folder. Later ones may be slow in the three contrived shapes that README.md gives. The third may stay slow because it needs an id to be reused, which a client is told never to do. The open question is about another that does.
-- Listing what's set aside, or retrying each failure with an ask after it, takes time in step with the number of items, whatever was edited since the failures.
+- Listing what's set aside, or retrying each failure with an ask after it, takes time in step with the number of items, even once their folder has been deleted or they have been renumbered.
 - Asking whether the folder is synced is cheap enough to do after every edit, confirmation or report.
 - A restore goes on from the highest number in what was saved, even if that's above the saved last number.
 - Retrying an operation that isn't set aside does nothing.
