@@ -99,3 +99,14 @@ test "an older upload that's confirmed after a newer one is uploaded over" {
   synced.confirm(:upload(2, "v2"))
   expect synced.plan() == [:upload(2, "v3")]
 }
+
+test "a deleted folder and its file are put back one at a time" {
+  var synced = synced_sample()
+  synced.delete(1)
+  synced.create_folder(1, root, "docs")
+  expect not synced.is_synced() and synced.plan() == [:delete(2)]
+  synced.create_file(2, root, "cv", "v1")
+  expect synced.plan() == [:move(2, root, "cv")]
+  synced.move_to(2, 1, "cv")
+  expect synced.plan() == [] and synced.is_synced()
+}

@@ -213,3 +213,18 @@ test "a delete comes first when a move closes its cycle through a folder that's 
   finish(edit synced, 5)
   expect synced.ask_for_work(1).map(job => job.operation) == [:delete(2)]
 }
+
+test "deletes go last again once room isn't short, and first again once it is" {
+  var synced = short_with([(1, file(root, "a")), (2, file(root, "b"))])
+  synced.delete(1)
+  synced.delete(2)
+  synced.create_file(3, root, "c", "v1")
+  expect synced.ask_for_work(1).map(job => job.operation) == [:delete(1)]
+  synced.set_short_of_room(false)
+  expect ask(edit synced) == [:create(3, file(root, "c"))]
+  finish(edit synced, 1)
+  expect ask(edit synced) == []
+  synced.set_short_of_room(true)
+  expect ask(edit synced) == [:delete(2)]
+  expect synced.under_way().map(job => job.operation.item_id()) == [3, 2]
+}

@@ -459,3 +459,41 @@ test "a long cycle is found through an id that a needless create has taken" {
   fail_on(edit synced, 2)
   expect ask(edit synced) == [:delete(3)]
 }
+
+test "a temporary name that failed holds up its cycle, though a shorter one has come free" {
+  var synced =
+    synced_with([(1, file(root, "a")), (2, file(root, "b")), (3, file(root, ".pending-1"))])
+  for (id, name) in [(u64(1), "swap"), (2, "a"), (1, "b")] { synced.move_to(id, root, name) }
+  step_aside = Operation.move(1, root, ".pending-1-2")
+  expect ask(edit synced) == [step_aside]
+  fail_on(edit synced, 1)
+  synced.move_to(3, root, "c")
+  expect ask(edit synced) == [:move(3, root, "c")]
+  finish(edit synced, 3)
+  expect ask(edit synced) == [] and synced.set_aside() == [step_aside]
+  synced.retry(step_aside)
+  expect ask(edit synced) == [:move(1, root, ".pending-1")]
+}
+
+test "what's set aside is listed by item, and then in the order that it failed" {
+  var synced = synced_with([(1, file(root, "a")), (2, file(root, "b"))])
+  synced.write(2, "v2")
+  expect ask(edit synced) == [:upload(2, "v2")]
+  fail_on(edit synced, 2)
+  synced.move_to(2, root, "c")
+  synced.write(1, "v2")
+  expect ask(edit synced) == [:upload(1, "v2"), :move(2, root, "c")]
+  fail_on(edit synced, 2)
+  fail_on(edit synced, 1)
+  expect synced.set_aside() == [:upload(1, "v2"), :upload(2, "v2"), :move(2, root, "c")]
+}
+
+test "a move under way isn't retried, and a digest in its report is ignored" {
+  var synced = synced_with([(1, file(root, "a", "v1"))])
+  synced.move_to(1, root, "b")
+  [job] = synced.ask_for_work(8) else panic("there's one move")
+  synced.retry(job.operation)
+  expect ask(edit synced) == []
+  synced.report_done(job.number, "v9")
+  expect synced.is_synced() and synced.confirmed_items()[1] == file(root, "b", "v1")
+}

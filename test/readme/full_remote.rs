@@ -69,6 +69,24 @@ fn room_that_is_bought_is_used_without_an_edit() -> Result<()> {
     Ok(())
 }
 
+#[test]
+fn a_deleted_folder_makes_room_once_the_file_that_stays_has_left_it() -> Result<()> {
+    let (mut folder, mut room) = (SyncedFolder::new()?, 2);
+    folder.create_folder(1, ROOT, "old")?;
+    folder.create_file(2, 1, "kept", "v1")?;
+    folder.create_file(3, 1, "dropped", "v1")?;
+    assert_eq!(sync_and_listen(&mut folder, &mut room)?, ["sent kept", "sent dropped"]);
+
+    folder.move_to(2, ROOT, "kept")?;
+    folder.delete(1)?;
+    folder.create_file(4, ROOT, "photo", "v1")?;
+    folder.create_file(5, ROOT, "song", "v1")?;
+    assert_eq!(sync_and_listen(&mut folder, &mut room)?, ["deleted 1", "sent song", STILL_FULL]);
+    let item = folder.current_items()?[&4].clone();
+    assert_eq!(folder.set_aside()?, [Operation::Create { id: 4, item }]);
+    Ok(())
+}
+
 /// Many of these don't fit the folder, and are refused. Files have odd ids.
 fn edit_at_random(folder: &mut SyncedFolder, dice: &mut Dice) {
     for _ in 0..dice.below(4) * dice.below(8) {
