@@ -6,45 +6,28 @@
 //
 // Deletes usually come last. While the remote is short of room they come first, and files wait.
 
-import ./cycles {
-  Cycle, cycle_is_real, find_cycles, holder_of, holds_up_a_task, obstacle_cleared_by, way_out,
-}
-import ./gap { Task }
+import ./cycle_watch { CycleWatch }
+import ./cycles { obstacle_cleared_by }
 import ./leftovers { Leftovers }
 import ./needs {
-  is_doomed_top, is_id_holder, is_in_way, is_real, items_that_could_end, placing, still_holds,
-  task_that_clears, uploading, waits_to_place,
+  is_doomed_top, is_id_holder, is_in_way, items_that_could_end, placing, uploading, waits_to_place,
 }
+import ./parked { Parked }
 import ./planner { differing_ids }
 import ./queue { Queue }
 import ./scene { Scene, is_delete_to_come }
 import ./set_aside { SetAside }
-import ./sides { Sides, is_same_type }
-import ./suspects { Suspects }
+import ./sides { Sides }
 import ./tree { Id, Operation }
+import ./turn { Turn }
 import ./under_way { UnderWay }
-import ./upstream { Upstream }
-
-// What a look may find. It's always `anything` unless room is short.
-type Turn = deletes | no_files | anything
-
-fn Turn.allows(self, operation: Operation) -> Bool {
-  match self {
-    :deletes => operation is :delete(_)
-    :no_files => not operation.takes_room()
-    :anything => true
-  }
-}
 
 pub type Agenda {
   pub readonly is_short_of_room: Bool,
   queue: Queue = Queue(),
   // While room is short, each item that's queued gets an earlier look too, just for a delete.
   first: Queue = Queue(),
-  // The items that wait for the job on an item to end, however it ends.
-  until_reported: Map<Id, List<Id>> = Map(),
-  // The items that wait for an item to be made, moved or deleted.
-  until_changed: Map<Id, List<Id>> = Map(),
+  parked: Parked = Parked(),
   // The items whose deletes wait until nothing is unfinished.
   last: List<Id> = [],
   // While room is short, the files that wait until nothing is unfinished.
@@ -53,15 +36,9 @@ pub type Agenda {
   // While room is short, it's those with a delete to come instead.
   unfinished: Set<Id> = Set(),
   pub readonly leftovers: Leftovers = Leftovers(),
-  // The cycles that have been found and not yet broken, each under an item that's in the way on it.
-  cycles: Map<Id, Cycle> = Map(),
+  cycles: CycleWatch,
   // While room is short, the files whose delete could be the way out of a cycle.
   id_holders: Set<Id> = Set(),
-  // Whether the remote has had a file with the id of a folder in the goal, or the reverse.
-  has_reused_id: Bool,
-  suspects: Suspects = Suspects(),
-  // The tasks that a search didn't go on to, since the job on an item might end the wait for them.
-  suspects_once_reported: Map<Id, List<Task>> = Map(),
 }
   claim every method { @is_short_of_room == old @is_short_of_room }
 
@@ -101,7 +78,7 @@ pub fn Agenda.new(scene: Scene, is_short_of_room: Bool) -> Agenda {
 
   sides = scene.sides
   var ids = differing_ids(sides.goal, sides.remote)
-  var agenda = Agenda { is_short_of_room, has_reused_id: ids.any(id => sides.is_doomed(id)) }
+  var agenda = Agenda { is_short_of_room, cycles: CycleWatch(ids, sides) }
   doomed = differing_ids(sides.remote, sides.goal).filter(id => is_doomed_top(sides, id))
   agenda.unfinished.extend(if is_short_of_room { doomed[..] } else { ids[..] })
   jobs = scene.under_way.jobs()
@@ -134,7 +111,7 @@ pub fn Agenda.new(scene: Scene, is_short_of_room: Bool) -> Agenda {
 
     if agenda.look_at(id, scene, :anything) is not none { agenda.look_later(id) }
     if waits_to_place(sides, id).any(wait => wait.obstacle is not none) {
-      agenda.suspects.add(:place(id))
+      agenda.cycles.suspect(:place(id))
     }
   }
 
@@ -218,8 +195,8 @@ fn Agenda.next_in_queue(edit self, scene: Scene) -> Operation? {
 
 // Notes that the job on an item has ended.
 pub fn Agenda.note_report(edit self, id: Id) {
-  for task in @suspects_once_reported.swap_remove(id) else [] { @suspects.add(task) }
-  for waiter in @until_reported.swap_remove(id) else [] { @look_later(waiter) }
+  @cycles.note_report(id)
+  for waiter in @parked.release_for_report(id) { @look_later(waiter) }
   @look_later(id)
 }
 
@@ -228,9 +205,7 @@ pub fn Agenda.note_retry(edit self, operation: Operation, sides: Sides) {
   id = operation.item_id()
   @look_later(id)
   if @is_short_of_room { @unfinished.add(id) }
-  obstacle = obstacle_cleared_by(operation, sides) else return
-  task = task_that_clears(sides, id)
-  if holds_up_a_task(obstacle, sides) { @suspects.add(task) } else { @suspects.add_bystander(task) }
+  @cycles.note_retry(operation, sides)
 }
 
 // Notes an operation that the remote has done, while `sides` still has it as it was before.
@@ -242,10 +217,7 @@ pub fn Agenda.note_change(edit self, operation: Operation, sides: Sides) {
   }
 
   id = operation.item_id()
-  if operation is :create(_, made) and sides.goal.items.get(id) is some(here) {
-    if not is_same_type(made, here) { @has_reused_id = true }
-  }
-
+  @cycles.note_change(operation, sides)
   @leftovers.note_change(operation, sides)
   for parent in [sides.remote.items.get(id)?.parent, operation.destination()?.parent] {
     if parent is some(folder) and sides.is_doomed(folder) { @look_soon(sides.doomed_top(folder)) }
@@ -254,11 +226,11 @@ pub fn Agenda.note_change(edit self, operation: Operation, sides: Sides) {
   // What's in a doomed folder has its waits changed by that folder's move, too.
   may_add_waits = operation is not :upload(_, _) and obstacle_cleared_by(operation, sides) is none
   for changed in sides.remote.walk(id, each => operation is :delete(_) or sides.is_doomed(each)) {
-    for waiter in reverse (@until_changed.swap_remove(changed) else []) { @look_soon(waiter) }
+    for waiter in reverse @parked.release_for_change(changed) { @look_soon(waiter) }
     if changed == id or sides.goal.items.has(changed) {
       @unfinished.add(changed)
       @look_later(changed)
-      if may_add_waits { @suspects.add(:place(changed)) }
+      if may_add_waits { @cycles.suspect(:place(changed)) }
     } else if @is_short_of_room and @unfinished.has(changed) {
       // A delete can take along an item that was to have a delete of its own.
       @look_later(changed)
@@ -297,9 +269,10 @@ fn Agenda.look_at(edit self, id: Id, scene: Scene, turn: Turn) -> Operation? {
     if is_id_holder(sides, id) { @id_holders.add(id) } else { @id_holders.swap_remove(id) }
   }
 
-  breaking = @try_to_break_cycle(id, scene, turn)
+  breaking = @cycles.try_to_break(id, scene, turn, edit @parked)
   if @is_finished(id, scene) { @unfinished.swap_remove(id) }
   if breaking is some(operation) {
+    if operation.item_id() != id { @look_later(id) }
     if @is_short_of_room and operation is :delete(file) { @unfinished.add(file) }
     return operation
   }
@@ -318,16 +291,12 @@ fn Agenda.look_at(edit self, id: Id, scene: Scene, turn: Turn) -> Operation? {
 // Says whether an item no longer holds up what comes last.
 fn Agenda.is_finished(self, id: Id, scene: Scene) -> Bool {
   if @is_short_of_room {
-    return not (scene.has_delete_to_come(id) or @has_delete_on_cycle(id))
+    return not (scene.has_delete_to_come(id) or @cycles.has_delete_under(id))
   }
 
   sides = scene.sides
   is_there = not sides.goal.items.has(id) or sides.goal.items.get(id) == sides.remote.items.get(id)
   is_there and scene.under_way.operation_on(id) is none | some(:delete(_))
-}
-
-fn Agenda.has_delete_on_cycle(self, holder: Id) -> Bool {
-  @cycles.get(holder) is some(cycle) and cycle.has_delete
 }
 
 fn Agenda.try_to_place(edit self, id: Id, scene: Scene, turn: Turn) -> Operation? {
@@ -337,17 +306,14 @@ fn Agenda.try_to_place(edit self, id: Id, scene: Scene, turn: Turn) -> Operation
 
   // This clash is the quickest thing to test, and a folder may meet it once for each item in it.
   if scene.under_way.find_passing(id) is some(other) {
-    @until_reported.get_or_insert(other, []).push(id)
+    @parked.until_report(id, other)
     return none
   }
 
   if waits_to_place(scene.sides, id).first() is some(wait) {
     // A trap is the only wait that a needed operation can make.
-    if wait.is_trapped { @suspects.add(wait.task) }
-    for other in items_that_could_end(scene.sides, wait) {
-      @until_changed.get_or_insert(other, []).push(id)
-    }
-
+    if wait.is_trapped { @cycles.suspect(wait.task) }
+    for other in items_that_could_end(scene.sides, wait) { @parked.until_change(id, other) }
     return none
   }
 
@@ -383,77 +349,10 @@ fn Agenda.look_for_cycles(edit self, scene: Scene) {
     if (old self).awaits(id) { @awaits(id) }
   }
 
-  // Bystanders only join a search that will find something.
-  suspects = replace(edit @suspects, Suspects())
-  if suspects.has_bystander() and @new_cycles(suspects.leads(), scene).is_empty() { return }
-
-  for cycle in @new_cycles(suspects.all(), scene) {
+  for cycle in @cycles.search(scene) {
     @look_later(cycle.holder)
     if @is_short_of_room and cycle.has_delete { @unfinished.add(cycle.holder) }
-    @cycles[cycle.holder] = cycle
   }
-}
-
-// Leaves out each cycle that's known already, or that needs no way out for now.
-fn Agenda.new_cycles(edit self, starts: [Task], scene: Scene) -> List<Cycle> {
-  var upstream = Upstream(starts, @has_reused_id)
-  find_cycles(starts, scene.sides, wait => {
-    if not upstream.may_have(wait.needs, scene) { return false }
-    if scene.find_job_ending(wait) is some(other) {
-      @suspects_once_reported.get_or_insert(other, []).push(wait.needs)
-      return false
-    }
-
-    is_known = wait.obstacle is some(obstacle) and @cycles.has(holder_of(obstacle))
-    not is_known and not scene.has_failed_to_end(wait)
-  })
-}
-
-// Returns a way out of the cycle that's kept under an item, if that still needs one.
-fn Agenda.try_to_break_cycle(edit self, id: Id, scene: Scene, turn: Turn) -> Operation? {
-  claim if result is some(operation) {
-    scene.admits(operation) and turn.allows(operation)
-  } else {
-    @queue.size() == (old @queue).size() and @first.size() == (old @first).size()
-  }
-
-  if turn == :deletes and not @has_delete_on_cycle(id) { return none }
-
-  sides = scene.sides
-  cycle = try @cycles.swap_remove(id)
-  is_unbroken = cycle.waits.all(wait => {
-    still_holds(sides, wait)
-      and scene.find_job_ending(wait) is none
-      and not scene.has_failed_to_end(wait)
-  })
-
-  // The item may be in the way on other cycles, which this one stood for.
-  if not is_unbroken {
-    @suspects.add(task_that_clears(sides, id))
-    return none
-  }
-
-  proof cycle_is_real(cycle, sides)
-  var clashes = List<Id>()
-  for wait in reverse cycle.waits {
-    operation = way_out(wait, sides) else continue
-    if not turn.allows(operation) { continue }
-    if scene.find_clash(operation) is some(other) {
-      clashes.push(other)
-      continue
-    }
-
-    if operation.item_id() != id {
-      @suspects.add(task_that_clears(sides, id))
-      @look_later(id)
-    }
-
-    return operation
-  }
-
-  for other in clashes { @until_reported.get_or_insert(other, []).push(id) }
-  @cycles[id] = cycle
-  none
 }
 
 // Says whether an operation is free to start, and parks its item if it clashes or has to wait for
@@ -466,6 +365,6 @@ fn Agenda.may_start(edit self, operation: Operation, scene: Scene, turn: Turn) -
   }
 
   other = scene.find_clash(operation) else return true
-  @until_reported.get_or_insert(other, []).push(operation.item_id())
+  @parked.until_report(operation.item_id(), other)
   false
 }
