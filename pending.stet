@@ -55,7 +55,7 @@ pub type SyncedFolder {
   claim if @agenda is some(agenda) { agenda.leftovers.is_true_of(Sides(@confirmed, @current)) }
   claim every method except [set_short_of_room] { @is_short_of_room == old @is_short_of_room }
   claim if @agenda is some(agenda) {
-    agenda.is_short_of_room == @is_short_of_room
+    agenda.priority.is_short_of_room() == @is_short_of_room
       and agenda.awaits_deletes(Sides(@confirmed, @current), @jobs, @failed)
   }
 
@@ -469,7 +469,7 @@ export fn SyncedFolder.ask_for_work(edit self, count: Size) -> List<Job> {
   var handed_out = List<Job>()
   while handed_out.size < count and @last_number < u64.max_value() {
     invariant agenda.leftovers.is_true_of(sides) and @jobs.suits(@confirmed)
-    invariant agenda.is_short_of_room == @is_short_of_room
+    invariant agenda.priority.is_short_of_room() == @is_short_of_room
       and agenda.awaits_deletes(sides, @jobs, @failed)
     invariant every at, job in handed_out {
       if @is_short_of_room and job.operation.takes_room() {

@@ -3,17 +3,16 @@
 // Each item that differs is either queued for a look, or is parked until something happens that
 // could let it go on. A look starts afresh from the two trees, so one too many does no harm. An
 // agenda is for one goal, and has to be told of each change to the remote and of each report.
-//
-// Deletes usually come last. While the remote is short of room they come first, and files wait.
 
 import ./cycle_watch { CycleWatch }
 import ./cycles { obstacle_cleared_by }
 import ./leftovers { Leftovers }
 import ./needs {
-  is_doomed_top, is_id_holder, is_in_way, items_that_could_end, placing, uploading, waits_to_place,
+  is_doomed_top, is_in_way, items_that_could_end, placing, uploading, waits_to_place,
 }
 import ./parked { Parked }
 import ./planner { differing_ids }
+import ./priority { Priority }
 import ./queue { Queue }
 import ./scene { Scene, is_delete_to_come }
 import ./set_aside { SetAside }
@@ -23,27 +22,15 @@ import ./turn { Turn }
 import ./under_way { UnderWay }
 
 pub type Agenda {
-  pub readonly is_short_of_room: Bool,
-  queue: Queue = Queue(),
-  // While room is short, each item that's queued gets an earlier look too, just for a delete.
-  first: Queue = Queue(),
+  to_look_at: Queue = Queue(),
   parked: Parked = Parked(),
-  // The items whose deletes wait until nothing is unfinished.
-  last: List<Id> = [],
-  // While room is short, the files that wait until nothing is unfinished.
-  unsent: Queue = Queue(),
-  // The items that need or have an operation other than a delete, and perhaps some that are queued.
-  // While room is short, it's those with a delete to come instead.
-  unfinished: Set<Id> = Set(),
-  pub readonly leftovers: Leftovers = Leftovers(),
+  pub readonly priority: Priority,
   cycles: CycleWatch,
-  // While room is short, the files whose delete could be the way out of a cycle.
-  id_holders: Set<Id> = Set(),
+  pub readonly leftovers: Leftovers = Leftovers(),
 }
-  claim every method { @is_short_of_room == old @is_short_of_room }
-
-// Says whether files are held up for an item.
-pub spec fn Agenda.awaits(self, id: Id) -> Bool { @unfinished.has(id) }
+  claim every method {
+    @priority.is_short_of_room() == (old @priority).is_short_of_room()
+  }
 
 // Says whether, if room is short, files are held up for each delete that's to come.
 pub spec fn Agenda.awaits_deletes(
@@ -52,8 +39,8 @@ pub spec fn Agenda.awaits_deletes(
   under_way: UnderWay,
   set_aside: SetAside,
 ) -> Bool {
-  not @is_short_of_room or every id: Id {
-    if is_delete_to_come(id, sides, under_way, set_aside) { @awaits(id) }
+  not @priority.is_short_of_room() or every id: Id {
+    if is_delete_to_come(id, sides, under_way, set_aside) { @priority.awaits(id) }
   }
 }
 
@@ -65,37 +52,27 @@ pub spec fn Agenda.is_true_of(self, scene: Scene) -> Bool {
 // Says whether an operation may be handed out. A delete has to hold up files from then on.
 pub spec fn Agenda.admits(self, operation: Operation, scene: Scene) -> Bool {
   scene.admits(operation)
-    and (not @is_short_of_room
+    and (not @priority.is_short_of_room()
       or if operation is :delete(id) {
-        @awaits(id)
+        @priority.awaits(id)
       } else {
         not operation.takes_room() or scene.has_made_room()
       })
 }
 
 pub fn Agenda.new(scene: Scene, is_short_of_room: Bool) -> Agenda {
-  claim result.is_true_of(scene) and result.is_short_of_room == is_short_of_room
+  claim result.is_true_of(scene) and result.priority.is_short_of_room() == is_short_of_room
 
   sides = scene.sides
   var ids = differing_ids(sides.goal, sides.remote)
-  var agenda = Agenda { is_short_of_room, cycles: CycleWatch(ids, sides) }
   doomed = differing_ids(sides.remote, sides.goal).filter(id => is_doomed_top(sides, id))
-  agenda.unfinished.extend(if is_short_of_room { doomed[..] } else { ids[..] })
-  jobs = scene.under_way.jobs()
-  for at, job in jobs {
-    invariant not is_short_of_room or every id: Id {
-      if sides.gap().is_doomed_top(id) { agenda.awaits(id) }
-    }
-
-    invariant not is_short_of_room or every earlier in jobs[..at] {
-      if earlier.operation is :delete(id) { agenda.awaits(id) }
-    }
-
-    if (job.operation is :delete(_)) == is_short_of_room {
-      agenda.unfinished.add(job.operation.item_id())
-    }
+  priority = if is_short_of_room {
+    Priority.short_of_room(doomed, scene)
+  } else {
+    Priority.with_room(ids, scene)
   }
 
+  var agenda = Agenda { priority, cycles: CycleWatch(ids, sides) }
   ids.append(doomed)
 
   // A folder's move holds up all that's in it. So the deepest go first, after the files, or an item
@@ -107,7 +84,7 @@ pub fn Agenda.new(scene: Scene, is_short_of_room: Bool) -> Agenda {
   })
 
   for id in ids {
-    invariant agenda.is_true_of(scene) and agenda.is_short_of_room == is_short_of_room
+    invariant agenda.is_true_of(scene) and agenda.priority.is_short_of_room() == is_short_of_room
 
     if agenda.look_at(id, scene, :anything) is not none { agenda.look_later(id) }
     if waits_to_place(sides, id).any(wait => wait.obstacle is not none) {
@@ -125,33 +102,50 @@ pub fn Agenda.next(edit self, scene: Scene) -> Operation? {
   claim @is_true_of(scene)
   claim if result is some(operation) { @admits(operation, scene) }
 
-  if @is_short_of_room {
-    if @next_delete(scene) is some(operation) { return operation }
+  if @priority.is_short_of_room() { @next_while_short(scene) } else { @next_with_room(scene) }
+}
 
-    // If a search might find a delete, it can't be put off. Otherwise files go ahead of the moves,
-    // or they'd be parked again for each move of a folder above them.
-    if not @id_holders.is_empty() {
-      @look_for_cycles(scene)
-    } else if @next_file(scene) is some(operation) {
-      return operation
-    }
-  }
+fn Agenda.next_with_room(edit self, scene: Scene) -> Operation? {
+  proved require @is_true_of(scene) and not @priority.is_short_of_room()
+  claim @is_true_of(scene)
+  claim if result is some(operation) { @admits(operation, scene) }
 
-  if @next_in_queue(scene) is some(operation) { return operation }
+  if (@next_queued(scene, :anything) else @next_held(scene)) is some(operation) { return operation }
 
   // A search may follow a long chain, so it's put off until one can do for many suspects.
   @look_for_cycles(scene)
-  @next_in_queue(scene) else @next_file(scene)
+  @next_queued(scene, :anything) else @next_held(scene)
 }
 
-// Returns a delete that can start now.
+fn Agenda.next_while_short(edit self, scene: Scene) -> Operation? {
+  proved require @is_true_of(scene)
+  claim @is_true_of(scene)
+  claim if result is some(operation) { @admits(operation, scene) }
+
+  if @next_delete(scene) is some(operation) { return operation }
+
+  // If a search might find a delete, it can't be put off. Otherwise files go ahead of the moves, or
+  // they'd be parked again for each move of a folder above them.
+  if @priority.has_id_holder() {
+    @look_for_cycles(scene)
+    if @next_delete(scene) is some(operation) { return operation }
+  } else if @next_held(scene) is some(operation) {
+    return operation
+  }
+
+  if @next_queued(scene, :no_files) is some(operation) { return operation }
+  @look_for_cycles(scene)
+  @next_delete(scene) else @next_queued(scene, :no_files) else @next_held(scene)
+}
+
+// Returns a delete that has to go first, and can start now.
 fn Agenda.next_delete(edit self, scene: Scene) -> Operation? {
   proved require @is_true_of(scene)
   claim @is_true_of(scene)
   claim if result is some(operation) { @admits(operation, scene) }
 
-  while @first.pop_front() is some(id) {
-    decreases @first.size()
+  while @priority.take_delete_candidate() is some(id) {
+    decreases @priority.count_delete_candidates()
 
     if @look_at(id, scene, :deletes) is some(operation) { return operation }
   }
@@ -159,38 +153,33 @@ fn Agenda.next_delete(edit self, scene: Scene) -> Operation? {
   none
 }
 
-// Returns a file that has waited for room. It's only called once no look could find a delete.
-fn Agenda.next_file(edit self, scene: Scene) -> Operation? {
-  proved require @is_true_of(scene)
+fn Agenda.next_queued(edit self, scene: Scene, turn: Turn) -> Operation? {
+  proved require @is_true_of(scene) and (turn == :no_files or not @priority.is_short_of_room())
   claim @is_true_of(scene)
   claim if result is some(operation) { @admits(operation, scene) }
 
-  while @unfinished.is_empty() and @unsent.pop_front() is some(id) {
-    decreases @unsent.size()
+  while @to_look_at.pop_front() is some(id) {
+    decreases @to_look_at.size()
 
-    if @look_at(id, scene, :anything) is some(operation) { return operation }
+    if @look_at(id, scene, turn) is some(operation) { return operation }
   }
 
   none
 }
 
-fn Agenda.next_in_queue(edit self, scene: Scene) -> Operation? {
+// Returns an operation that was held back, once all that goes ahead of it is out of the way.
+fn Agenda.next_held(edit self, scene: Scene) -> Operation? {
   proved require @is_true_of(scene)
   claim @is_true_of(scene)
   claim if result is some(operation) { @admits(operation, scene) }
 
-  if @is_short_of_room and @next_delete(scene) is some(operation) { return operation }
+  while @priority.release() is some(id) {
+    decreases @priority.count_held()
 
-  turn: Turn = if @is_short_of_room { :no_files } else { :anything }
-  loop {
-    decreases (
-      @unfinished.size,
-      @queue.size() + if @unfinished.is_empty() { @last.size } else { 0 },
-    )
-
-    id = @queue.pop_front() else if @unfinished.is_empty() { try @last.pop() } else { return none }
-    if @look_at(id, scene, turn) is some(operation) { return operation }
+    if @look_at(id, scene, :anything) is some(operation) { return operation }
   }
+
+  none
 }
 
 // Notes that the job on an item has ended.
@@ -204,7 +193,7 @@ pub fn Agenda.note_report(edit self, id: Id) {
 pub fn Agenda.note_retry(edit self, operation: Operation, sides: Sides) {
   id = operation.item_id()
   @look_later(id)
-  if @is_short_of_room { @unfinished.add(id) }
+  @priority.expect_delete(id)
   @cycles.note_retry(operation, sides)
 }
 
@@ -213,7 +202,7 @@ pub fn Agenda.note_change(edit self, operation: Operation, sides: Sides) {
   claim if (old @leftovers).is_true_of(sides) { @leftovers.is_true_of(sides) }
   claim @leftovers.is_clear_of(operation, sides)
   claim every each: Id {
-    if (old self).awaits(each) or each == operation.item_id() { @awaits(each) }
+    if (old @priority).awaits(each) or each == operation.item_id() { @priority.awaits(each) }
   }
 
   id = operation.item_id()
@@ -228,10 +217,10 @@ pub fn Agenda.note_change(edit self, operation: Operation, sides: Sides) {
   for changed in sides.remote.walk(id, each => operation is :delete(_) or sides.is_doomed(each)) {
     for waiter in reverse @parked.release_for_change(changed) { @look_soon(waiter) }
     if changed == id or sides.goal.items.has(changed) {
-      @unfinished.add(changed)
+      @priority.note_change(changed)
       @look_later(changed)
       if may_add_waits { @cycles.suspect(:place(changed)) }
-    } else if @is_short_of_room and @unfinished.has(changed) {
+    } else if @priority.awaits_delete(changed) {
       // A delete can take along an item that was to have a delete of its own.
       @look_later(changed)
     }
@@ -240,13 +229,13 @@ pub fn Agenda.note_change(edit self, operation: Operation, sides: Sides) {
 
 // What a change has freed goes first, so that what's been started gets finished.
 fn Agenda.look_soon(edit self, id: Id) {
-  @queue.push_front(id)
-  if @is_short_of_room { @first.push_front(id) }
+  @to_look_at.push_front(id)
+  @priority.note_queued_soon(id)
 }
 
 fn Agenda.look_later(edit self, id: Id) {
-  @queue.push_back(id)
-  if @is_short_of_room { @first.push_back(id) }
+  @to_look_at.push_back(id)
+  @priority.note_queued_later(id)
 }
 
 // Returns an operation on an item that can start now. It parks the item for each that can't.
@@ -254,26 +243,25 @@ fn Agenda.look_at(edit self, id: Id, scene: Scene, turn: Turn) -> Operation? {
   proved require @is_true_of(scene)
   claim @is_true_of(scene)
   claim if result is some(operation) { scene.admits(operation) and turn.allows(operation) }
-  claim if @is_short_of_room and result is some(:delete(top)) { @awaits(top) }
-  claim if turn == :anything { @unsent.size() == (old @unsent).size() }
-  claim if result is none { @first.size() == (old @first).size() }
+  claim if @priority.is_short_of_room() and result is some(:delete(top)) { @priority.awaits(top) }
 
+  // `next_queued`, `next_delete` and `next_held` each take items from a line until a look finds an
+  // operation. They're proved to end because a look puts nothing back in the line that it's from.
+  claim if result is none { @to_look_at.size() == (old @to_look_at).size() }
   claim if result is none {
-    @queue.size() == (old @queue).size() and @unfinished.size <= old @unfinished.size
+    @priority.count_delete_candidates() == (old @priority).count_delete_candidates()
   }
 
-  claim if @unfinished.is_empty() { @last.size == old @last.size }
+  claim if turn == :anything and not (old @priority).is_holding() {
+    @priority.count_held() == (old @priority).count_held()
+  }
 
   sides = scene.sides
-  if @is_short_of_room {
-    if is_id_holder(sides, id) { @id_holders.add(id) } else { @id_holders.swap_remove(id) }
-  }
-
   breaking = @cycles.try_to_break(id, scene, turn, edit @parked)
-  if @is_finished(id, scene) { @unfinished.swap_remove(id) }
+  @priority.note_look(id, scene, @cycles.has_delete_under(id))
   if breaking is some(operation) {
     if operation.item_id() != id { @look_later(id) }
-    if @is_short_of_room and operation is :delete(file) { @unfinished.add(file) }
+    if operation is :delete(file) { @priority.expect_delete(file) }
     return operation
   }
 
@@ -286,17 +274,6 @@ fn Agenda.look_at(edit self, id: Id, scene: Scene, turn: Turn) -> Operation? {
 
   upload = try uploading(sides, id)
   if @may_start(upload, scene, turn) { upload } else { none }
-}
-
-// Says whether an item no longer holds up what comes last.
-fn Agenda.is_finished(self, id: Id, scene: Scene) -> Bool {
-  if @is_short_of_room {
-    return not (scene.has_delete_to_come(id) or @cycles.has_delete_under(id))
-  }
-
-  sides = scene.sides
-  is_there = not sides.goal.items.has(id) or sides.goal.items.get(id) == sides.remote.items.get(id)
-  is_there and scene.under_way.operation_on(id) is none | some(:delete(_))
 }
 
 fn Agenda.try_to_place(edit self, id: Id, scene: Scene, turn: Turn) -> Operation? {
@@ -326,32 +303,29 @@ fn Agenda.try_to_delete(edit self, top: Id, scene: Scene) -> Operation? {
   proved require @leftovers.is_true_of(scene.sides)
   claim @leftovers.is_true_of(scene.sides)
   claim if result is some(operation) { scene.admits(operation) }
-  claim if @unfinished.is_empty() { @last.size == old @last.size }
+  claim if not (old @priority).holds_deletes() { identical(@priority, old @priority) }
 
   sides = scene.sides
   if not @may_start(:delete(top), scene, :deletes) { return none }
 
   contents = @leftovers.look_in(top, sides)
   if contents == :something_to_stay { return none }
-  if @is_short_of_room
-      or contents == :a_needed_id
-      or is_in_way(sides, top)
-      or @unfinished.is_empty() {
+  if not @priority.holds_deletes() or contents == :a_needed_id or is_in_way(sides, top) {
     return :delete(top)
   }
 
-  @last.push(top)
+  @priority.hold_delete(top)
   none
 }
 
 fn Agenda.look_for_cycles(edit self, scene: Scene) {
   claim every id: Id {
-    if (old self).awaits(id) { @awaits(id) }
+    if (old @priority).awaits(id) { @priority.awaits(id) }
   }
 
   for cycle in @cycles.search(scene) {
     @look_later(cycle.holder)
-    if @is_short_of_room and cycle.has_delete { @unfinished.add(cycle.holder) }
+    if cycle.has_delete { @priority.expect_delete(cycle.holder) }
   }
 }
 
@@ -360,7 +334,7 @@ fn Agenda.look_for_cycles(edit self, scene: Scene) {
 fn Agenda.may_start(edit self, operation: Operation, scene: Scene, turn: Turn) -> Bool {
   if scene.set_aside.has(operation) { return false }
   if not turn.allows(operation) {
-    if operation.takes_room() { @unsent.push_back(operation.item_id()) }
+    if operation.takes_room() { @priority.hold_file(operation.item_id()) }
     return false
   }
 
