@@ -8,7 +8,8 @@ import ./cycle_watch { CycleWatch }
 import ./cycles { obstacle_cleared_by }
 import ./leftovers { Leftovers }
 import ./needs {
-  is_doomed_top, is_in_way, items_that_could_end, placing, uploading, waits_to_place,
+  first_wait_to_place, is_doomed_top, is_in_way, items_that_could_end, placing, uploading,
+  waits_to_place,
 }
 import ./parked { Parked }
 import ./planner { differing_ids }
@@ -287,7 +288,7 @@ fn Agenda.try_to_place(edit self, id: Id, scene: Scene, turn: Turn) -> Operation
     return none
   }
 
-  if waits_to_place(scene.sides, id).first() is some(wait) {
+  if first_wait_to_place(scene.sides, id) is some(wait) {
     // A trap is the only wait that a needed operation can make.
     if wait.is_trapped { @cycles.suspect(wait.task) }
     for other in items_that_could_end(scene.sides, wait) { @parked.until_change(id, other) }

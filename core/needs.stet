@@ -1,10 +1,9 @@
-// What each item still needs, and what that waits for. The planner stops at a task's first wait,
-// since it goes on to end it. Work that's handed out can be held up for long, so these give all.
+// What each item still needs, and what that waits for. The list and the asks both go by this.
 
 import ./chain { Obstacle, Wait, has_ended, is_founded }
 import ./gap { Task }
 import ./sides { Sides }
-import ./tree { Id, Operation, file_holds_nothing, is_folder }
+import ./tree { Id, Item, Operation, file_holds_nothing, is_folder }
 
 // Says whether a wait holds its task up as the remote is now.
 pub spec fn is_real(wait: Wait, sides: Sides) -> Bool {
@@ -57,9 +56,23 @@ pub fn is_needed(sides: Sides, operation: Operation) -> Bool {
   }
 }
 
-// Returns all that keeps an item from being placed. The name is last, as it is for the planner.
+// Returns the first thing that keeps an item from being placed. The name comes last, so that an
+// item only steps aside for one that's ready to take over.
+pub fn first_wait_to_place(sides: Sides, id: Id) -> Wait? {
+  proved require sides.gap().is_pending(:place(id))
+  claim if result is some(wait) { holds_up(wait, id, sides) } else { can_be_placed(id, sides) }
+
+  here = sides.goal.items[id]
+  wait_for_folder(sides, id, here)
+    else wait_for_id(sides, id)
+    else wait_to_be_let_out(sides, id, here)
+    else wait_for_name(sides, id, here)
+}
+
+// Returns them all, in the same order. Work that's handed out can be held up for long by one wait,
+// so a search for cycles has to see past it to the others.
 pub fn waits_to_place(sides: Sides, id: Id) -> List<Wait> {
-  claim every wait in result { wait.task == :place(id) and is_real(wait, sides) }
+  claim every wait in result { holds_up(wait, id, sides) }
   claim if result.is_empty() and placing(sides, id) is some(operation) {
     sides.remote.allows(operation) and sides.gap().calls_for(operation)
   }
@@ -68,27 +81,63 @@ pub fn waits_to_place(sides: Sides, id: Id) -> List<Wait> {
   here = sides.goal.items.get(id) else return waits
   if sides.is_placed(id) { return waits }
 
-  task = Task.place(id)
-  has_folder = sides.remote.has_folder(here.parent)
-  if not has_folder { waits.push(Wait { task, needs: :place(here.parent) }) }
-  if sides.is_doomed(id) {
-    obstacle = if sides.remote.has_folder(id) { none } else { Obstacle.id_holder(id) }
-    waits.push(Wait { task, needs: sides.task_that_removes(id), obstacle })
-  } else if has_folder and sides.remote.has_folder(id) and sides.remote.is_within(here.parent, id) {
-    between = sides.nearest_to_move(here.parent, proof_only(id))
-    waits.push(Wait { task, needs: :place(between), is_trapped: true })
-  }
-
-  proof if not is_folder(sides.remote.items, id) {
-    file_holds_nothing(sides.remote, id, here.parent)
-  }
-
-  if sides.remote.find(here.parent, here.name) is some(holder) and holder != id {
-    needs = task_that_clears(sides, holder)
-    waits.push(Wait { task, needs, obstacle: :name_holder(holder) })
-  }
-
+  if wait_for_folder(sides, id, here) is some(wait) { waits.push(wait) }
+  if wait_for_id(sides, id) is some(wait) { waits.push(wait) }
+  if wait_to_be_let_out(sides, id, here) is some(wait) { waits.push(wait) }
+  if wait_for_name(sides, id, here) is some(wait) { waits.push(wait) }
   waits
+}
+
+pub spec fn holds_up(wait: Wait, id: Id, sides: Sides) -> Bool {
+  wait.task == :place(id) and is_real(wait, sides)
+}
+
+pub spec fn can_be_placed(id: Id, sides: Sides) -> Bool {
+  sides.goal.items.get(id) is some(here)
+    and not sides.gap().dooms(id)
+    and sides.remote.has_room(id, here.parent, here.name)
+    and not sides.remote.lies_within(here.parent, id)
+}
+
+fn wait_for_folder(sides: Sides, id: Id, here: Item) -> Wait? {
+  if sides.remote.has_folder(here.parent) { return none }
+  Wait { task: :place(id), needs: :place(here.parent) }
+}
+
+fn wait_for_id(sides: Sides, id: Id) -> Wait? {
+  if not sides.is_doomed(id) { return none }
+
+  // Only a file can be deleted early, since a folder may still have items to rescue. But then the
+  // new item is a file, so nothing waits for it and it isn't on a cycle.
+  obstacle = if sides.remote.has_folder(id) { none } else { Obstacle.id_holder(id) }
+  Wait { task: :place(id), needs: sides.task_that_removes(id), obstacle }
+}
+
+fn wait_to_be_let_out(sides: Sides, id: Id, here: Item) -> Wait? {
+  proved require sides.goal.items.get(id) == here
+  claim if result is some(wait) {
+    holds_up(wait, id, sides)
+  } else {
+    sides.gap().dooms(id)
+      or not (is_folder(sides.remote.items, here.parent)
+        and sides.remote.lies_within(here.parent, id))
+  }
+
+  remote = sides.remote
+  proof if not is_folder(remote.items, id) { file_holds_nothing(remote, id, here.parent) }
+  if here.kind is not :folder or not remote.has_folder(id) { return none }
+  if not remote.has_folder(here.parent) or not remote.is_within(here.parent, id) { return none }
+
+  between = sides.nearest_to_move(here.parent, proof_only(id))
+  Wait { task: :place(id), needs: :place(between), is_trapped: true }
+}
+
+fn wait_for_name(sides: Sides, id: Id, here: Item) -> Wait? {
+  holder = try sides.remote.find(here.parent, here.name)
+
+  // An item that only changes the case of its name isn't in its own way.
+  if holder == id { return none }
+  Wait { task: :place(id), needs: task_that_clears(sides, holder), obstacle: :name_holder(holder) }
 }
 
 pub fn waits_of(sides: Sides, task: Task) -> List<Wait> {

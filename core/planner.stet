@@ -16,6 +16,7 @@ import ./gap {
   operation_lessens_width, operation_narrows,
 }
 import ./names { is_lower_ascii, lower_ascii_is_its_own_key }
+import ./needs { can_be_placed, first_wait_to_place, placing, uploading }
 import ./sides { Sides }
 import ./tree {
   Id, Item, Operation, Tree, file_holds_nothing, is_folder, is_one_step, parent_holds_too,
@@ -281,12 +282,7 @@ fn Planner.break_cycle(edit self, edit chain: Chain, from: ProofOnly<Size>) -> T
 // Says whether nothing holds a task up.
 spec fn Planner.is_ready(self, task: Task) -> Bool {
   match task {
-    :place(id) => {
-      @goal.items.get(id) is some(here)
-        and not @gap().dooms(id)
-        and @remote.has_room(id, here.parent, here.name)
-        and not @remote.lies_within(here.parent, id)
-    }
+    :place(id) => can_be_placed(id, @sides())
     :remove(id) => every other: Id { not @gap().is_stranded(other, id) }
   }
 }
@@ -304,41 +300,9 @@ fn Planner.find_wait(edit self, task: Task) -> Wait? {
   claim identical(@gap(), (old self).gap()) and @is_answer(result, task)
 
   match task {
-    :place(id) => @wait_to_place(id)
+    :place(id) => first_wait_to_place(@sides(), id)
     :remove(id) => Wait { task, needs: :place(try @next_to_rescue(id)) }
   }
-}
-
-// The name is looked at last, so that an item only steps aside for one that's ready to take over.
-fn Planner.wait_to_place(self, id: Id) -> Wait? {
-  proved require @gap().is_pending(:place(id))
-  claim @is_answer(result, :place(id))
-
-  task = Task.place(id)
-  here = @goal.items[id]
-  if not @remote.has_folder(here.parent) { return Wait { task, needs: :place(here.parent) } }
-  if @sides().is_doomed(id) {
-    // Only a file can be deleted early, since a folder may still have items to rescue. But then the
-    // new item is a file, so nothing waits for it and it isn't on a cycle.
-    obstacle = if @remote.has_folder(id) { none } else { Obstacle.id_holder(id) }
-    return Wait { task, needs: @sides().task_that_removes(id), obstacle }
-  }
-
-  if @remote.has_folder(id) and @remote.is_within(here.parent, id) {
-    return Wait {
-      task,
-      needs: :place(@sides().nearest_to_move(here.parent, proof_only(id))),
-      is_trapped: true,
-    }
-  }
-
-  proof if not is_folder(@remote.items, id) { file_holds_nothing(@remote, id, here.parent) }
-  holder = try @remote.find(here.parent, here.name)
-
-  // An item that only changes the case of its name isn't in its own way.
-  if holder == id { return none }
-  needs = if @sides().is_doomed(holder) { Task.remove(holder) } else { Task.place(holder) }
-  Wait { task, needs, obstacle: :name_holder(holder) }
 }
 
 fn Planner.next_to_rescue(edit self, folder: Id) -> Id? {
@@ -371,12 +335,7 @@ fn Planner.run(edit self, task: Task) {
   claim completes(@operations[@operations.size - 1], task, (old self).gap())
 
   match task {
-    :place(id) => {
-      here = @goal.items[id]
-      @perform(
-        if @sides().is_kept(id) { :move(id, here.parent, here.name) } else { :create(id, here) }
-      )
-    }
+    :place(id) => @perform(placing(@sides(), id) else panic("the item has yet to be placed"))
     :remove(id) => {
       prove every other: Id {
         if @remote.lies_within(other, id) { @gap().dooms(other) }
@@ -431,8 +390,7 @@ fn Planner.upload_if_edited(edit self, id: Id) {
   proved require @gap().has_placed(id)
   claim @gap().has_sent(id)
 
-  kind = @goal.items[id].kind
-  if kind is :file(digest) and @remote.items[id].kind != kind { @perform(:upload(id, digest)) }
+  if uploading(@sides(), id) is some(upload) { @perform(upload) }
 }
 
 // Every operation is added here, so each is proved to fit and to be called for.
