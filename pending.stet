@@ -7,7 +7,7 @@ must terminate
 import ./core/agenda { Agenda }
 import ./core/audit
 import ./core/clash { has_same_paths }
-import ./core/cycles { obstacle_cleared_by, obstacles_on_cycles }
+import ./core/cycles { obstacles_on_cycles }
 import ./core/differences { Differences }
 import ./core/gap
 import ./core/leftovers { leftovers_stay_true }
@@ -22,6 +22,7 @@ import ./core/under_way {
   Job, Number, RestoreRefusal, SavedWork, UnderWay, can_coexist, rest_are_undisturbed,
   same_items_suit_alike,
 }
+import ./core/ways_out { obstacle_cleared_by }
 
 // A folder as the remote was last confirmed to have it, and as it is now on this machine. It keeps
 // no log of edits, so its size depends only on how many items there are, and on how many operations

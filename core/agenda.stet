@@ -5,7 +5,6 @@
 // agenda is for one goal, and has to be told of each change to the remote and of each report.
 
 import ./cycle_watch { CycleWatch }
-import ./cycles { obstacle_cleared_by }
 import ./leftovers { Leftovers }
 import ./needs {
   first_wait_to_place, is_doomed_top, is_in_way, items_that_could_end, placing, uploading,
@@ -21,6 +20,7 @@ import ./sides { Sides }
 import ./tree { Id, Operation }
 import ./turn { Turn }
 import ./under_way { UnderWay }
+import ./ways_out { obstacle_cleared_by }
 
 pub type Agenda {
   to_look_at: Queue = Queue(),

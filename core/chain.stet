@@ -88,6 +88,19 @@ pub fn Chain.back_up_to(edit self, at: Size) -> Task {
   }
 }
 
+// Returns where the last wait with an obstacle is, on the cycle that starts at `from`. Every cycle
+// has one: a removal is only waited for as an obstacle, and otherwise an item only waits for a
+// folder that's above it in the goal.
+pub fn Chain.last_obstacle(self, from: ProofOnly<Size>, gap: ProofOnly<Gap>) -> Size {
+  proved require @is_founded_in(gap)
+  proved require from < @waits.size and @waits[from].task == @waits[@waits.size - 1].needs
+  claim from <= result < @waits.size and @waits[result].obstacle is not none
+
+  proof plain_waits_go_lower(self, gap, from)
+  @waits.find_last_where(wait => wait.obstacle is not none)
+    else panic("every cycle of waits has an obstacle")
+}
+
 // Says whether a wait has the reason that it gives. A trapped folder may since have been freed.
 pub spec fn is_founded(wait: Wait, gap: Gap) -> Bool {
   gap.is_pending(wait.task) and gap.is_pending(wait.needs) and match (wait.task, wait.needs) {

@@ -29,7 +29,7 @@ pub proof fn ended_count_falls(waits: [Wait], at: Int, gap: Gap) {
 
 // An order on tasks. A wait with no obstacle is for a lower task, so those alone can't form a
 // cycle.
-pub spec fn is_lower(a: Task, b: Task, gap: Gap) -> Bool {
+spec fn is_lower(a: Task, b: Task, gap: Gap) -> Bool {
   tier(a, gap) < tier(b, gap) or (tier(a, gap) == tier(b, gap) and height(a, gap) < height(b, gap))
 }
 
@@ -43,9 +43,19 @@ spec fn height(task: Task, gap: Gap) -> Int {
   if task is :place(id) { gap.goal.rank_of(id) } else { 0 }
 }
 
-pub proof fn plain_wait_goes_lower(wait: Wait, gap: Gap) {
+proof fn plain_wait_goes_lower(wait: Wait, gap: Gap) {
   require is_founded(wait, gap), wait.obstacle is none
   claim is_lower(wait.needs, wait.task, gap)
+}
+
+proof fn plain_waits_go_lower(chain: Chain, gap: Gap, from: Int) {
+  require chain.is_founded_in(gap), 0 <= from < chain.waits.size
+  claim is_lower(chain.waits[chain.waits.size - 1].needs, chain.waits[from].task, gap)
+    or any at in from..chain.waits.size { chain.waits[at].obstacle is not none }
+  decreases chain.waits.size - from
+
+  if chain.waits[from].obstacle is none { plain_wait_goes_lower(chain.waits[from], gap) }
+  if from + 1 < chain.waits.size { plain_waits_go_lower(chain, gap, from + 1) }
 }
 
 // A chain whose last wait is for one of its own tasks ends in a real cycle.

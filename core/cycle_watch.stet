@@ -1,9 +1,7 @@
 // Keeps track of the cycles from one ask to the next: those that have been found, and where a
 // search might find more. Like an agenda, it's for one goal.
 
-import ./cycles {
-  Cycle, cycle_is_real, find_cycles, holder_of, holds_up_a_task, obstacle_cleared_by, way_out,
-}
+import ./cycles { Cycle, cycle_is_real, find_cycles }
 import ./gap { Task }
 import ./needs { still_holds, task_that_clears }
 import ./parked { Parked }
@@ -13,6 +11,7 @@ import ./suspects { Suspects }
 import ./tree { Id, Operation }
 import ./turn { Turn }
 import ./upstream { Upstream }
+import ./ways_out { holder_of, holds_up_a_task, obstacle_cleared_by, way_out }
 
 pub type CycleWatch {
   // The cycles that have been found and not yet broken, each under an item that's in the way on it.

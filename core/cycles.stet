@@ -1,12 +1,13 @@
-// Finds the cycles among the waits, and the operations that would break them.
+// Finds the cycles among the waits for the asks. The planner has a search of its own, since it
+// carries out each task as it goes, and so only ever has to follow the first wait.
 
-import ./chain { Chain, Obstacle, Wait, is_lower, plain_wait_goes_lower }
+import ./chain { Chain, Obstacle, Wait }
 import ./gap { Task }
 import ./groups { waits_on_cycles }
-import ./needs { is_in_way, is_real, is_wanted, task_that_clears, waits_of }
-import ./planner { temporary_name }
+import ./needs { is_real, task_that_clears, waits_of }
 import ./sides { Sides }
-import ./tree { Id, Operation, file_holds_nothing, parent_is_outside }
+import ./tree { Id }
+import ./ways_out { holder_of }
 
 // Waits that each lead to the next, and from the last back to the first. `holder` is the item in
 // the last obstacle among them.
@@ -26,57 +27,6 @@ pub proof fn cycle_is_real(cycle: Cycle, sides: Sides) {
 
   ring = cycle.waits.map(wait => wait.task)
   prove sides.gap().is_cycle(ring)
-}
-
-pub fn holder_of(obstacle: Obstacle) -> Id {
-  match obstacle {
-    :name_holder(id) | :id_holder(id) => id
-  }
-}
-
-// Returns the operation that clears a wait's obstacle early, if it has one.
-pub fn way_out(wait: Wait, sides: Sides) -> Operation? {
-  proved require is_real(wait, sides) and sides.gap().are_on_cycle(wait.task, wait.needs)
-  claim if result is some(operation) {
-    sides.remote.allows(operation) and is_wanted(operation, sides)
-  }
-
-  match try wait.obstacle {
-    :name_holder(id) => {
-      parent = sides.remote.items[id].parent
-      proof parent_is_outside(sides.remote, id)
-      :move(id, parent, temporary_name(id, parent, sides.remote, sides.goal))
-    }
-    :id_holder(id) => {
-      prove every other: Id { sides.remote.lies_within(other, id) == (other == id) } by {
-        file_holds_nothing(sides.remote, id, other)
-      }
-
-      :delete(id)
-    }
-  }
-}
-
-// Returns the obstacle that an operation is a way out of, whichever temporary name it was given.
-pub fn obstacle_cleared_by(operation: Operation, sides: Sides) -> Obstacle? {
-  id = operation.item_id()
-  there = try sides.remote.items.get(id)
-  match operation {
-    :move(_, parent, name)
-      if parent == there.parent
-        and (name == ".pending-{id}" or name.starts_with(".pending-{id}-"))
-        and sides.goal.find(parent, name) is none => :name_holder(id)
-    :delete(_) if there.kind is :file(_) and sides.is_doomed(id) => :id_holder(id)
-    else => none
-  }
-}
-
-// Says whether the goal needs the name or the id that an obstacle has for another item.
-pub fn holds_up_a_task(obstacle: Obstacle, sides: Sides) -> Bool {
-  match obstacle {
-    :name_holder(id) => is_in_way(sides, id)
-    :id_holder(id) => sides.goal.items.has(id)
-  }
 }
 
 // Says which of some obstacles hold up a task, and can't be cleared in turn until that task runs.
@@ -168,11 +118,16 @@ fn follow(
       continue
     }
 
-    waits = copy chain.waits[from..]
-    (held_up, holder) = back_up_to_obstacle(edit chain, edit untried, proof_only(from), sides)
-    has_delete = waits.any(each => each.obstacle is some(:id_holder(_)))
-    cycles.push(Cycle { waits, holder, has_delete })
-    task = held_up
+    at = chain.last_obstacle(proof_only(from), proof_only(sides.gap()))
+    cycles.push(Cycle {
+      waits: chain.waits[from..],
+      holder: holder_of(chain.waits[at].obstacle else panic("the wait has an obstacle")),
+      has_delete: chain.waits[from..].any(each => each.obstacle is some(:id_holder(_))),
+    })
+
+    // That wait is dropped, but those after it may be on other cycles too.
+    put_back(chain.waits[at + 1..], edit untried, sides)
+    task = chain.back_up_to(at)
   }
 }
 
@@ -182,37 +137,13 @@ spec fn count_waits(graph: Map<Task, List<Wait>>) -> Int {
   graph.values().sum(waits => waits.size)
 }
 
-// Drops the last wait with an obstacle, and returns its task and the item in the way. The waits
-// after it may be on other cycles too, so they're put back.
-fn back_up_to_obstacle(
-  edit chain: Chain,
-  edit untried: Map<Task, List<Wait>>,
-  from: ProofOnly<Size>,
-  sides: Sides,
-) -> (Task, Id) {
-  proved require is_graph(untried, sides) and every wait in chain.waits { is_real(wait, sides) }
-  proved require from < chain.waits.size
-    and chain.waits[from].task == chain.waits[chain.waits.size - 1].needs
-  claim is_graph(untried, sides) and chain.leads_to(result.0)
-  claim every wait in chain.waits { is_real(wait, sides) }
-  claim count_waits(untried) + chain.waits.size < count_waits(old untried) + (old chain).waits.size
+fn put_back(waits: [Wait], edit untried: Map<Task, List<Wait>>, sides: Sides) {
+  proved require is_graph(untried, sides) and every wait in waits { is_real(wait, sides) }
+  claim is_graph(untried, sides) and count_waits(untried) == count_waits(old untried) + waits.size
 
-  spec whole = chain
-  spec needed = whole.waits[whole.waits.size - 1].needs
-  loop {
-    // The waits that were passed over each lead to a lower task, so they can't be the whole cycle.
-    invariant 0 <= from < chain.waits.size <= whole.waits.size
-      and chain.waits == whole.waits[..chain.waits.size]
-    invariant chain.waits.size == whole.waits.size
-      or is_lower(needed, chain.waits[chain.waits.size - 1].needs, sides.gap())
-    invariant is_graph(untried, sides)
-    invariant count_waits(untried) + chain.waits.size == count_waits(old untried) + whole.waits.size
-    decreases chain.waits.size
+  for at, wait in waits {
+    invariant is_graph(untried, sides) and count_waits(untried) == count_waits(old untried) + at
 
-    wait = chain.pop() else panic("every cycle of waits has an obstacle")
-    prove wait == whole.waits[chain.waits.size] and is_real(wait, sides)
-    if wait.obstacle is some(obstacle) { return (wait.task, holder_of(obstacle)) }
-    proof plain_wait_goes_lower(wait, sides.gap())
     untried.get_or_insert(wait.task, []).push(wait)
   }
 }

@@ -4,24 +4,18 @@
 // can't run yet waits for the task that's in its way. When the waits form a cycle, one item steps
 // aside under a temporary name.
 
-part planner_lemmas
-
 import ./chain {
-  Chain, Obstacle, Wait, chain_has_cycle, chain_is_bounded, chain_outlasts_obstacle,
-  chain_outlasts_task, completes, count_ended, ended_count_falls, ended_count_stays, has_ended,
-  is_founded, is_lower, plain_wait_goes_lower,
+  Chain, Wait, chain_has_cycle, chain_is_bounded, chain_outlasts_obstacle, chain_outlasts_task,
+  completes, count_ended, ended_count_falls, ended_count_stays, has_ended, is_founded,
 }
 import ./gap {
   Gap, Task, is_all_needed, is_lean, list_grows, list_starts, only_doomed_remain,
   operation_lessens_width, operation_narrows,
 }
-import ./names { is_lower_ascii, lower_ascii_is_its_own_key }
 import ./needs { can_be_placed, first_wait_to_place, placing, uploading }
 import ./sides { Sides }
-import ./tree {
-  Id, Item, Operation, Tree, file_holds_nothing, is_folder, is_one_step, parent_holds_too,
-  parent_is_outside,
-}
+import ./tree { Id, Operation, Tree }
+import ./ways_out { way_out }
 
 type Planner {
   start: ProofOnly<Tree>,
@@ -236,8 +230,7 @@ fn Planner.last_ended_wait(self, chain: Chain, from: Size) -> Size? {
 }
 
 // Clears the last obstacle on the cycle that a chain ends with, and returns the task that it held
-// up. Every cycle has one: a removal is only waited for as an obstacle, and otherwise an item only
-// waits for a folder that's above it in the goal.
+// up.
 fn Planner.break_cycle(edit self, edit chain: Chain, from: ProofOnly<Size>) -> Task {
   proved require chain.is_founded_in(@gap()) and chain.holds_from(from, @gap())
   proved require from < chain.waits.size
@@ -248,35 +241,13 @@ fn Planner.break_cycle(edit self, edit chain: Chain, from: ProofOnly<Size>) -> T
   claim @gap().width() < (old self).gap().width()
 
   spec before = @gap()
-  spec whole = chain
-  spec needed = whole.waits[whole.waits.size - 1].needs
-  loop {
-    // The waits that were passed over each lead to a lower task, so they can't be the whole cycle,
-    // which starts at `from`.
-    invariant 0 <= from < chain.waits.size <= whole.waits.size
-      and chain.waits == whole.waits[..chain.waits.size]
-    invariant chain.waits.size == whole.waits.size
-      or is_lower(needed, chain.waits[chain.waits.size - 1].needs, before)
-    decreases chain.waits.size
-
-    wait = chain.pop() else panic("every cycle of waits has an obstacle")
-    prove wait == whole.waits[chain.waits.size] and is_founded(wait, before)
-    proof if wait.obstacle is none { plain_wait_goes_lower(wait, before) }
-    proof chain_has_cycle(whole, before, from, chain.waits.size)
-    match wait.obstacle else continue {
-      :name_holder(id) => @step_aside(id)
-      :id_holder(id) => {
-        prove every other: Id { @remote.lies_within(other, id) == (other == id) } by {
-          file_holds_nothing(@remote, id, other)
-        }
-
-        @perform(:delete(id))
-      }
-    }
-
-    proof chain_outlasts_obstacle(chain, wait, before, @operations[@operations.size - 1], @gap())
-    return wait.task
-  }
+  at = chain.last_obstacle(from, proof_only(before))
+  proof chain_has_cycle(chain, before, from, at)
+  wait = copy chain.waits[at]
+  task = chain.back_up_to(at)
+  @perform(way_out(wait, @sides()) else panic("the wait has an obstacle"))
+  proof chain_outlasts_obstacle(chain, wait, before, @operations[@operations.size - 1], @gap())
+  task
 }
 
 // Says whether nothing holds a task up.
@@ -346,44 +317,6 @@ fn Planner.run(edit self, task: Task) {
       @perform(:delete(id))
     }
   }
-}
-
-// The name is free in the goal too, so the item is never in the way again, even in a later list.
-fn Planner.step_aside(edit self, id: Id) {
-  proved require any other, _ in @goal.items {
-    @gap().is_in_way(id, other) and @gap().are_on_cycle(:place(other), @gap().task_that_clears(id))
-  }
-
-  claim @has_stepped_from(old self)
-  claim @operations.last() is some(:move(moved, parent, name))
-    and moved == id
-    and (old self).gap().may_step_aside(id, parent, name)
-
-  parent = @remote.items[id].parent
-  name = temporary_name(id, parent, @remote, @goal)
-  proof parent_is_outside(@remote, id)
-  @perform(:move(id, parent, name))
-}
-
-pub fn temporary_name(id: Id, parent: Id, remote: Tree, goal: Tree) -> Text {
-  claim is_one_step(result)
-  claim every other: Id {
-    not remote.has_name(other, parent, result) and not goal.has_name(other, parent, result)
-  }
-
-  var name = ".pending-{id}", attempt = 1
-  while remote.find(parent, name) is not none or goal.find(parent, name) is not none {
-    invariant attempt >= 1 and name == name_to_try(id, attempt)
-    invariant every earlier in 1..attempt { all_keys(remote, goal).has(name_to_try(id, earlier)) }
-    decreases remote.items.size + goal.items.size + 1 - attempt
-
-    proof lower_ascii_is_its_own_key(name)
-    proof names_run_out(id, attempt, all_keys(remote, goal))
-    attempt += 1
-    name = ".pending-{id}-{attempt}"
-  }
-
-  name
 }
 
 fn Planner.upload_if_edited(edit self, id: Id) {

@@ -1,6 +1,6 @@
 import ./audit
 import ./model { file, folder }
-import ./tree { root }
+import ./tree { Item, root }
 
 fn plan(before: List<(Id, Item)>, after: List<(Id, Item)>) -> List<Operation> {
   confirmed = Tree.of(Map.of_pairs(before))

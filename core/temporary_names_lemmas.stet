@@ -1,6 +1,6 @@
 // Why the search for a temporary name ends, with a name that's valid.
 
-part of planner
+part of temporary_names
 
 spec fn name_to_try(id: Id, attempt: Int) -> [u8] {
   claim is_lower_ascii(result)
