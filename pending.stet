@@ -367,7 +367,7 @@ export fn SyncedFolder.plan(self) -> List<Operation> {
     }
   }
 
-  operations = planner.propose(@confirmed, @current)
+  operations = planner.propose(@confirmed, @current, @differences)
   proof gap.lean_list_is_right(@confirmed, operations, @current)
 
   // The audit is proved to pass. It stays as a second line of defense, since a build that isn't a
@@ -466,7 +466,8 @@ export fn SyncedFolder.ask_for_work(edit self, count: Size) -> List<Job> {
   }
 
   sides = Sides(@confirmed, @current)
-  var agenda = @agenda.take() else Agenda(Scene(sides, @jobs, @failed), @is_short_of_room)
+  var agenda =
+    @agenda.take() else Agenda(Scene(sides, @jobs, @failed), @differences, @is_short_of_room)
   var handed_out = List<Job>()
   while handed_out.size < count and @last_number < u64.max_value() {
     invariant agenda.leftovers.is_true_of(sides) and @jobs.suits(@confirmed)

@@ -5,13 +5,13 @@
 // agenda is for one goal, and has to be told of each change to the remote and of each report.
 
 import ./cycle_watch { CycleWatch }
+import ./differences { Differences }
 import ./leftovers { Leftovers }
 import ./needs {
   first_wait_to_place, is_doomed_top, is_in_way, items_that_could_end, placing, uploading,
   waits_to_place,
 }
 import ./parked { Parked }
-import ./planner { differing_ids }
 import ./priority { Priority }
 import ./queue { Queue }
 import ./scene { Scene, is_delete_to_come }
@@ -61,12 +61,13 @@ pub spec fn Agenda.admits(self, operation: Operation, scene: Scene) -> Bool {
       })
 }
 
-pub fn Agenda.new(scene: Scene, is_short_of_room: Bool) -> Agenda {
+pub fn Agenda.new(scene: Scene, differences: Differences, is_short_of_room: Bool) -> Agenda {
+  proved require differences.is_true_of(scene.sides.remote, scene.sides.goal)
   claim result.is_true_of(scene) and result.priority.is_short_of_room() == is_short_of_room
 
   sides = scene.sides
-  var ids = differing_ids(sides.goal, sides.remote)
-  doomed = differing_ids(sides.remote, sides.goal).filter(id => is_doomed_top(sides, id))
+  var ids = differences.within(sides.goal)
+  doomed = differences.within(sides.remote).filter(id => is_doomed_top(sides, id))
   priority = if is_short_of_room {
     Priority.short_of_room(doomed, scene)
   } else {

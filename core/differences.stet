@@ -1,5 +1,5 @@
 // The ids that two trees disagree on. They're kept up to date with each change, so that a client
-// can ask whether it's synced as often as it likes.
+// can ask whether it's synced as often as it likes. The list and the asks both start from them.
 
 import ./tree { Id, Operation, Refusal, Tree }
 
@@ -25,6 +25,14 @@ pub fn Differences.new(a: Tree, b: Tree) -> Differences {
 }
 
 pub fn Differences.is_empty(self) -> Bool { @ids.is_empty() }
+
+// Returns those that are items of one of the trees. They're sorted, so that an answer depends on
+// the two trees and not on the order of the edits.
+pub fn Differences.within(self, tree: Tree) -> List<Id> {
+  claim every id: Id { result.has(id) == (@ids.has(id) and tree.items.has(id)) }
+
+  @ids.filter_map(id => if tree.items.has(id) { id } else { none }).sorted()
+}
 
 // Carries out an operation on either tree, or else refuses it and changes nothing.
 pub fn Differences.apply(edit self, operation: Operation, edit tree: Tree, other: Tree)

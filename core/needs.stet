@@ -2,7 +2,7 @@
 
 import ./chain { Obstacle, Wait, has_ended, is_founded }
 import ./gap { Task }
-import ./sides { Sides }
+import ./sides { Sides, is_same_place, is_same_type }
 import ./tree { Id, Item, Operation, file_holds_nothing, is_folder }
 
 // Says whether a wait holds its task up as the remote is now.
@@ -21,9 +21,12 @@ pub spec fn is_wanted(operation: Operation, sides: Sides) -> Bool {
 
 // Returns the create or the move that puts an item where it belongs, if it isn't there.
 pub fn placing(sides: Sides, id: Id) -> Operation? {
+  claim (result is not none) == sides.gap().is_pending(:place(id))
+
   here = try sides.goal.items.get(id)
-  if sides.is_placed(id) { return none }
-  if sides.is_kept(id) { :move(id, here.parent, here.name) } else { :create(id, here) }
+  there = sides.remote.items.get(id) else return :create(id, here)
+  if not is_same_type(there, here) { return :create(id, here) }
+  if is_same_place(there, here) { none } else { :move(id, here.parent, here.name) }
 }
 
 // Returns the upload that a file needs. It can go before the file's move as well as after.

@@ -8,6 +8,7 @@ import ./chain {
   Chain, Wait, chain_has_cycle, chain_is_bounded, chain_outlasts_obstacle, chain_outlasts_task,
   completes, count_ended, ended_count_falls, ended_count_stays, has_ended, is_founded,
 }
+import ./differences { Differences }
 import ./gap {
   Gap, Task, is_all_needed, is_lean, list_grows, list_starts, only_doomed_remain,
   operation_lessens_width, operation_narrows,
@@ -55,8 +56,8 @@ spec fn Planner.knows_all_stranded(self) -> Bool {
 
 // Deletes come last unless they free a name or an id. So if the run is cut short, the remote has
 // seldom lost an old file without having gained the new one.
-pub fn propose(confirmed: Tree, current: Tree) -> List<Operation> {
-  proved require confirmed.case == current.case
+pub fn propose(confirmed: Tree, current: Tree, differences: Differences) -> List<Operation> {
+  proved require confirmed.case == current.case and differences.is_true_of(confirmed, current)
   claim is_lean(confirmed, result, current)
   claim never panics
   claim terminates
@@ -64,10 +65,10 @@ pub fn propose(confirmed: Tree, current: Tree) -> List<Operation> {
   proof list_starts(confirmed, current)
   var planner = Planner { start: proof_only(confirmed), goal: current, remote: confirmed }
   spec first = planner.gap()
-  stale = differing_ids(confirmed, current)
+  stale = differences.within(confirmed)
 
   // Work from the top down. A folder that moves early into one that has yet to move can trap it.
-  var changed = differing_ids(current, confirmed)
+  var changed = differences.within(current)
   changed.sort_by_int(id => current.depth(id))
 
   for at, id in stale {
@@ -125,14 +126,6 @@ pub fn propose(confirmed: Tree, current: Tree) -> List<Operation> {
   planner.operations
 }
 
-// The ids are sorted, so that the list depends on the two trees and not on the order of the edits.
-pub fn differing_ids(tree: Tree, other: Tree) -> List<Id> {
-  claim every id in result { tree.items.has(id) }
-  claim every id, item in tree.items { other.items.get(id) == item or result.has(id) }
-
-  tree.items.filter_map((id, item) => if other.items.get(id) == item { none } else { id }).sorted()
-}
-
 fn Planner.note_if_stranded(edit self, id: Id) {
   proved require @remote.items.has(id)
   claim identical(@gap(), (old self).gap()) and @knows_if_stranded(id)
@@ -140,8 +133,9 @@ fn Planner.note_if_stranded(edit self, id: Id) {
     if (old self).knows_if_stranded(other) { @knows_if_stranded(other) }
   }
 
+  if not @sides().is_kept(id) { return }
   parent = @remote.items[id].parent
-  if @sides().is_kept(id) and @sides().is_doomed(parent) {
+  if @sides().is_doomed(parent) {
     @to_rescue.get_or_insert(@sides().doomed_top(parent), []).push(id)
   }
 }

@@ -5,7 +5,7 @@ import ./tree { Item, root }
 fn plan(before: List<(Id, Item)>, after: List<(Id, Item)>) -> List<Operation> {
   confirmed = Tree.of(Map.of_pairs(before))
   current = Tree.of(Map.of_pairs(after))
-  operations = propose(confirmed, current)
+  operations = propose(confirmed, current, Differences(confirmed, current))
   expect audit.leads_to(confirmed, operations, current)
   operations
 }

@@ -17,6 +17,8 @@ pub spec fn Sides.gap(self) -> Gap { Gap { remote: @remote, goal: @goal } }
 // A disk may give a deleted file's id to a new folder, or the reverse. No operation does that.
 pub fn is_same_type(a: Item, b: Item) -> Bool { (a.kind is :folder) == (b.kind is :folder) }
 
+pub fn is_same_place(a: Item, b: Item) -> Bool { a.parent == b.parent and a.name == b.name }
+
 // Says whether the remote has an item that's to stay, though perhaps not where it is.
 pub fn Sides.is_kept(self, id: Id) -> Bool {
   claim result == @gap().keeps(id)
@@ -26,7 +28,12 @@ pub fn Sides.is_kept(self, id: Id) -> Bool {
     and is_same_type(there, here)
 }
 
-pub fn Sides.is_doomed(self, id: Id) -> Bool { @remote.items.has(id) and not @is_kept(id) }
+pub fn Sides.is_doomed(self, id: Id) -> Bool {
+  claim result == @gap().dooms(id)
+
+  there = @remote.items.get(id) else return false
+  not (@goal.items.get(id) is some(here) and is_same_type(there, here))
+}
 
 // A doomed item goes with the highest doomed folder that it's in, so that one delete does for all.
 pub fn Sides.doomed_top(self, id: Id) -> Id {
@@ -54,9 +61,9 @@ pub fn Sides.is_placed(self, id: Id) -> Bool {
   proved require @goal.items.has(id)
   claim result == @gap().has_placed(id)
 
-  here = @goal.items[id]
   there = @remote.items.get(id) else return false
-  there.parent == here.parent and there.name == here.name and is_same_type(there, here)
+  here = @goal.items[id]
+  is_same_place(there, here) and is_same_type(there, here)
 }
 
 // Returns the first folder, from this one upward, that belongs in a different parent. There's one
