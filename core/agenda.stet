@@ -186,8 +186,15 @@ fn Agenda.next_held(edit self, scene: Scene) -> Operation? {
 
 // Notes that the job on an item has ended.
 pub fn Agenda.note_report(edit self, id: Id) {
+  claim @priority.still_awaits(old @priority)
+
   @cycles.note_report(id)
-  for waiter in @parked.release_for_report(id) { @look_later(waiter) }
+  for waiter in @parked.release_for_report(id) {
+    invariant @priority.still_awaits(old @priority)
+
+    @look_later(waiter)
+  }
+
   @look_later(id)
 }
 
@@ -203,21 +210,24 @@ pub fn Agenda.note_retry(edit self, operation: Operation, sides: Sides) {
 pub fn Agenda.note_change(edit self, operation: Operation, sides: Sides) {
   claim if (old @leftovers).is_true_of(sides) { @leftovers.is_true_of(sides) }
   claim @leftovers.is_clear_of(operation, sides)
-  claim every each: Id {
-    if (old @priority).awaits(each) or each == operation.item_id() { @priority.awaits(each) }
-  }
+  claim @priority.still_awaits(old @priority) and @priority.awaits(operation.item_id())
 
   id = operation.item_id()
   @cycles.note_change(operation, sides)
   @leftovers.note_change(operation, sides)
   for parent in [sides.remote.items.get(id)?.parent, operation.destination()?.parent] {
+    invariant @priority.still_awaits(old @priority)
+
     if parent is some(folder) and sides.is_doomed(folder) { @look_soon(sides.doomed_top(folder)) }
   }
 
   // What's in a doomed folder has its waits changed by that folder's move, too.
   may_add_waits = operation is not :upload(_, _) and obstacle_cleared_by(operation, sides) is none
-  for changed in sides.remote.walk(id, each => operation is :delete(_) or sides.is_doomed(each)) {
-    for waiter in reverse @parked.release_for_change(changed) { @look_soon(waiter) }
+  affected = sides.remote.walk(id, each => operation is :delete(_) or sides.is_doomed(each))
+  for changed in affected {
+    invariant @priority.still_awaits(old @priority) and (_rest.has(id) or @priority.awaits(id))
+
+    @wake_for_change(changed)
     if changed == id or sides.goal.items.has(changed) {
       @priority.note_change(changed)
       @look_later(changed)
@@ -230,6 +240,16 @@ pub fn Agenda.note_change(edit self, operation: Operation, sides: Sides) {
 }
 
 // What a change has freed goes first, so that what's been started gets finished.
+fn Agenda.wake_for_change(edit self, changed: Id) {
+  claim @priority.still_awaits(old @priority)
+
+  for waiter in reverse @parked.release_for_change(changed) {
+    invariant @priority.still_awaits(old @priority)
+
+    @look_soon(waiter)
+  }
+}
+
 fn Agenda.look_soon(edit self, id: Id) {
   @to_look_at.push_front(id)
   @priority.note_queued_soon(id)
@@ -321,9 +341,7 @@ fn Agenda.try_to_delete(edit self, top: Id, scene: Scene) -> Operation? {
 }
 
 fn Agenda.look_for_cycles(edit self, scene: Scene) {
-  claim every id: Id {
-    if (old @priority).awaits(id) { @priority.awaits(id) }
-  }
+  claim @priority.still_awaits(old @priority)
 
   for cycle in @cycles.search(scene) {
     @look_later(cycle.holder)

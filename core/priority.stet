@@ -70,6 +70,13 @@ pub fn Priority.awaits(self, id: Id) -> Bool {
   }
 }
 
+// Says whether the order is the same as it was earlier, and all that was awaited then still is.
+pub spec fn Priority.still_awaits(self, before: Priority) -> Bool {
+  @is_short_of_room() == before.is_short_of_room() and every id: Id {
+    if before.awaits(id) { @awaits(id) }
+  }
+}
+
 // Says whether files are waiting for an item's delete.
 pub fn Priority.awaits_delete(self, id: Id) -> Bool { @is_short_of_room() and @awaits(id) }
 
