@@ -5,11 +5,13 @@ set -eu
 stet build --lib rust pending.stet -o dist/rust
 export CARGO_TARGET_DIR=dist/target
 cargo test --offline --release --quiet --manifest-path hosts/rust/Cargo.toml
+cargo test --offline --release --quiet --manifest-path hosts/rust/Cargo.toml \
+  --test speed -- large_lists:: large_asks::
 cargo run --offline --release --quiet --manifest-path hosts/rust/Cargo.toml
 
 # Each example is cut out of README.md each time, so that what runs is what a reader would copy.
 mkdir -p dist/readme/src
-sed -e 's/"mirror"/"readme"/' -e '/growth.sh/,$d' hosts/rust/Cargo.toml > dist/readme/Cargo.toml
+cp test/readme/Cargo.toml dist/readme
 for number in 1 2 3; do
   awk -v wanted=$number '/^```/ { inside = /rust/ && ++seen == wanted; next } inside' README.md \
     > dist/readme/src/main.rs

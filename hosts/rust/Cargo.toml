@@ -6,11 +6,7 @@ edition = "2021"
 [dependencies]
 stet_pending = { path = "../../dist/rust" }
 
-# test/growth.sh runs these.
+# A plain `cargo test` leaves these out. test/hosts.sh and test/growth.sh each run a part.
 [[test]]
-name = "growth"
-test = false
-
-[[test]]
-name = "mass_edits"
+name = "speed"
 test = false

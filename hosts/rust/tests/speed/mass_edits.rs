@@ -1,64 +1,34 @@
-//! Edits to thousands of items at once. Pass --nocapture to see the times.
-
-mod album;
-mod dice;
+//! Edits to thousands of items at once, with progress shown, work under way or failures set aside.
 
 use std::collections::VecDeque;
 use std::ops::Range;
-use std::time::{Duration, Instant};
 
-use album::{file, folder, Album, Items, SIZE};
-use dice::Dice;
 use mirror::Result;
-use stet_pending::{Item, Job, Kind, Operation, SyncedFolder, ROOT};
+use stet_pending::{Item, Kind, Operation, SyncedFolder, ROOT};
 
-/// A sync that shows its progress costs about 5, and one that compares the trees each time, 100.
-const MOST_COST_OF_PROGRESS: u32 = 30;
+use crate::dice::Dice;
+use crate::helpers::album::{Album, SIZE};
+use crate::helpers::items::{file, folder, Items};
+use crate::helpers::jobs::{keep_under_way, succeed, Ask, Order, ORDERS};
+use crate::helpers::timer::{best_of_three, Timer};
 
-/// A session with two changes costs up to 25, and one that's quadratic costs hundreds.
-const MOST_COST: u32 = 80;
+/// A sync that shows its progress takes as long as about 5 restores, and one that compares the
+/// trees each time, 100.
+const RESTORES_TO_SHOW_PROGRESS: u32 = 30;
 
-struct Timer {
-    start: Instant,
-    limit: Duration,
-}
+/// A session with two changes takes as long as up to 25, and one that's quadratic, hundreds.
+const RESTORES_FOR_TWO_CHANGES: u32 = 80;
 
-impl Timer {
-    fn five_seconds() -> Timer {
-        Timer { start: Instant::now(), limit: Duration::from_secs(5) }
-    }
-
-    /// Allows a multiple of the time that `restore` takes for both trees and a full album, which
-    /// visits each item once. That's much the same on any machine.
-    fn in_step_with(synced: &SyncedFolder, most_cost: u32) -> Result<Timer> {
-        let (confirmed, current) = (synced.confirmed_items()?, synced.current_items()?);
-        let full: Items = (1..=SIZE).map(|id| (id, file(ROOT, id))).collect();
-        let start = Instant::now();
+/// Allows so many restores of both trees and of a full album, since the trees may be nearly empty.
+fn timer_for(synced: &SyncedFolder, restores: u32) -> Result<Timer> {
+    let (confirmed, current) = (synced.confirmed_items()?, synced.current_items()?);
+    let full: Items = (1..=SIZE).map(|id| (id, file(ROOT, id))).collect();
+    let (timer, ()) = Timer::restores(restores, || {
         SyncedFolder::restore(&confirmed, &current)?;
         SyncedFolder::restore(&full, &full)?;
-        Ok(Timer { limit: most_cost * start.elapsed(), start: Instant::now() })
-    }
-
-    fn check(&self) -> Result<()> {
-        if self.start.elapsed() > self.limit {
-            return Err(format!("it took over {:.2?}", self.limit).into());
-        }
         Ok(())
-    }
-
-    fn finish(self, title: &str) -> Result<()> {
-        println!("{title}: {:.2?}", self.start.elapsed());
-        self.check()
-    }
-}
-
-fn succeed(synced: &mut SyncedFolder, job: &Job) -> Result<()> {
-    let sent = match &job.operation {
-        Operation::Create { item: Item { kind: Kind::File(digest), .. }, .. }
-        | Operation::Upload { digest, .. } => Some(digest.as_str()),
-        _ => None,
-    };
-    Ok(synced.report_done(job.number, sent)?)
+    })?;
+    Ok(timer)
 }
 
 /// Asks for eight at a time and fails them all, as when the laptop is offline. Returns what failed.
@@ -98,44 +68,22 @@ fn change(synced: &mut SyncedFolder, album: &mut Album, dice: &mut Dice) -> Resu
     edits_for(synced, album)?.iter().try_for_each(|change| edit(synced, change))
 }
 
-#[derive(Clone, Copy, Debug)]
-enum Order {
-    OldestFirst,
-    NewestFirst,
-    FromBothEnds,
-    Shuffled,
-}
-
-const ORDERS: [Order; 4] =
-    [Order::OldestFirst, Order::NewestFirst, Order::FromBothEnds, Order::Shuffled];
-
-impl Order {
-    fn take<T>(self, from: &mut VecDeque<T>, dice: &mut Dice) -> Option<T> {
-        match self {
-            Order::OldestFirst => from.pop_front(),
-            Order::FromBothEnds if dice.below(2) == 0 => from.pop_front(),
-            Order::NewestFirst | Order::FromBothEnds => from.pop_back(),
-            Order::Shuffled => from.swap_remove_back(dice.below(from.len().max(1) as u64) as usize),
-        }
-    }
-}
-
 type Session = fn(&mut SyncedFolder, &mut Album, &mut Dice) -> Result<()>;
 
-/// Runs a session on drawn albums that start out synced. One that's too slow gets three tries, in
-/// case the machine was busy.
+/// Runs a session on drawn albums that start out synced.
 fn expect_quick(seeds: Range<u64>, session: Session) {
     for seed in seeds {
-        let attempt = || {
+        best_of_three(|| {
             let mut dice = Dice(seed);
             let mut album = Album::draw(&mut dice);
             let mut synced = SyncedFolder::restore(&album.items, &album.items).unwrap();
             album.story.push("sync".into());
             session(&mut synced, &mut album, &mut dice)
-                .map_err(|error| format!("seed {seed} ({}): {error}", album.story.join(", ")))
-                .inspect(|()| assert!(synced.is_synced().unwrap(), "seed {seed}"))
-        };
-        attempt().or_else(|_| attempt()).or_else(|_| attempt()).unwrap();
+                .map_err(|error| format!("seed {seed} ({}): {error}", album.story.join(", ")))?;
+            assert!(synced.is_synced().unwrap(), "seed {seed}");
+            Ok(())
+        })
+        .unwrap();
     }
 }
 
@@ -144,7 +92,7 @@ fn progress_is_shown_after_each_confirmation_or_report() -> Result<()> {
     const COUNT: u64 = 150_000;
     let items: Items = (1..=COUNT).map(|id| (id, file(ROOT, id))).collect();
     for runs_list in [true, false] {
-        let (mut synced, timer) = (SyncedFolder::restore(&items, &items)?, Timer::five_seconds());
+        let (mut synced, timer) = (SyncedFolder::restore(&items, &items)?, Timer::seconds(5));
         for id in 1..=COUNT {
             synced.write(id, "new")?;
         }
@@ -169,7 +117,7 @@ fn progress_can_be_shown_after_each_step_of_any_change() {
     expect_quick(0..40, |synced, album, dice| {
         album.change(dice);
         let edits = edits_for(synced, album)?;
-        let timer = Timer::in_step_with(synced, MOST_COST_OF_PROGRESS)?;
+        let timer = timer_for(synced, RESTORES_TO_SHOW_PROGRESS)?;
         let show_progress = |synced: &SyncedFolder, id: u64| {
             synced.is_synced()?;
             synced.is_uploaded(id)?;
@@ -204,7 +152,7 @@ fn synced_folder_of_files() -> Result<SyncedFolder> {
 
 #[test]
 fn a_folder_is_deleted_after_the_deletes_of_its_files_have_failed() -> Result<()> {
-    let (mut synced, timer) = (synced_folder_of_files()?, Timer::five_seconds());
+    let (mut synced, timer) = (synced_folder_of_files()?, Timer::seconds(5));
     for id in 2..FILES + 2 {
         synced.delete(id)?;
     }
@@ -223,7 +171,7 @@ fn a_folder_is_deleted_after_the_deletes_of_its_files_have_failed() -> Result<()
 
 #[test]
 fn a_folder_is_deleted_after_moves_to_temporary_names_have_failed_in_it() -> Result<()> {
-    let (mut synced, timer) = (synced_folder_of_files()?, Timer::five_seconds());
+    let (mut synced, timer) = (synced_folder_of_files()?, Timer::seconds(5));
     for id in 2..FILES / 2 + 2 {
         let other = FILES + 3 - id;
         synced.move_to(id, 1, "swap")?;
@@ -250,7 +198,7 @@ fn failures_can_be_listed_and_retried_after_any_change() {
         change(synced, album, dice)?;
 
         let (order, is_back) = (ORDERS[dice.below(4) as usize], dice.below(2) == 0);
-        let timer = Timer::in_step_with(synced, MOST_COST)?;
+        let timer = timer_for(synced, RESTORES_FOR_TWO_CHANGES)?;
         album.story.push(format!("retry {order:?}"));
         fail_all(synced)?;
         synced.set_aside()?;
@@ -276,8 +224,7 @@ fn failures_can_be_listed_and_retried_after_any_change() {
 fn failed_moves_to_temporary_names_are_retried_once_their_files_are_on_one_ring() -> Result<()> {
     let named = |name: fn(u64) -> u64| (0..FILES).map(|n| (n + 1, file(ROOT, name(n)))).collect();
     let (swapped, ring): (Items, Items) = (named(|n| n ^ 1), named(|n| (n + 1) % FILES));
-    let (mut synced, timer) =
-        (SyncedFolder::restore(&named(|n| n), &swapped)?, Timer::five_seconds());
+    let (mut synced, timer) = (SyncedFolder::restore(&named(|n| n), &swapped)?, Timer::seconds(5));
     let moves = fail_all(&mut synced)?;
     for change in SyncedFolder::restore(&swapped, &ring)?.plan()? {
         edit(&mut synced, &change)?;
@@ -291,37 +238,19 @@ fn failed_moves_to_temporary_names_are_retried_once_their_files_are_on_one_ring(
     timer.finish("one ring")
 }
 
-/// Keeps a batch under way, and asks again after each report. Returns how many there were in all.
-fn finish_batch(
-    synced: &mut SyncedFolder,
-    batch: Vec<Job>,
-    order: Order,
-    timer: &Timer,
-) -> Result<usize> {
-    let (size, mut jobs, mut dice) = (batch.len().max(1), VecDeque::from(batch), Dice(1));
-    let mut count = 0;
-    loop {
-        jobs.extend(synced.ask_for_work(size - jobs.len())?);
-        let Some(job) = order.take(&mut jobs, &mut dice) else { return Ok(count) };
-        succeed(synced, &job)?;
-        count += 1;
-        timer.check()?;
-    }
-}
-
 #[test]
 fn folders_are_renumbered_while_their_creates_are_under_way() -> Result<()> {
     const COUNT: u64 = 30_000;
     for order in ORDERS {
-        let (mut synced, timer) = (SyncedFolder::new()?, Timer::five_seconds());
+        let (mut synced, timer) = (SyncedFolder::new()?, Timer::seconds(5));
         for id in 1..=COUNT {
             synced.create_folder(id, ROOT, &id.to_string())?;
         }
-        let batch = synced.ask_for_work(30_000)?;
+        let batch = Ask::UpTo(synced.ask_for_work(30_000)?.len());
         for id in 1..=COUNT {
             synced.move_to(id, ROOT, &(id - 1).to_string())?;
         }
-        assert_eq!(finish_batch(&mut synced, batch, order, &timer)?, 60_000);
+        assert_eq!(keep_under_way(&mut synced, batch, order, &timer, succeed)?, 60_000);
         assert!(synced.is_synced()?);
         timer.finish(&format!("renumbered folders, {order:?}"))?;
     }
@@ -330,15 +259,15 @@ fn folders_are_renumbered_while_their_creates_are_under_way() -> Result<()> {
 
 #[test]
 fn files_are_renumbered_while_they_are_being_moved_out_of_a_deleted_folder() -> Result<()> {
-    let (mut synced, timer) = (synced_folder_of_files()?, Timer::five_seconds());
+    let (mut synced, timer) = (synced_folder_of_files()?, Timer::seconds(5));
     let rename = |synced: &mut SyncedFolder, less: u64| {
         (2..FILES + 2).try_for_each(|id| synced.move_to(id, ROOT, &(id - less).to_string()))
     };
     rename(&mut synced, 0)?;
     synced.delete(1)?;
-    let batch = synced.ask_for_work(60_000)?;
+    let batch = Ask::UpTo(synced.ask_for_work(60_000)?.len());
     rename(&mut synced, 1)?;
-    assert_eq!(finish_batch(&mut synced, batch, Order::OldestFirst, &timer)?, 120_001);
+    assert_eq!(keep_under_way(&mut synced, batch, Order::OldestFirst, &timer, succeed)?, 120_001);
     timer.finish("renumbered while moved out")
 }
 
@@ -362,7 +291,7 @@ fn any_change_can_be_made_while_a_large_batch_is_under_way() {
 
         let order = ORDERS[dice.below(4) as usize];
         album.story.push(format!("report {order:?}"));
-        let timer = Timer::in_step_with(synced, MOST_COST)?;
-        finish_batch(synced, batch, order, &timer).map(drop)
+        let timer = timer_for(synced, RESTORES_FOR_TWO_CHANGES)?;
+        keep_under_way(synced, Ask::UpTo(batch.len().max(1)), order, &timer, succeed).map(drop)
     });
 }

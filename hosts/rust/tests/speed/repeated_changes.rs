@@ -1,83 +1,50 @@
 //! The time to plan, or to hand out all the work, should grow with the number of items, and not
 //! with its square.
 
-mod dice;
-
-use std::collections::{BTreeMap, VecDeque};
 use std::ops::Range;
-use std::time::Instant;
 
-use dice::Dice;
 use mirror::Result;
-use stet_pending::{Item, Kind, SyncedFolder, ROOT};
+use stet_pending::{SyncedFolder, ROOT};
 
-type Items = BTreeMap<u64, Item>;
+use crate::dice::Dice;
+use crate::helpers::items::{folder, Items};
+use crate::helpers::jobs::{keep_under_way, succeed, Ask, Order};
+use crate::helpers::timer::{best_of_three, Timer};
 
-fn folder(parent: u64, name: impl ToString) -> Item {
-    Item { parent, name: name.to_string(), kind: Kind::Folder }
+/// A plan usually takes as long as 2 to 5 restores.
+const RESTORES_PER_PLAN: u32 = 20;
+
+/// All the asks and reports of a sync usually take as long as 7 to 20.
+const RESTORES_PER_SYNC: u32 = 80;
+
+type Check = fn(&Items, &Items) -> Result<()>;
+
+fn expect_quick_plan(before: &Items, after: &Items) -> Result<()> {
+    best_of_three(|| {
+        let (timer, synced) =
+            Timer::restores(RESTORES_PER_PLAN, || Ok(SyncedFolder::restore(before, after)?))?;
+        synced.plan()?;
+        timer.check()
+    })
 }
 
-/// A plan usually costs 2 to 5.
-const MOST_COST: f64 = 20.0;
-
-/// All the asks and reports of a sync usually cost 7 to 20.
-const MOST_COST_OF_WORK: f64 = 80.0;
-
-/// Returns how many times as long a job takes as `restore`, which visits each item once. That's
-/// much the same on any machine. A high cost is measured up to three times, in case it was busy.
-fn cost_of(
-    job: fn(&mut SyncedFolder) -> Result<()>,
-    before: &Items,
-    after: &Items,
-    most: f64,
-) -> Result<f64> {
-    let mut cost = f64::MAX;
-    for _ in 0..3 {
-        let start = Instant::now();
-        let mut synced = SyncedFolder::restore(before, after)?;
-        let restoring = start.elapsed();
-        job(&mut synced)?;
-        cost = cost.min((start.elapsed() - restoring).div_duration_f64(restoring));
-        if cost < most {
-            break;
-        }
-    }
-    Ok(cost)
+fn expect_quick_sync(before: &Items, after: &Items, is_short_of_room: bool) -> Result<()> {
+    best_of_three(|| {
+        let (timer, mut synced) =
+            Timer::restores(RESTORES_PER_SYNC, || Ok(SyncedFolder::restore(before, after)?))?;
+        synced.set_short_of_room(is_short_of_room)?;
+        keep_under_way(&mut synced, Ask::UpTo(64), Order::OldestFirst, &timer, succeed)?;
+        assert!(synced.is_synced()?);
+        timer.check()
+    })
 }
 
-/// Keeps up to 64 operations under way, and asks again after each report.
-fn work(synced: &mut SyncedFolder) -> Result<()> {
-    let mut jobs = VecDeque::from(synced.ask_for_work(64)?);
-    while let Some(job) = jobs.pop_front() {
-        synced.report_done(job.number, None)?;
-        jobs.extend(synced.ask_for_work(64 - jobs.len())?);
-    }
-    assert!(synced.is_synced()?);
-    Ok(())
+fn expect_quick_work(before: &Items, after: &Items) -> Result<()> {
+    expect_quick_sync(before, after, false)
 }
 
-type Check = fn(&str, &Items, &Items) -> Result<()>;
-
-fn expect_quick_plan(title: &str, before: &Items, after: &Items) -> Result<()> {
-    let cost = cost_of(|synced| Ok(drop(synced.plan()?)), before, after, MOST_COST)?;
-    assert!(cost < MOST_COST, "with {title}, the plan cost {cost:.0}");
-    Ok(())
-}
-
-fn expect_quick_work(title: &str, before: &Items, after: &Items) -> Result<()> {
-    let cost = cost_of(work, before, after, MOST_COST_OF_WORK)?;
-    assert!(cost < MOST_COST_OF_WORK, "with {title}, the work cost {cost:.0}");
-    Ok(())
-}
-
-fn expect_quick_work_while_short(title: &str, before: &Items, after: &Items) -> Result<()> {
-    let job = |synced: &mut SyncedFolder| {
-        synced.set_short_of_room(true)?;
-        work(synced)
-    };
-    let cost = cost_of(job, before, after, MOST_COST_OF_WORK)?;
-    assert!(cost < MOST_COST_OF_WORK, "with {title} and no room, the work cost {cost:.0}");
-    Ok(())
+fn expect_quick_work_while_short(before: &Items, after: &Items) -> Result<()> {
+    expect_quick_sync(before, after, true)
 }
 
 /// Each numbered folder changes places with its subfolder, which takes the next number. Inside,
@@ -92,8 +59,8 @@ fn a_chain_of_folders_that_are_each_turned_inside_out() -> Result<()> {
         after.extend([(inner, folder(ROOT, number + 1)), (outer, folder(inner, "a"))]);
         after.extend([(new, folder(inner, "b")), (a, folder(new, "a")), (b, folder(new, "b"))]);
     }
-    expect_quick_plan("this chain", &before, &after)?;
-    expect_quick_work("this chain", &before, &after)
+    expect_quick_plan(&before, &after)?;
+    expect_quick_work(&before, &after)
 }
 
 const PATTERN_SIZE: u64 = 8;
@@ -135,7 +102,7 @@ fn repeat_small_changes(seeds: Range<u64>, check: Check) -> Result<()> {
         let names = COPIES + dice.below(2);
         let before = repeat(&random_pattern(&mut dice, 1, 2), COPIES, |n| n);
         let after = repeat(&random_pattern(&mut dice, top, second), COPIES, |n| (n + 1) % names);
-        check(&format!("seed {seed}"), &before, &after)?;
+        check(&before, &after).map_err(|error| format!("seed {seed}: {error}"))?;
     }
     Ok(())
 }

@@ -1,22 +1,11 @@
 //! A folder of thousands of numbered items, and drawn changes to all of them at once.
 
-use std::collections::BTreeMap;
-
 use stet_pending::{Item, Kind, ROOT};
 
+use super::items::{file, folder, Items};
 use crate::dice::Dice;
 
-pub type Items = BTreeMap<u64, Item>;
-
 pub const SIZE: u64 = 4_000;
-
-pub fn file(parent: u64, name: impl ToString) -> Item {
-    Item { parent, name: name.to_string(), kind: Kind::File("0".repeat(64)) }
-}
-
-pub fn folder(parent: u64, name: impl ToString) -> Item {
-    Item { parent, name: name.to_string(), kind: Kind::Folder }
-}
 
 pub struct Album {
     pub items: Items,

@@ -1,52 +1,27 @@
-//! Asking for work in large folders. Pass --nocapture to see the times.
+//! Asking for work in large folders, and along long chains.
 
-use std::collections::{BTreeMap, HashSet, VecDeque};
-use std::time::{Duration, Instant};
+use std::collections::HashSet;
 
 use mirror::Result;
 use stet_pending::{Case, Item, Job, Kind, Operation, SyncedFolder, ROOT};
 
-type Items = BTreeMap<u64, Item>;
+use crate::helpers::items::{file, folder, Items};
+use crate::helpers::jobs::{digest, keep_under_way, succeed, Ask, Order};
+use crate::helpers::timer::Timer;
 
-fn file(parent: u64, name: impl ToString) -> Item {
-    Item { parent, name: name.to_string(), kind: Kind::File("0".repeat(64)) }
-}
+/// Each of these syncs takes a few seconds. Going through the folder at each ask would take hours.
+const SECONDS_PER_SYNC: u64 = 60;
 
-fn folder(parent: u64, name: impl ToString) -> Item {
-    Item { parent, name: name.to_string(), kind: Kind::Folder }
-}
-
-/// The ticket allows a minute. Going through the folder at each ask would take hours.
-const LIMIT: Duration = Duration::from_secs(60);
-
-fn digest(operation: &Operation) -> Option<&str> {
-    match operation {
-        Operation::Create { item: Item { kind: Kind::File(digest), .. }, .. }
-        | Operation::Upload { digest, .. } => Some(digest),
-        _ => None,
-    }
-}
-
-fn succeed(synced: &mut SyncedFolder, job: &Job) -> Result<()> {
-    Ok(synced.report_done(job.number, digest(&job.operation))?)
-}
-
-/// Keeps up to eight under way, and asks again after each report. Returns how many there were.
+/// Keeps up to eight under way, and returns how many there were.
 fn work(
     title: &str,
     synced: &mut SyncedFolder,
-    mut report: impl FnMut(&mut SyncedFolder, &Job) -> Result<()>,
+    report: impl FnMut(&mut SyncedFolder, &Job) -> Result<()>,
 ) -> Result<usize> {
-    let (start, mut count) = (Instant::now(), 0);
-    let mut jobs = VecDeque::from(synced.under_way()?);
-    loop {
-        jobs.extend(synced.ask_for_work(8usize.saturating_sub(jobs.len()))?);
-        let Some(job) = jobs.pop_front() else { break };
-        report(synced, &job)?;
-        count += 1;
-        assert!(start.elapsed() < LIMIT, "{title}: only {count} operations in the time");
-    }
-    println!("{title}: {count} operations in {:.2?}", start.elapsed());
+    let timer = Timer::seconds(SECONDS_PER_SYNC);
+    let count = keep_under_way(synced, Ask::UpTo(8), Order::OldestFirst, &timer, report)
+        .map_err(|error| format!("{title}: {error}"))?;
+    timer.finish(&format!("{title}, {count} operations"))?;
     Ok(count)
 }
 
@@ -184,15 +159,10 @@ fn reports_on_needless_operations_do_not_go_through_the_folder_again() -> Result
         let (case, saved) = (Case::Sensitive, synced.saved_work()?);
         synced = SyncedFolder::restore_with_work(&before, &after, case, &saved)?;
 
-        let mut jobs = VecDeque::from(saved.under_way);
-        let (start, mut count) = (Instant::now(), 0);
-        while let Some(job) = jobs.pop_front() {
-            succeed(&mut synced, &job)?;
-            jobs.extend(synced.ask_for_work(8)?);
-            count += 1;
-            assert!(start.elapsed() < LIMIT, "{title}: only {count} operations in the time");
-        }
-        println!("{title}: {count} operations in {:.2?}", start.elapsed());
+        let timer = Timer::seconds(SECONDS_PER_SYNC);
+        let count = keep_under_way(&mut synced, Ask::For(8), Order::OldestFirst, &timer, succeed)
+            .map_err(|error| format!("{title}: {error}"))?;
+        timer.finish(title)?;
         assert!(synced.is_synced()? && count == expected);
     }
     Ok(())
@@ -260,10 +230,10 @@ fn files_that_wait_for_room_are_not_looked_at_for_each_folder_above_them() -> Re
     assert_eq!(sync_while_short("a quick delete", &before, &after)?, 20_301);
 
     let mut synced = short_of_room(&before, &after)?;
-    let (start, delete) = (Instant::now(), synced.ask_for_work(1)?.remove(0));
+    let (timer, delete) = (Timer::seconds(SECONDS_PER_SYNC), synced.ask_for_work(1)?.remove(0));
     while let Some(job) = synced.ask_for_work(7)?.pop() {
         succeed(&mut synced, &job)?;
-        assert!(start.elapsed() < LIMIT, "the renames took too long");
+        timer.check()?;
     }
     succeed(&mut synced, &delete)?;
     assert_eq!(work("a slow delete", &mut synced, succeed)?, 20_000);

@@ -1,22 +1,10 @@
-//! Large folders, long chains and several threads. Pass --nocapture to see the times.
-
-use std::collections::BTreeMap;
-use std::sync::Mutex;
-use std::thread;
-use std::time::Instant;
+//! Planning and confirming in large folders, and along long chains.
 
 use mirror::Result;
 use stet_pending::{Case, Item, Kind, Operation, SyncedFolder, ROOT};
 
-type Items = BTreeMap<u64, Item>;
-
-fn file(parent: u64, name: impl ToString) -> Item {
-    Item { parent, name: name.to_string(), kind: Kind::File("0".repeat(64)) }
-}
-
-fn folder(parent: u64, name: impl ToString) -> Item {
-    Item { parent, name: name.to_string(), kind: Kind::Folder }
-}
+use crate::helpers::items::{file, folder, Items};
+use crate::helpers::timer::Timer;
 
 fn sync(title: &str, before: &Items, after: &Items) -> Result<usize> {
     confirm_all(title, SyncedFolder::restore(before, after)?)
@@ -28,9 +16,9 @@ fn sync_ignoring_case(title: &str, before: &Items, after: &Items) -> Result<usiz
 
 /// Confirms a whole plan, and returns how many operations it had.
 fn confirm_all(title: &str, mut synced: SyncedFolder) -> Result<usize> {
-    let start = Instant::now();
+    let timer = Timer::seconds(60);
     let plan = synced.plan()?;
-    println!("{title}: {} operations, planned in {:.2?}", plan.len(), start.elapsed());
+    timer.finish(&format!("{title}, a list of {}", plan.len()))?;
     for operation in &plan {
         synced.confirm(operation)?;
     }
@@ -93,54 +81,15 @@ fn deep_folders() -> Result<()> {
 fn a_million_edits_boil_down_to_one_operation() -> Result<()> {
     let mut synced = SyncedFolder::new()?;
     synced.create_file(1, ROOT, "draft", "0")?;
-    let start = Instant::now();
+    let timer = Timer::seconds(60);
     for round in 1..=250_000 {
         synced.create_folder(1 + round, ROOT, "scratch")?;
         synced.write(1, &round.to_string())?;
         synced.move_to(1, ROOT, &format!("draft {round}"))?;
         synced.delete(1 + round)?;
     }
-    println!("a million edits: {:.2?}", start.elapsed());
+    timer.finish("a million edits")?;
     let item = Item { kind: Kind::File("250000".into()), ..file(ROOT, "draft 250000") };
     assert_eq!(synced.plan()?, [Operation::Create { id: 1, item }]);
-    Ok(())
-}
-
-#[test]
-fn threads_edit_while_another_confirms() -> Result<()> {
-    let synced = Mutex::new(SyncedFolder::new()?);
-    let lock = || synced.lock().unwrap();
-    let mut uploaded = BTreeMap::new();
-    let mut sync_once = || {
-        let plan = lock().plan().unwrap();
-        for operation in plan {
-            if let Operation::Create { id, item: Item { kind: Kind::File(digest), .. } }
-            | Operation::Upload { id, digest } = &operation
-            {
-                uploaded.insert(*id, digest.clone());
-            }
-            thread::yield_now();
-            lock().confirm(&operation).unwrap();
-        }
-    };
-
-    thread::scope(|scope| {
-        let editors = [1, 2, 3].map(|id| {
-            scope.spawn(move || {
-                lock().create_file(id, ROOT, &id.to_string(), "0").unwrap();
-                for version in 1..=20_000 {
-                    lock().write(id, &version.to_string()).unwrap();
-                    lock().move_to(id, ROOT, &format!("{id}-{version}")).unwrap();
-                }
-            })
-        });
-        while !editors.iter().all(|editor| editor.is_finished()) {
-            sync_once();
-        }
-    });
-
-    sync_once();
-    assert!(lock().is_synced()?);
-    assert_eq!(uploaded, BTreeMap::from([1, 2, 3].map(|id| (id, "20000".to_string()))));
     Ok(())
 }

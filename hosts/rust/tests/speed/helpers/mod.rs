@@ -1,0 +1,6 @@
+//! What the tests of speed share.
+
+pub mod album;
+pub mod items;
+pub mod jobs;
+pub mod timer;
