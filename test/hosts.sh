@@ -12,7 +12,7 @@ cargo run --offline --release --quiet --manifest-path hosts/rust/Cargo.toml
 # Each example is cut out of README.md each time, so that what runs is what a reader would copy.
 mkdir -p dist/readme/src
 cp test/readme/Cargo.toml dist/readme
-for number in 1 2 3; do
+for number in $(seq "$(grep -c '^```rust' README.md)"); do
   awk -v wanted=$number '/^```/ { inside = /rust/ && ++seen == wanted; next } inside' README.md \
     > dist/readme/src/main.rs
   cargo run --offline --release --quiet --manifest-path dist/readme/Cargo.toml
@@ -32,11 +32,12 @@ deleted 1
 sent photo.jpg
 END
 
-# The last of them, the client for a full remote, has tests of its own.
+# The last of them, the client for a full remote, has tests of its own. Some bring their own
+# `send`, so they get a copy without that function.
 tests=dist/readme/tests/full_remote
 mkdir -p $tests
 cp test/readme/full_remote.rs $tests/main.rs
 cp hosts/rust/tests/dice/mod.rs $tests/dice.rs
 cp dist/readme/src/main.rs $tests/client.rs
-sed '/Stands in for your remote/,$d' $tests/client.rs > $tests/client_without_remote.rs
+sed '/^fn send(/,/^}/d' $tests/client.rs > $tests/client_without_send.rs
 cargo test --offline --release --quiet --manifest-path dist/readme/Cargo.toml

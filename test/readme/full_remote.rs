@@ -134,7 +134,7 @@ mod in_bytes {
 
     use super::{edit_at_random, Dice, PRINTED, STILL_FULL};
 
-    include!("client_without_remote.rs");
+    include!("client_without_send.rs");
 
     fn size_of(items: &BTreeMap<u64, Item>) -> u32 {
         let size = |item: &Item| match &item.kind {
