@@ -2,12 +2,11 @@
 // paths.
 
 import random
-import /core/model { Model, file, random_operation, worlds }
+import /core/model { Model, file, random_operation, random_tree, worlds }
 import /core/tree { Id, Item, Kind, Operation, root }
 import /core/under_way { Job, SavedWork }
 import /pending { SyncedFolder }
-import ./large_worlds { random_tree }
-import ./sessions { report_edit }
+import ./helpers { report_done_as, report_edit }
 
 type Crash {}
 
@@ -106,9 +105,7 @@ fn Client.sync(edit self) {
 
     job = running.pop() else break
     match @send(job.operation) {
-      some(:create(_, Item { kind: :file(digest), .. }) | :upload(_, digest)) =>
-        @synced.report_done(job.number, digest)
-      some(_) => @synced.report_done(job.number, none)
+      some(done) => report_done_as(edit @synced, job.number, done)
       none => @synced.report_failed(job.number)
     }
   }

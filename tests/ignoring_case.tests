@@ -3,11 +3,7 @@
 import /core/model { Model, file, folder }
 import /core/tree { Id, Item, Operation, root }
 import /pending { SyncedFolder }
-
-// Both sides start with these items.
-fn synced_with(items: [(Id, Item)]) -> SyncedFolder {
-  SyncedFolder.restore_with(Map.of_pairs(items), Map.of_pairs(items), :ignored)
-}
+import ./helpers { synced_with }
 
 // Returns the list, after running it on a remote that ignores case.
 fn tried_plan(synced: SyncedFolder) -> List<Operation> {
@@ -21,21 +17,21 @@ fn tried_plan(synced: SyncedFolder) -> List<Operation> {
 }
 
 test "a rename waits for a name that's held in another case" {
-  var synced = synced_with([(1, file(root, "a")), (2, file(root, "B"))])
+  var synced = synced_with([(1, file(root, "a")), (2, file(root, "B"))], :ignored)
   synced.move_to(2, root, "c")
   synced.move_to(1, root, "b")
   expect tried_plan(synced) == [:move(2, root, "c"), :move(1, root, "b")]
 }
 
 test "a file is deleted before a new one takes its name in another case" {
-  var synced = synced_with([(1, file(root, "Readme"))])
+  var synced = synced_with([(1, file(root, "Readme"))], :ignored)
   synced.delete(1)
   synced.create_file(2, root, "README", "v1")
   expect tried_plan(synced) == [:delete(1), :create(2, file(root, "README"))]
 }
 
 test "a folder steps aside for a new one that takes its name in another case" {
-  var synced = synced_with([(1, folder(root, "Photos")), (2, file(1, "x"))])
+  var synced = synced_with([(1, folder(root, "Photos")), (2, file(1, "x"))], :ignored)
   synced.create_folder(3, root, "new")
   synced.move_to(2, 3, "x")
   synced.delete(1)
@@ -49,12 +45,15 @@ test "a folder steps aside for a new one that takes its name in another case" {
 }
 
 test "a temporary name isn't one that's held in another case" {
-  var synced = synced_with([
-    (1, file(root, "a")),
-    (2, file(root, "b")),
-    (3, file(root, ".PENDING-1")),
-    (4, file(root, ".Pending-2")),
-  ])
+  var synced = synced_with(
+    [
+      (1, file(root, "a")),
+      (2, file(root, "b")),
+      (3, file(root, ".PENDING-1")),
+      (4, file(root, ".Pending-2")),
+    ],
+    :ignored,
+  )
   synced.move_to(1, root, "spare")
   synced.move_to(2, root, "A")
   synced.move_to(1, root, "B")
@@ -63,7 +62,7 @@ test "a temporary name isn't one that's held in another case" {
 }
 
 test "a change of case alone takes one move" {
-  var synced = synced_with([(1, file(root, "photo.JPG"))])
+  var synced = synced_with([(1, file(root, "photo.JPG"))], :ignored)
   synced.move_to(1, root, "photo.jpg")
   expect not synced.is_synced() and synced.is_uploaded(1)
   expect tried_plan(synced) == [:move(1, root, "photo.jpg")]
@@ -93,14 +92,14 @@ test "an edit, a confirmation or a restore can't give two items the same name" {
 // The model folds with the same tables as the library, so these pairs are from Unicode's own list.
 test "names that are equal under simple case folding are the same" {
   (first, second) = each(("ς", "Σ"), ("ſ", "S"), ("ẞ", "ß"), ("Ⱥ", "ⱥ"), ("ǅ", "Ǆ"), ("𐐀", "𐐨"))
-  var synced = synced_with([(1, file(root, first))])
+  var synced = synced_with([(1, file(root, first))], :ignored)
   expect synced.create_folder(2, root, second) fails :name_taken(_, 1)
 }
 
 test "full folding, Turkish rules and normalizing don't make two names the same" {
   (first, second) =
     each(("straße", "STRASSE"), ("ﬁ", "fi"), ("İ", "i"), ("ı", "I"), ("\u{e9}", "e\u{301}"))
-  var synced = synced_with([(1, file(root, first))])
+  var synced = synced_with([(1, file(root, first))], :ignored)
   synced.create_folder(2, root, second)
   expect tried_plan(synced) == [:create(2, folder(root, second))]
 }

@@ -2,34 +2,11 @@
 // common than the two trees of a session, so their waits are long and tangled.
 
 import random
-import /core/model { Model, spellings }
+import /core/model { random_tree, spellings }
 import /core/names { Case }
-import /core/tree { Id, Item, Kind }
+import /core/tree { Id, Item }
 import /pending { SyncedFolder }
 import ./judge { expect_right }
-
-// Draws a tree of most of the items 1 to `count`. A few are files, so an id may change its type.
-pub fn random_tree(
-  edit rng: random.Rng,
-  count: Int,
-  names: [Text],
-  case: Case = :sensitive,
-) -> Model {
-  var ids = List.filled_by(count, at => Id(at + 1)), tree = Model { case }
-  rng.shuffle(edit ids)
-  for id in ids {
-    if rng.below(10) == 0 { continue }
-    kind: Kind = if rng.below(6) == 0 { :file("v{rng.below(2)}") } else { :folder }
-    for _ in 0..10 {
-      parent = tree.entries[rng.below(tree.entries.size)].id
-      if tree.apply(:create(id, Item { parent, name: names[rng.below(names.size)], kind })) {
-        break
-      }
-    }
-  }
-
-  tree
-}
 
 test "two drawn trees of up to twenty items" (seed: u64) {
   set_time_limit(120s)

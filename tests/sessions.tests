@@ -4,6 +4,7 @@ import random
 import /core/model { Model, World, random_operation, worlds }
 import /core/tree { Operation }
 import /pending { SyncedFolder }
+import ./helpers { report_edit }
 import ./judge { expect_right }
 
 type Session {
@@ -25,18 +26,6 @@ fn Session.edit_disk(edit self, change: Operation) {
   }
 
   expect is_accepted == @disk.apply(change)
-}
-
-pub fn report_edit(edit synced: SyncedFolder, change: Operation) {
-  match change {
-    :create(id, item) => match item.kind {
-      :folder => synced.create_folder(id, item.parent, item.name)
-      :file(digest) => synced.create_file(id, item.parent, item.name, digest)
-    }
-    :move(id, parent, name) => synced.move_to(id, parent, name)
-    :upload(id, digest) => synced.write(id, digest)
-    :delete(id) => synced.delete(id)
-  }
 }
 
 fn Session.send_one(edit self) {

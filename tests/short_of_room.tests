@@ -3,7 +3,7 @@
 import /core/model { file, folder }
 import /core/tree { Id, Item, Operation, root }
 import /pending { SyncedFolder }
-import ./side_by_side { ask, fail_on, finish, finish_all, restarted, synced_with }
+import ./helpers { ask, fail_on, finish, finish_all, restarted, synced_with }
 
 // Both sides start with these items, and room is short.
 fn short_with(items: [(Id, Item)]) -> SyncedFolder {

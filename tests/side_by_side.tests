@@ -1,38 +1,11 @@
 // Asking for work and reporting on it, case by case.
 
 import /core/model { file, folder }
-import /core/names { Case }
 import /core/tree { Id, Item, Operation, root }
 import /core/under_way { Job, SavedWork }
 import /pending { SyncedFolder }
+import ./helpers { ask, fail_on, finish, finish_all, job_on, restarted, synced_with }
 import ./judge { is_temporary }
-
-// Both sides start with these items.
-pub fn synced_with(items: [(Id, Item)], case: Case = :sensitive) -> SyncedFolder {
-  SyncedFolder.restore_with(Map.of_pairs(items), Map.of_pairs(items), case)
-}
-
-// Asks for up to eight, and returns what's handed out in the order of its items.
-pub fn ask(edit synced: SyncedFolder) -> List<Operation> {
-  synced.ask_for_work(8).map(job => job.operation).sorted_by(operation => operation.item_id())
-}
-
-pub fn job_on(synced: SyncedFolder, id: Id) -> Job {
-  synced.under_way().first_where(job => job.operation.item_id() == id) else panic("no job on {id}")
-}
-
-// Reports that the operation on an item was done just as it was handed out.
-pub fn finish(edit synced: SyncedFolder, id: Id) {
-  job = job_on(synced, id)
-  synced.report_done(job.number, match job.operation {
-    :create(_, Item { kind: :file(digest), .. }) | :upload(_, digest) => digest
-    else => none
-  })
-}
-
-pub fn fail_on(edit synced: SyncedFolder, id: Id) {
-  synced.report_failed(job_on(synced, id).number)
-}
 
 test "a new folder's files go side by side once it's made" {
   var synced = synced_with([])
@@ -214,17 +187,6 @@ fn swapped(pairs: [(Id, Id)]) -> SyncedFolder {
   synced
 }
 
-// Reports the oldest job done and asks again, until there's none. Returns what was done.
-pub fn finish_all(edit synced: SyncedFolder) -> List<Operation> {
-  var done = List<Operation>()
-  loop {
-    _ = ask(edit synced)
-    job = synced.under_way().first() else return done
-    finish(edit synced, job.operation.item_id())
-    done.push(job.operation)
-  }
-}
-
 test "two swaps are broken side by side, each with one temporary name" {
   var synced = swapped([(1, 2), (3, 4)])
   expect ask(edit synced) == [:move(1, root, ".pending-1"), :move(3, root, ".pending-3")]
@@ -297,11 +259,6 @@ test "a folder steps aside for a file in it, though another file's move out has 
   expect ask(edit synced) == [:move(stuck, root, "x?")]
   fail_on(edit synced, stuck)
   expect finish_all(edit synced) == [:move(1, root, ".pending-1"), :move(heir, root, "a")]
-}
-
-pub fn restarted(synced: SyncedFolder) -> SyncedFolder {
-  (confirmed, current) = (synced.confirmed_items(), synced.current_items())
-  SyncedFolder.restore_with_work(confirmed, current, :sensitive, synced.saved_work())
 }
 
 test "an upload that's been undone is still under way after a restart" {

@@ -2,12 +2,11 @@
 // order, and they're reported in another, while edits, failures and restarts go on.
 
 import random
-import /core/model { Model, World, random_operation, worlds }
+import /core/model { Model, World, random_operation, random_tree, worlds }
 import /core/tree { Item, Operation }
 import /core/under_way { Job }
 import /pending { SyncedFolder }
-import ./large_worlds { random_tree }
-import ./sessions { report_edit }
+import ./helpers { report_done_as, report_edit }
 import ./work_judge { Situation, paths_of, sends_file }
 
 type Outcome = running | done(Operation) | failed
@@ -73,11 +72,7 @@ fn Session.report(edit self, at: Size) {
   worker = @workers.remove(at)
   number = worker.job.number
   if worker.outcome is :done(done) {
-    @synced.report_done(number, match done {
-      :create(_, Item { kind: :file(digest), .. }) | :upload(_, digest) => digest
-      else => none
-    })
-
+    report_done_as(edit @synced, number, done)
     expect @known.apply(done)
   } else {
     @synced.report_failed(number)
