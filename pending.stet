@@ -7,12 +7,11 @@ must terminate
 import ./core/agenda { Agenda }
 import ./core/audit
 import ./core/clash { has_same_paths }
-import ./core/cycles { obstacles_on_cycles }
 import ./core/differences { Differences }
 import ./core/gap
 import ./core/leftovers { leftovers_stay_true }
 import ./core/names { Case }
-import ./core/needs { is_needed, is_wanted }
+import ./core/needs { is_wanted }
 import ./core/planner
 import ./core/scene { Scene }
 import ./core/set_aside { SetAside }
@@ -22,7 +21,6 @@ import ./core/under_way {
   Job, Number, RestoreRefusal, SavedWork, UnderWay, can_coexist, rest_are_undisturbed,
   same_items_suit_alike,
 }
-import ./core/ways_out { obstacle_cleared_by }
 
 // A folder as the remote was last confirmed to have it, and as it is now on this machine. It keeps
 // no log of edits, so its size depends only on how many items there are, and on how many operations
@@ -600,17 +598,7 @@ export fn SyncedFolder.under_way(self) -> List<Job> {
 
 // Returns the operations that have failed, haven't been retried, and are still needed.
 export fn SyncedFolder.set_aside(self) -> List<Operation> {
-  sides = Sides(@confirmed, @current)
-  operations = @failed.operations()
-  obstacles = operations.filter_map(operation => {
-    if is_needed(sides, operation) { none } else { obstacle_cleared_by(operation, sides) }
-  })
-
-  on_cycles = obstacles_on_cycles(obstacles, sides)
-  operations.filter(operation => {
-    is_needed(sides, operation)
-      or (obstacle_cleared_by(operation, sides) is some(obstacle) and on_cycles.has(obstacle))
-  })
+  @failed.still_needed(Sides(@confirmed, @current))
 }
 
 // Lets an operation that's set aside be handed out again. For any other, it does nothing.
