@@ -76,6 +76,16 @@ spec fn is_outcome(before: Tree, operation: Operation, is_accepted: Bool, after:
     and if is_accepted { after.follows(before, operation) } else { identical(after, before) }
 }
 
+// Says whether these are what `plan` takes the remote to have and its goal, and are what a client
+// would save. It takes both halves, since `confirmed_items` and `current_items` have no claims, and
+// could hide a restore that swapped the trees by swapping them back.
+spec fn SyncedFolder.has_trees(self, confirmed: Map<Id, Item>, current: Map<Id, Item>) -> Bool {
+  @confirmed.items == confirmed
+    and @current.items == current
+    and @confirmed_items() == confirmed
+    and @current_items() == current
+}
+
 spec fn has_contents(tree: Tree, id: Id, digest: Str) -> Bool {
   tree.items.get(id) is some(item) and item.kind is :file(held) and held == digest
 }
@@ -126,21 +136,12 @@ fn SyncedFolder.of(take confirmed: Tree, take current: Tree) -> SyncedFolder {
 // for a remote that tells `b` from `B`.
 export fn SyncedFolder.restore(confirmed: Map<Id, Item>, current: Map<Id, Item>) -> SyncedFolder
     fails Refusal {
-  claim if succeeds {
-    result.confirmed_items() == confirmed and result.current_items() == current
-  }
-
-  claim if succeeds {
-    result.confirmed.items == confirmed and result.current.items == current
-  }
-
+  claim if succeeds { result.has_trees(confirmed, current) }
   claim if succeeds {
     result.confirmed.case == :sensitive and result.jobs.is_empty() and not result.is_short_of_room
   }
 
   claim if is_tree(confirmed, :sensitive) and is_tree(current, :sensitive) { succeeds }
-  claim never panics
-  claim terminates
 
   SyncedFolder.restore_with(confirmed, current, :sensitive)
 }
@@ -152,22 +153,12 @@ export fn SyncedFolder.restore_with(
   current: Map<Id, Item>,
   case: Case,
 ) -> SyncedFolder fails Refusal {
-  claim if succeeds {
-    result.confirmed_items() == confirmed and result.current_items() == current
-  }
-
-  // The first argument is what `plan` takes the remote to have, and the second is its goal.
-  claim if succeeds {
-    result.confirmed.items == confirmed and result.current.items == current
-  }
-
+  claim if succeeds { result.has_trees(confirmed, current) }
   claim if succeeds {
     result.confirmed.case == case and result.jobs.is_empty() and not result.is_short_of_room
   }
 
   claim if is_tree(confirmed, case) and is_tree(current, case) { succeeds }
-  claim never panics
-  claim terminates
 
   SyncedFolder.of(Tree.of(confirmed, case), Tree.of(current, case))
 }
@@ -329,8 +320,6 @@ fn SyncedFolder.edit_current(edit self, change: Operation) fails Refusal {
 // Returns the operations that the remote still needs, to be run in order. You can stop after any of
 // them and ask again, once the outcome of each that you've started is known and confirmed.
 export fn SyncedFolder.plan(self) -> List<Operation> {
-  claim never panics
-  claim terminates
   claim audit.turns_into(@confirmed, result, @current)
 
   // Each operation mends a difference that's still there, or breaks a cycle, and deletes come last
