@@ -1,4 +1,9 @@
 // Boils a long run of edits to a synced folder down to a short list of remote operations.
+//
+// This file has every call that a client can make, and what's claimed of each. pending_proofs.stet
+// defines the terms in those claims, and core/README.md says where the work is done.
+
+part pending_proofs
 
 // No call aborts or hangs, including any that's added later.
 must not panic
@@ -70,43 +75,6 @@ ReportRefusal is Shown {
   }
 }
 
-// Says whether a call carried out an operation if it made sense, and otherwise changed nothing.
-spec fn is_outcome(before: Tree, operation: Operation, is_accepted: Bool, after: Tree) -> Bool {
-  is_accepted == before.allows(operation)
-    and if is_accepted { after.follows(before, operation) } else { identical(after, before) }
-}
-
-// Says whether these are what `plan` takes the remote to have and its goal, and are what a client
-// would save. It takes both halves, since `confirmed_items` and `current_items` have no claims, and
-// could hide a restore that swapped the trees by swapping them back.
-spec fn SyncedFolder.has_trees(self, confirmed: Map<Id, Item>, current: Map<Id, Item>) -> Bool {
-  @confirmed.items == confirmed
-    and @current.items == current
-    and @confirmed_items() == confirmed
-    and @current_items() == current
-}
-
-spec fn has_contents(tree: Tree, id: Id, digest: Str) -> Bool {
-  tree.items.get(id) is some(item) and item.kind is :file(held) and held == digest
-}
-
-spec fn sends(operation: Operation, id: Id, digest: Str) -> Bool {
-  match operation {
-    :create(target, item) => target == id and item.kind is :file(sent) and sent == digest
-    :upload(target, sent) => target == id and sent == digest
-    :move(_, _, _) | :delete(_) => false
-  }
-}
-
-// Says whether an operation would replace or remove a file's contents.
-spec fn would_spoil(operation: Operation, file: Id, remote: Tree) -> Bool {
-  match operation {
-    :upload(id, _) => id == file
-    :delete(top) => remote.lies_within(file, top)
-    :create(_, _) | :move(_, _, _) => false
-  }
-}
-
 // Returns a folder that's empty, both here and on a remote that tells `b` from `B`.
 export fn SyncedFolder.new() -> SyncedFolder {
   claim result.confirmed.items.is_empty() and result.current.items.is_empty()
@@ -123,13 +91,6 @@ export fn SyncedFolder.new_with(case: Case) -> SyncedFolder {
   claim result.confirmed.case == case
 
   SyncedFolder.of(Tree(case), Tree(case))
-}
-
-fn SyncedFolder.of(take confirmed: Tree, take current: Tree) -> SyncedFolder {
-  proved require confirmed.case == current.case
-
-  differences = Differences(confirmed, current)
-  SyncedFolder { confirmed, current, differences }
 }
 
 // Picks up from what `confirmed_items` and `current_items` returned, or from a scan of each side,
@@ -223,47 +184,6 @@ export fn SyncedFolder.restore_with_work(
   }
 }
 
-// A client can always restart: whatever state it saves is accepted, and comes back the same.
-pub proof fn saved_state_is_restored(
-  saved: SyncedFolder,
-  confirmed: Map<Id, Item>,
-  current: Map<Id, Item>,
-) {
-  // The items may be read back in another order.
-  require confirmed == saved.confirmed_items() and current == saved.current_items()
-
-  spec restored = SyncedFolder.restore_with(confirmed, current, saved.confirmed.case)
-  claim restored.confirmed.items == saved.confirmed.items
-  claim restored.current.items == saved.current.items
-
-  // So does a client that says nothing of case.
-  spec plain = SyncedFolder.restore(confirmed, current)
-  claim plain.confirmed.items == saved.confirmed.items
-    and plain.current.items == saved.current.items
-
-  same_items_make_a_tree(saved.confirmed, confirmed)
-  same_items_make_a_tree(saved.current, current)
-}
-
-// So can a client that asks for work, and the same operations are under way with the same numbers.
-pub proof fn saved_work_is_restored(
-  saved: SyncedFolder,
-  confirmed: Map<Id, Item>,
-  current: Map<Id, Item>,
-) {
-  require confirmed == saved.confirmed_items() and current == saved.current_items()
-
-  spec restored =
-    SyncedFolder.restore_with_work(confirmed, current, saved.confirmed.case, saved.saved_work())
-  claim restored.confirmed.items == saved.confirmed.items
-  claim restored.current.items == saved.current.items
-  claim restored.last_number >= saved.last_number
-  claim every job: Job { restored.jobs.has(job) == saved.jobs.has(job) }
-
-  same_items_make_a_tree(saved.confirmed, confirmed)
-  same_items_make_a_tree(saved.current, current)
-}
-
 // Reports a new, empty folder.
 export fn SyncedFolder.create_folder(edit self, id: Id, parent: Id, name: Str) fails Refusal {
   claim is_outcome(
@@ -308,13 +228,6 @@ export fn SyncedFolder.delete(edit self, id: Id) fails Refusal {
   claim is_outcome(old @current, :delete(id), succeeds, @current)
 
   @edit_current(:delete(id))
-}
-
-fn SyncedFolder.edit_current(edit self, change: Operation) fails Refusal {
-  claim is_outcome(old @current, change, succeeds, @current)
-
-  @differences.apply(change, edit @current, @confirmed)
-  @agenda = none
 }
 
 // Returns the operations that the remote still needs, to be run in order. You can stop after any of
@@ -394,35 +307,6 @@ export fn SyncedFolder.confirm(edit self, operation: Operation) fails Refusal {
   @record(operation)
 }
 
-fn SyncedFolder.record(edit self, operation: Operation) fails Refusal {
-  proved require not @jobs.clashes_with(operation, @confirmed)
-  claim is_outcome(old @confirmed, operation, succeeds, @confirmed)
-  claim identical(@current, old @current) and (succeeds or identical(self, old self))
-  claim if succeeds { @has_kept_paths(old @confirmed) }
-
-  if edit @agenda is some(agenda) and @confirmed.fits(operation) {
-    agenda.note_change(operation, Sides(@confirmed, @current))
-  }
-
-  @differences.apply(operation, edit @confirmed, @current)
-  proof {
-    rest_are_undisturbed(@jobs, old @confirmed, operation, @confirmed)
-    if @agenda is some(agenda) {
-      leftovers_stay_true(
-        agenda.leftovers,
-        Sides(old @confirmed, @current),
-        operation,
-        Sides(@confirmed, @current),
-      )
-    }
-  }
-}
-
-// Says whether each operation under way has the paths that it had in an earlier confirmed tree.
-spec fn SyncedFolder.has_kept_paths(self, before: Tree) -> Bool {
-  every _, entry in @jobs.entries { has_same_paths(before, @confirmed, entry.job.operation) }
-}
-
 // Hands out up to `count` operations, which can run side by side with each other and with all
 // that's under way. You get fewer only if the rest must wait. Each is under way until you report on
 // it.
@@ -487,17 +371,6 @@ export fn SyncedFolder.ask_for_work(edit self, count: Size) -> List<Job> {
   handed_out
 }
 
-// Says whether none of these jobs is a delete, and all that's gone from here but is still on the
-// remote is covered by a delete that's set aside.
-spec fn SyncedFolder.has_made_room(self, under_way: UnderWay, just_started: [Job]) -> Bool {
-  (every job: Job {
-    if under_way.has(job) or just_started.has(job) { job.operation is not :delete(_) }
-  })
-    and every id, _ in @confirmed.items {
-      if Sides(@confirmed, @current).gap().is_doomed_top(id) { @failed.has(:delete(id)) }
-    }
-}
-
 // Reports that the remote has carried out an operation, even one that's no longer needed. For a
 // file's create or upload, `sent` is the digest of the bytes that you really sent.
 export fn SyncedFolder.report_done(edit self, number: Number, sent: Str?) fails ReportRefusal {
@@ -529,34 +402,6 @@ export fn SyncedFolder.report_done(edit self, number: Number, sent: Str?) fails 
   @record(done) catch refusal { panic("an operation under way doesn't fit: {refusal}") }
 }
 
-// Returns what the remote really did, or none if that takes a digest and there isn't one.
-fn as_sent(operation: Operation, sent: Str?) -> Operation? {
-  claim match operation {
-    :create(id, item) if item.kind is :file(_) => if sent is some(digest) {
-      result is some(:create(made, file))
-        and made == id
-        and file.parent == item.parent
-        and file.name == item.name
-        and sends(:create(made, file), id, digest)
-    } else {
-      result is none
-    }
-    :upload(id, _) => if sent is some(digest) {
-      result is some(:upload(file, held)) and file == id and held == digest
-    } else {
-      result is none
-    }
-    :create(_, _) | :move(_, _, _) | :delete(_) => result == operation
-  }
-
-  match operation {
-    :create(id, item) if item.kind is :file(_) =>
-      :create(id, Item { ..item, kind: :file(try sent) })
-    :upload(id, _) => :upload(id, try sent)
-    else => operation
-  }
-}
-
 // Reports that the remote changed nothing. That exact operation is set aside until you retry it.
 export fn SyncedFolder.report_failed(edit self, number: Number) fails ReportRefusal {
   claim succeeds == ((old @jobs).operation_numbered(number) is not none)
@@ -566,16 +411,6 @@ export fn SyncedFolder.report_failed(edit self, number: Number) fails ReportRefu
   asked = @jobs.operation_numbered(number) else fail :not_under_way(number)
   @failed.add(asked)
   @end_job(asked.item_id())
-}
-
-// Says whether what's under way is what was before, less the operation with this number.
-spec fn SyncedFolder.has_ended(self, number: Number, before: UnderWay) -> Bool {
-  every job: Job { @jobs.has(job) == (before.has(job) and job.number != number) }
-}
-
-fn SyncedFolder.end_job(edit self, id: Id) {
-  @jobs.finish(id)
-  if edit @agenda is some(agenda) { agenda.note_report(id) }
 }
 
 // Returns the operations that have been handed out and not yet reported on, oldest first.
@@ -673,4 +508,77 @@ export fn SyncedFolder.saved_work(self) -> SavedWork {
   claim every job: Job { result.under_way.has(job) == @jobs.has(job) }
 
   SavedWork { last_number: @last_number, under_way: @jobs.jobs() }
+}
+
+// The rest is private to the calls above.
+
+fn SyncedFolder.of(take confirmed: Tree, take current: Tree) -> SyncedFolder {
+  proved require confirmed.case == current.case
+
+  differences = Differences(confirmed, current)
+  SyncedFolder { confirmed, current, differences }
+}
+
+fn SyncedFolder.edit_current(edit self, change: Operation) fails Refusal {
+  claim is_outcome(old @current, change, succeeds, @current)
+
+  @differences.apply(change, edit @current, @confirmed)
+  @agenda = none
+}
+
+fn SyncedFolder.record(edit self, operation: Operation) fails Refusal {
+  proved require not @jobs.clashes_with(operation, @confirmed)
+  claim is_outcome(old @confirmed, operation, succeeds, @confirmed)
+  claim identical(@current, old @current) and (succeeds or identical(self, old self))
+  claim if succeeds { @has_kept_paths(old @confirmed) }
+
+  if edit @agenda is some(agenda) and @confirmed.fits(operation) {
+    agenda.note_change(operation, Sides(@confirmed, @current))
+  }
+
+  @differences.apply(operation, edit @confirmed, @current)
+  proof {
+    rest_are_undisturbed(@jobs, old @confirmed, operation, @confirmed)
+    if @agenda is some(agenda) {
+      leftovers_stay_true(
+        agenda.leftovers,
+        Sides(old @confirmed, @current),
+        operation,
+        Sides(@confirmed, @current),
+      )
+    }
+  }
+}
+
+fn SyncedFolder.end_job(edit self, id: Id) {
+  @jobs.finish(id)
+  if edit @agenda is some(agenda) { agenda.note_report(id) }
+}
+
+// Returns what the remote really did, or none if that takes a digest and there isn't one.
+fn as_sent(operation: Operation, sent: Str?) -> Operation? {
+  claim match operation {
+    :create(id, item) if item.kind is :file(_) => if sent is some(digest) {
+      result is some(:create(made, file))
+        and made == id
+        and file.parent == item.parent
+        and file.name == item.name
+        and sends(:create(made, file), id, digest)
+    } else {
+      result is none
+    }
+    :upload(id, _) => if sent is some(digest) {
+      result is some(:upload(file, held)) and file == id and held == digest
+    } else {
+      result is none
+    }
+    :create(_, _) | :move(_, _, _) | :delete(_) => result == operation
+  }
+
+  match operation {
+    :create(id, item) if item.kind is :file(_) =>
+      :create(id, Item { ..item, kind: :file(try sent) })
+    :upload(id, _) => :upload(id, try sent)
+    else => operation
+  }
 }
