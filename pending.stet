@@ -14,14 +14,17 @@ import ./core/audit
 import ./core/clash { has_same_paths }
 import ./core/differences { Differences }
 import ./core/gap
+import ./core/item { Id, Item }
 import ./core/leftovers { leftovers_stay_true }
 import ./core/names { Case }
 import ./core/needs { is_wanted }
+import ./core/operation { Operation }
 import ./core/planner
+import ./core/refusal { Refusal }
 import ./core/scene { Scene }
 import ./core/set_aside { SetAside }
 import ./core/sides { Sides }
-import ./core/tree { Id, Item, Operation, Refusal, Tree, is_tree, same_items_make_a_tree }
+import ./core/tree { Tree, is_tree, same_items_make_a_tree }
 import ./core/under_way {
   Job, Number, RestoreRefusal, SavedWork, UnderWay, can_coexist, rest_are_undisturbed,
   same_items_suit_alike,

@@ -6,18 +6,19 @@
 
 import ./cycle_watch { CycleWatch }
 import ./differences { Differences }
+import ./item { Id }
 import ./leftovers { Leftovers }
 import ./needs {
   first_wait_to_place, is_doomed_top, is_in_way, items_that_could_end, placing, uploading,
   waits_to_place,
 }
+import ./operation { Operation }
 import ./parked { Parked }
 import ./priority { Priority }
 import ./queue { Queue }
 import ./scene { Scene, is_delete_to_come }
 import ./set_aside { SetAside }
 import ./sides { Sides }
-import ./tree { Id, Operation }
 import ./turn { Turn }
 import ./under_way { UnderWay }
 import ./ways_out { obstacle_cleared_by }

@@ -1,6 +1,7 @@
 // Says whether a list of operations is right, knowing nothing of how it was made.
 
-import ./tree { Operation, Tree, same_items_act_alike }
+import ./operation { Operation }
+import ./tree { Tree, same_items_act_alike }
 
 // The tree that each operation of a list finds, and then the one that the last leaves.
 pub spec data Run { trees: List<Tree> }

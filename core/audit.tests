@@ -1,5 +1,5 @@
+import ./item { root }
 import ./model { file }
-import ./tree { root }
 
 // The files 1 and 2, with these names.
 fn two_files(first: Str, second: Str, digest: Str = "v1") -> Tree {

@@ -2,8 +2,11 @@
 
 part chain_lemmas
 
-import ./gap { Gap, Task, is_at, only_doomed_remain, operation_narrows }
-import ./tree { Id, Operation, file_holds_nothing, is_folder }
+import ./gap { Gap, is_at, only_doomed_remain, operation_narrows }
+import ./item { Id }
+import ./operation { Operation }
+import ./task { Task }
+import ./tree { file_holds_nothing, is_folder }
 
 // An item that holds the name or the id that a task needs, and that could give it up early.
 pub type Obstacle = name_holder(Id) | id_holder(Id)

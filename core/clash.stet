@@ -1,7 +1,9 @@
 // When two operations clash, in exact words, and why two that don't can run in either order. Only
 // claims use this.
 
-import ./tree { Id, Operation, Tree, nothing_enters, outsider_is_undisturbed }
+import ./item { Id }
+import ./operation { Operation }
+import ./tree { Tree, nothing_enters, outsider_is_undisturbed }
 
 pub spec fn are_clashing(remote: Tree, a: Operation, b: Operation) -> Bool {
   a.item_id() == b.item_id()

@@ -2,13 +2,14 @@
 // search might find more. Like an agenda, it's for one goal.
 
 import ./cycles { Cycle, cycle_is_real, find_cycles }
-import ./gap { Task }
+import ./item { Id }
 import ./needs { still_holds, task_that_clears }
+import ./operation { Operation }
 import ./parked { Parked }
 import ./scene { Scene }
 import ./sides { Sides, is_same_type }
 import ./suspects { Suspects }
-import ./tree { Id, Operation }
+import ./task { Task }
 import ./turn { Turn }
 import ./upstream { Upstream }
 import ./ways_out { holder_of, holds_up_a_task, obstacle_cleared_by, way_out }

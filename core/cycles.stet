@@ -2,11 +2,11 @@
 // carries out each task as it goes, and so only ever has to follow the first wait.
 
 import ./chain { Chain, Obstacle, Wait }
-import ./gap { Task }
 import ./groups { waits_on_cycles }
+import ./item { Id }
 import ./needs { is_real, task_that_clears, waits_of }
 import ./sides { Sides }
-import ./tree { Id }
+import ./task { Task }
 import ./ways_out { holder_of }
 
 // Waits that each lead to the next, and from the last back to the first. `holder` is the item in

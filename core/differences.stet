@@ -1,7 +1,10 @@
 // The ids that two trees disagree on. They're kept up to date with each change, so that a client
 // can ask whether it's synced as often as it likes. The list and the asks both start from them.
 
-import ./tree { Id, Operation, Refusal, Tree }
+import ./item { Id }
+import ./operation { Operation }
+import ./refusal { Refusal }
+import ./tree { Tree }
 
 pub type Differences { ids: Set<Id> }
 

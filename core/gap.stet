@@ -1,14 +1,14 @@
-// Rule 6 in exact words: which operations are still needed, given what the remote has and what it
-// should have. Only claims use this, and it knows nothing of how a list is made.
+// Which operations are still needed, in exact words, given what the remote has and what it should
+// have. Only claims use this, and it knows nothing of how a list is made.
 
 part gap_lemmas
 
 import ./audit { Run, turns_into }
 import ./counting { subset_is_smaller }
-import ./tree { Id, Item, Operation, Tree, is_folder }
-
-// `place` creates an item or moves it to where it belongs. `remove` deletes one.
-pub type Task = place(Id) | remove(Id)
+import ./item { Id, Item }
+import ./operation { Operation }
+import ./task { Task }
+import ./tree { Tree, is_folder }
 
 // The remote as it is at some point in a list, and the tree that it should end up as.
 pub spec data Gap { remote: Tree, goal: Tree }

@@ -2,7 +2,7 @@
 // search, but that may panic, and no call of this library may.
 
 import ./chain { Wait }
-import ./gap { Task }
+import ./task { Task }
 
 // Returns the waits that are on a cycle.
 pub fn waits_on_cycles(waits: [Wait]) -> List<Wait> {

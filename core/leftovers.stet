@@ -1,9 +1,11 @@
 // What's left in each doomed folder. It's remembered, since a large folder's delete may be looked
 // at after every report.
 
+import ./item { Id, root }
 import ./needs { is_stranded, wanted_within }
+import ./operation { Operation }
 import ./sides { Sides }
-import ./tree { Id, Operation, nothing_enters, root }
+import ./tree { nothing_enters }
 
 pub type Contents = something_to_stay | a_needed_id | nothing_needed
 

@@ -3,8 +3,9 @@
 
 import random
 import unicode
+import ./item { Id, Item, Kind }
 import ./names { Case }
-import ./tree { Id, Item, Kind, Operation }
+import ./operation { Operation }
 
 pub data Entry { id: Id, path: List<Text>, kind: Kind }
 

@@ -1,9 +1,11 @@
 // What each item still needs, and what that waits for. The list and the asks both go by this.
 
 import ./chain { Obstacle, Wait, has_ended, is_founded }
-import ./gap { Task }
+import ./item { Id, Item }
+import ./operation { Operation }
 import ./sides { Sides, is_same_place, is_same_type }
-import ./tree { Id, Item, Operation, file_holds_nothing, is_folder }
+import ./task { Task }
+import ./tree { file_holds_nothing, is_folder }
 
 // Says whether a wait holds its task up as the remote is now.
 pub spec fn is_real(wait: Wait, sides: Sides) -> Bool {

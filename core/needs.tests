@@ -1,5 +1,6 @@
+import ./item { Item, root }
 import ./model { file, folder }
-import ./tree { Item, Tree, root }
+import ./tree { Tree }
 
 fn tree_of(items: [(Id, Item)]) -> Tree { Tree.of(Map.of_pairs(items)) }
 

@@ -1,6 +1,6 @@
 // The items that can't go on for now, each kept under the item that could change that.
 
-import ./tree { Id }
+import ./item { Id }
 
 pub type Parked { for_report: Map<Id, List<Id>> = Map(), for_change: Map<Id, List<Id>> = Map() }
 

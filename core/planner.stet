@@ -10,12 +10,15 @@ import ./chain {
 }
 import ./differences { Differences }
 import ./gap {
-  Gap, Task, is_all_needed, is_lean, list_grows, list_starts, only_doomed_remain,
-  operation_lessens_width, operation_narrows,
+  Gap, is_all_needed, is_lean, list_grows, list_starts, only_doomed_remain, operation_lessens_width,
+  operation_narrows,
 }
+import ./item { Id }
 import ./needs { can_be_placed, first_wait_to_place, placing, uploading }
+import ./operation { Operation }
 import ./sides { Sides }
-import ./tree { Id, Operation, Tree }
+import ./task { Task }
+import ./tree { Tree }
 import ./ways_out { way_out }
 
 type Planner {

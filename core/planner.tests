@@ -1,6 +1,6 @@
 import ./audit
+import ./item { Item, root }
 import ./model { file, folder }
-import ./tree { Item, root }
 
 fn plan(before: List<(Id, Item)>, after: List<(Id, Item)>) -> List<Operation> {
   confirmed = Tree.of(Map.of_pairs(before))

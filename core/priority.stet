@@ -1,10 +1,10 @@
 // Whether deletes go last or first, and what's held back meanwhile. This is all that an agenda
 // keeps differently when the remote is short of room.
 
+import ./item { Id }
 import ./needs { is_id_holder }
 import ./queue { Queue }
 import ./scene { Scene }
-import ./tree { Id }
 
 pub type Priority = deletes_last(DeletesLast) | deletes_first(DeletesFirst)
 

@@ -1,6 +1,6 @@
 // Items that are waiting their turn, each at most once.
 
-import ./tree { Id }
+import ./item { Id }
 
 pub type Queue { order: Deque<Id> = Deque(), members: Set<Id> = Set() }
 

@@ -1,10 +1,11 @@
 // All that decides what can be handed out.
 
 import ./chain { Wait }
+import ./item { Id, Item }
 import ./needs { is_doomed_top, is_wanted, items_that_could_end }
+import ./operation { Operation }
 import ./set_aside { SetAside }
 import ./sides { Sides }
-import ./tree { Id, Item, Operation }
 import ./under_way { UnderWay }
 import ./ways_out { holder_of, obstacle_cleared_by }
 

@@ -2,9 +2,10 @@
 
 import ./chain { Obstacle }
 import ./cycles { obstacles_on_cycles }
+import ./item { Id }
 import ./needs { is_needed }
+import ./operation { Operation }
 import ./sides { Sides }
-import ./tree { Id, Operation }
 import ./ways_out { obstacle_cleared_by }
 
 // An item's list is searched from the start. It's usually short, but grows by one each time that an

@@ -1,7 +1,9 @@
 // How an item differs between the remote and the tree that it should end up as.
 
-import ./gap { Gap, Task }
-import ./tree { Id, Item, Tree, is_folder, parent_holds_too }
+import ./gap { Gap }
+import ./item { Id, Item }
+import ./task { Task }
+import ./tree { Tree, is_folder, parent_holds_too }
 
 pub type Sides { pub readonly remote: read Tree, pub readonly goal: read Tree }
   claim @remote.case == @goal.case

@@ -4,7 +4,7 @@
 // that a lead does too, so it needs no search of its own, which could go through a whole folder.
 // But if there is a cycle, the first task that reaches it decides which item steps aside.
 
-import ./gap { Task }
+import ./task { Task }
 
 // Each task is kept in the order that it came, with whether it's a lead.
 pub type Suspects { tasks: Map<Task, Bool> = Map() }

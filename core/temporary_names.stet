@@ -2,8 +2,9 @@
 
 part temporary_names_lemmas
 
+import ./item { Id }
 import ./names { is_lower_ascii, lower_ascii_is_its_own_key }
-import ./tree { Id, Tree, is_one_step }
+import ./tree { Tree, is_one_step }
 
 fn stem(id: Id) -> Text { ".pending-{id}" }
 

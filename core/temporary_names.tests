@@ -1,5 +1,5 @@
+import ./item { root }
 import ./model { file }
-import ./tree { root }
 
 test "each temporary name that an item gets is known for one, and not for another item's" {
   var tree = Tree()

@@ -4,91 +4,10 @@
 must only panic explicitly
 
 import ./counting { subset_is_smaller }
+import ./item { Id, Item, root }
 import ./names { Case }
-
-// The identity of a file or a folder, which stays the same when it's moved or edited. Don't give a
-// deleted item's id to an unrelated one, as a disk does with inode numbers, or that's taken for a
-// move.
-pub type Id = u64
-
-// The synced folder itself. It's always there, and can't be moved or deleted.
-export const root: Id = 0
-
-// Stands for a file's contents, as a hash of its bytes does. Equal digests mean equal contents.
-pub type Digest = Text
-
-pub type Kind = folder | file(Digest)
-
-// A file or a folder, and where it is.
-pub data Item { parent: Id, name: Text, kind: Kind }
-
-// One step for the remote to take.
-pub type Operation =
-  // Makes an empty folder, or a file with its contents.
-  | create(id: Id, item: Item)
-  // Moves or renames an item. A folder takes along all that's in it.
-  | move(id: Id, parent: Id, name: Text)
-  // Replaces the contents of a file that's already there.
-  | upload(id: Id, digest: Digest)
-  // Removes an item. A folder takes along all that's in it.
-  | delete(id: Id)
-
-// The item that an operation names.
-pub fn Operation.item_id(self) -> Id {
-  match self {
-    :create(id, _) | :move(id, _, _) | :upload(id, _) | :delete(id) => id
-  }
-}
-
-// Says whether an operation changes the path of all that's in its item.
-pub fn Operation.relocates(self) -> Bool { self is :move(_, _, _) | :delete(_) }
-
-// Says whether an operation sends a file's contents, and so takes room on the remote.
-pub fn Operation.takes_room(self) -> Bool {
-  claim result == match self {
-    :create(_, item) => item.kind is not :folder
-    :upload(_, _) => true
-    :move(_, _, _) | :delete(_) => false
-  }
-
-  self is :create(_, Item { kind: :file(_), .. }) | :upload(_, _)
-}
-
-// A name in a folder.
-pub data Place { parent: Id, name: Str }
-
-// Where an operation puts its item.
-pub fn Operation.destination(self) -> Place? {
-  match self {
-    :create(_, item) => Place { parent: item.parent, name: item.name }
-    :move(_, parent, name) => Place { parent, name }
-    :upload(_, _) | :delete(_) => none
-  }
-}
-
-// Why a change doesn't fit the tree.
-pub type Refusal =
-  | no_such_item(Id)
-  | no_such_file(Id)
-  | no_such_folder(Id)
-  | id_in_use(Id)
-  | invalid_name(Text)
-  | name_taken(name: Text, holder: Id)
-  | inside_itself(Id)
-
-Refusal is Shown {
-  fn text(self) -> Text {
-    match self {
-      :no_such_item(id) => "there's no item {id} in the synced folder"
-      :no_such_file(id) => "there's no file {id}"
-      :no_such_folder(id) => "there's no folder {id}"
-      :id_in_use(id) => "the id {id} is already in use"
-      :invalid_name(name) => "\"{name}\" can't be the name of a file or a folder"
-      :name_taken(name, holder) => "item {holder} already has the name \"{name}\""
-      :inside_itself(id) => "folder {id} would be inside itself"
-    }
-  }
-}
+import ./operation { Operation }
+import ./refusal { Refusal }
 
 pub type Tree {
   pub readonly case: Case,

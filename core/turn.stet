@@ -1,6 +1,6 @@
 // Which kinds of operation a look at an item may find.
 
-import ./tree { Operation }
+import ./operation { Operation }
 
 // It's always `anything` unless room is short.
 pub type Turn = deletes | no_files | anything

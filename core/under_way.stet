@@ -1,7 +1,10 @@
 // The operations that have been handed out and not yet reported on, and what would clash with them.
 
 import ./clash { are_clashing, has_same_paths, other_is_undisturbed, passes_through }
-import ./tree { Id, Operation, Refusal, Tree, same_items_nest_alike }
+import ./item { Id }
+import ./operation { Operation }
+import ./refusal { Refusal }
+import ./tree { Tree, same_items_nest_alike }
 
 // Stands for one attempt at an operation. A folder never hands out the same number twice.
 pub type Number = u64

@@ -1,6 +1,6 @@
+import ./item { Item, root }
 import ./model { file, folder }
 import ./names { Case }
-import ./tree { Item, root }
 
 // The remote has docs/old/cv, an empty inbox/, and notes.
 fn sample(case: Case = :sensitive) -> Tree {

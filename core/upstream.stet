@@ -1,9 +1,9 @@
 // The tasks that lead to where a search for cycles started. They're found in step with it, so that
 // a search from near the end of a long chain doesn't have to follow all of that.
 
-import ./gap { Task }
 import ./needs { waits_on }
 import ./scene { Scene }
+import ./task { Task }
 
 pub type Upstream {
   tasks: Set<Task>,

@@ -2,10 +2,12 @@
 // the delete of a file whose id is needed.
 
 import ./chain { Obstacle, Wait, clears }
+import ./item { Id }
 import ./needs { is_in_way, is_real, is_wanted }
+import ./operation { Operation }
 import ./sides { Sides }
 import ./temporary_names { is_temporary_name, temporary_name }
-import ./tree { Id, Operation, file_holds_nothing, parent_is_outside }
+import ./tree { file_holds_nothing, parent_is_outside }
 
 pub fn holder_of(obstacle: Obstacle) -> Id {
   match obstacle {

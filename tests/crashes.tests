@@ -2,8 +2,9 @@
 // paths.
 
 import random
+import /core/item { Id, Item, Kind, root }
 import /core/model { Model, file, random_operation, random_tree, worlds }
-import /core/tree { Id, Item, Kind, Operation, root }
+import /core/operation { Operation }
 import /core/under_way { Job, SavedWork }
 import /pending { SyncedFolder }
 import ./helpers { report_done_as, report_edit }

@@ -1,7 +1,8 @@
 // How asks find and break cycles, case by case.
 
+import /core/item { Id, Item, root }
 import /core/model { file, folder }
-import /core/tree { Id, Item, Operation, root }
+import /core/operation { Operation }
 import /core/under_way { Job, SavedWork }
 import /pending { SyncedFolder }
 import ./helpers { ask, fail_on, finish, finish_all, synced_with }

@@ -1,8 +1,9 @@
 // Short ways for a test to call the library. The helpers that know nothing of it, which build items
 // and draw trees, are in core/model.tests.
 
+import /core/item { Id, Item }
 import /core/names { Case }
-import /core/tree { Id, Item, Operation }
+import /core/operation { Operation }
 import /core/under_way { Job, Number }
 import /pending { SyncedFolder }
 

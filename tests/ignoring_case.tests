@@ -1,7 +1,8 @@
 // A folder whose remote keeps a name as it's spelled, but takes `b` and `B` for the same name.
 
+import /core/item { Id, Item, root }
 import /core/model { Model, file, folder }
-import /core/tree { Id, Item, Operation, root }
+import /core/operation { Operation }
 import /pending { SyncedFolder }
 import ./helpers { synced_with }
 

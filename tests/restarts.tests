@@ -1,7 +1,8 @@
 // Restoring a folder along with what's under way, case by case.
 
+import /core/item { Id, Item, root }
 import /core/model { file, folder }
-import /core/tree { Id, Item, Operation, root }
+import /core/operation { Operation }
 import /core/under_way { Job, SavedWork }
 import /pending { SyncedFolder }
 import ./helpers { ask, job_on, restarted, synced_with }

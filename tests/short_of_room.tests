@@ -1,7 +1,8 @@
 // Asking for work while the remote is short of room, case by case.
 
+import /core/item { Id, Item, root }
 import /core/model { file, folder }
-import /core/tree { Id, Item, Operation, root }
+import /core/operation { Operation }
 import /pending { SyncedFolder }
 import ./helpers { ask, fail_on, finish, finish_all, restarted, synced_with }
 

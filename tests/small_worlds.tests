@@ -1,8 +1,9 @@
 // Plans the way between every two trees of a few items, and runs each list on the model.
 
+import /core/item { Id, Item, Kind }
 import /core/model { Model }
 import /core/names { Case }
-import /core/tree { Id, Item, Kind, Operation }
+import /core/operation { Operation }
 import /pending { SyncedFolder }
 import ./judge { expect_right, is_temporary }
 

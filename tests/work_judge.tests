@@ -1,7 +1,8 @@
 // What may be handed out and what must be, worked out on the model from the ticket's words.
 
+import /core/item { Id, Item }
 import /core/model { Model, is_under }
-import /core/tree { Id, Item, Operation }
+import /core/operation { Operation }
 import ./judge { destination, differences, is_on_cycle, is_temporary, stays, waits_for }
 
 pub data Situation {

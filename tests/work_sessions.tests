@@ -2,8 +2,9 @@
 // order, and they're reported in another, while edits, failures and restarts go on.
 
 import random
+import /core/item { Item }
 import /core/model { Model, World, random_operation, random_tree, worlds }
-import /core/tree { Item, Operation }
+import /core/operation { Operation }
 import /core/under_way { Job }
 import /pending { SyncedFolder }
 import ./helpers { report_done_as, report_edit }
