@@ -4,7 +4,7 @@
 import ./chain { Chain, Obstacle, Wait }
 import ./groups { waits_on_cycles }
 import ./item { Id }
-import ./needs { is_real, task_that_clears, waits_of }
+import ./needs { is_real, task_that_clears, waits_that_hold_up }
 import ./sides { Sides }
 import ./task { Task }
 import ./ways_out { holder_of }
@@ -64,7 +64,7 @@ inline fn waits_from(
 
     task = graph.key_at(next)
     var waits = List<Wait>()
-    for wait in waits_of(sides, task) {
+    for wait in waits_that_hold_up(sides, task) {
       invariant is_graph(graph, sides)
         and every each in waits { each.task == task and is_real(each, sides) }
 

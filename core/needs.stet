@@ -145,7 +145,8 @@ fn wait_for_name(sides: Sides, id: Id, here: Item) -> Wait? {
   Wait { task: :place(id), needs: task_that_clears(sides, holder), obstacle: :name_holder(holder) }
 }
 
-pub fn waits_of(sides: Sides, task: Task) -> List<Wait> {
+// Returns all that a task is waiting for. A search for cycles goes forward by these.
+pub fn waits_that_hold_up(sides: Sides, task: Task) -> List<Wait> {
   claim every wait in result { wait.task == task and is_real(wait, sides) }
 
   match task {
@@ -156,9 +157,10 @@ pub fn waits_of(sides: Sides, task: Task) -> List<Wait> {
   }
 }
 
-// Returns the waits that need a task, and perhaps some that aren't real. It leaves out those that
-// may be many, which are for a new folder to be made or for a delete to free an id.
-pub fn waits_on(sides: Sides, needs: Task) -> List<Wait> {
+// Returns the waits of other tasks for this one, and perhaps some that aren't real. A search goes
+// backward by these. It leaves out those that may be many, which are for a new folder to be made or
+// for a delete to free an id.
+pub fn waits_that_need(sides: Sides, needs: Task) -> List<Wait> {
   :place(id) | :remove(id) = needs
   var waits = List<Wait>()
   there = sides.remote.items.get(id) else return waits

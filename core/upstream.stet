@@ -1,7 +1,7 @@
 // The tasks that lead to where a search for cycles started. They're found in step with it, so that
 // a search from near the end of a long chain doesn't have to follow all of that.
 
-import ./needs { waits_on }
+import ./needs { waits_that_need }
 import ./scene { Scene }
 import ./task { Task }
 
@@ -38,7 +38,7 @@ pub fn Upstream.may_have(edit self, task: Task, scene: Scene) -> Bool {
   }
 
   // A search doesn't follow a wait that's left for a retry, so nothing leads here by one.
-  for wait in waits_on(sides, needs) {
+  for wait in waits_that_need(sides, needs) {
     if not scene.has_failed_to_end(wait) { @tasks.add(wait.task) }
   }
 

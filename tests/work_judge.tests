@@ -1,4 +1,5 @@
-// What may be handed out and what must be, worked out on the model from the ticket's words.
+// What may be handed out and what must be, worked out on the model from the rules in README.md and
+// NOTES.md. It shares no code with the agenda that it checks.
 
 import /core/item { Id, Item }
 import /core/model { Model, is_under }
