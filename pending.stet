@@ -9,26 +9,26 @@ part pending_proofs
 must not panic
 must terminate
 
-import ./core/agenda { Agenda }
-import ./core/audit
-import ./core/clash { has_same_paths }
-import ./core/differences { Differences }
-import ./core/gap
-import ./core/item { Id, Item }
-import ./core/leftovers { leftovers_stay_true }
-import ./core/names { Case }
-import ./core/needs { is_wanted }
-import ./core/operation { Operation }
-import ./core/planner
-import ./core/refusal { Refusal }
-import ./core/scene { Scene }
-import ./core/set_aside { SetAside }
-import ./core/sides { Sides }
-import ./core/tree { Tree, is_tree, same_items_make_a_tree }
-import ./core/under_way {
+import ./core/asks/agenda { Agenda }
+import ./core/asks/leftovers { leftovers_stay_true }
+import ./core/asks/scene { Scene }
+import ./core/asks/set_aside { SetAside }
+import ./core/asks/under_way {
   Job, Number, RestoreRefusal, SavedWork, UnderWay, can_coexist, rest_are_undisturbed,
   same_items_suit_alike,
 }
+import ./core/for_proofs/clash { has_same_paths }
+import ./core/for_proofs/gap
+import ./core/list/audit
+import ./core/list/planner
+import ./core/trees/differences { Differences }
+import ./core/trees/item { Id, Item }
+import ./core/trees/names { Case }
+import ./core/trees/operation { Operation }
+import ./core/trees/refusal { Refusal }
+import ./core/trees/tree { Tree, is_tree, same_items_make_a_tree }
+import ./core/waits/needs { is_wanted }
+import ./core/waits/sides { Sides }
 
 // A folder as the remote was last confirmed to have it, and as it is now on this machine. It keeps
 // no log of edits, so its size depends only on how many items there are, and on how many operations

@@ -1,5 +1,5 @@
-import ./core/item { root }
 import ./core/model { file, folder }
+import ./core/trees/item { root }
 
 // Both sides have docs/ and docs/cv.
 fn synced_sample() -> SyncedFolder {

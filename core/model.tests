@@ -3,9 +3,9 @@
 
 import random
 import unicode
-import ./item { Id, Item, Kind }
-import ./names { Case }
-import ./operation { Operation }
+import /core/trees/item { Id, Item, Kind }
+import /core/trees/names { Case }
+import /core/trees/operation { Operation }
 
 pub data Entry { id: Id, path: List<Text>, kind: Kind }
 

@@ -1,8 +1,8 @@
 // Asking for work and reporting on it, case by case.
 
-import /core/item { root }
 import /core/model { file, folder }
-import /core/operation { Operation }
+import /core/trees/item { root }
+import /core/trees/operation { Operation }
 import ./helpers { ask, fail_on, finish, job_on, synced_with }
 
 test "a new folder's files go side by side once it's made" {

@@ -2,10 +2,10 @@
 // paths.
 
 import random
-import /core/item { Id, Item, Kind, root }
+import /core/asks/under_way { Job, SavedWork }
 import /core/model { Model, file, random_operation, random_tree, worlds }
-import /core/operation { Operation }
-import /core/under_way { Job, SavedWork }
+import /core/trees/item { Id, Item, Kind, root }
+import /core/trees/operation { Operation }
 import /pending { SyncedFolder }
 import ./helpers { report_done_as, report_edit }
 

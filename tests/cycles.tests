@@ -1,9 +1,9 @@
 // How asks find and break cycles, case by case.
 
-import /core/item { Id, Item, root }
+import /core/asks/under_way { Job, SavedWork }
 import /core/model { file, folder }
-import /core/operation { Operation }
-import /core/under_way { Job, SavedWork }
+import /core/trees/item { Id, Item, root }
+import /core/trees/operation { Operation }
 import /pending { SyncedFolder }
 import ./helpers { ask, fail_on, finish, finish_all, synced_with }
 import ./judge { is_temporary }

@@ -1,8 +1,8 @@
 // Operations that fail, are set aside and are retried, case by case.
 
-import /core/item { root }
 import /core/model { file }
-import /core/operation { Operation }
+import /core/trees/item { root }
+import /core/trees/operation { Operation }
 import ./helpers { ask, fail_on, finish, job_on, synced_with }
 
 test "a create that fails is set aside, and holds up a delete until an edit replaces it" {

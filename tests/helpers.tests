@@ -1,10 +1,10 @@
 // Short ways for a test to call the library. The helpers that know nothing of it, which build items
 // and draw trees, are in core/model.tests.
 
-import /core/item { Id, Item }
-import /core/names { Case }
-import /core/operation { Operation }
-import /core/under_way { Job, Number }
+import /core/asks/under_way { Job, Number }
+import /core/trees/item { Id, Item }
+import /core/trees/names { Case }
+import /core/trees/operation { Operation }
 import /pending { SyncedFolder }
 
 // Both sides start with these items.

@@ -1,8 +1,8 @@
 // A folder whose remote keeps a name as it's spelled, but takes `b` and `B` for the same name.
 
-import /core/item { Id, Item, root }
 import /core/model { Model, file, folder }
-import /core/operation { Operation }
+import /core/trees/item { Id, Item, root }
+import /core/trees/operation { Operation }
 import /pending { SyncedFolder }
 import ./helpers { synced_with }
 

@@ -1,8 +1,8 @@
 // What a good list of operations is, worked out on the model from the spec's words.
 
-import /core/item { Id, Item }
 import /core/model { Model, file, folder }
-import /core/operation { Operation }
+import /core/trees/item { Id, Item }
+import /core/trees/operation { Operation }
 
 pub fn is_temporary(operation: Operation) -> Bool {
   operation is :move(_, _, name) and name.starts_with(".pending-")

@@ -2,9 +2,9 @@
 // common than the two trees of a session, so their waits are long and tangled.
 
 import random
-import /core/item { Id, Item }
 import /core/model { random_tree, spellings }
-import /core/names { Case }
+import /core/trees/item { Id, Item }
+import /core/trees/names { Case }
 import /pending { SyncedFolder }
 import ./judge { expect_right }
 

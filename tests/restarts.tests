@@ -1,9 +1,9 @@
 // Restoring a folder along with what's under way, case by case.
 
-import /core/item { Id, Item, root }
+import /core/asks/under_way { Job, SavedWork }
 import /core/model { file, folder }
-import /core/operation { Operation }
-import /core/under_way { Job, SavedWork }
+import /core/trees/item { Id, Item, root }
+import /core/trees/operation { Operation }
 import /pending { SyncedFolder }
 import ./helpers { ask, job_on, restarted, synced_with }
 

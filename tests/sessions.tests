@@ -2,7 +2,7 @@
 
 import random
 import /core/model { Model, World, random_operation, worlds }
-import /core/operation { Operation }
+import /core/trees/operation { Operation }
 import /pending { SyncedFolder }
 import ./helpers { report_edit }
 import ./judge { expect_right }

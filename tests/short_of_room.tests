@@ -1,8 +1,8 @@
 // Asking for work while the remote is short of room, case by case.
 
-import /core/item { Id, Item, root }
 import /core/model { file, folder }
-import /core/operation { Operation }
+import /core/trees/item { Id, Item, root }
+import /core/trees/operation { Operation }
 import /pending { SyncedFolder }
 import ./helpers { ask, fail_on, finish, finish_all, restarted, synced_with }
 

@@ -1,9 +1,9 @@
 // Plans the way between every two trees of a few items, and runs each list on the model.
 
-import /core/item { Id, Item, Kind }
 import /core/model { Model }
-import /core/names { Case }
-import /core/operation { Operation }
+import /core/trees/item { Id, Item, Kind }
+import /core/trees/names { Case }
+import /core/trees/operation { Operation }
 import /pending { SyncedFolder }
 import ./judge { expect_right, is_temporary }
 

@@ -1,9 +1,9 @@
 // What may be handed out and what must be, worked out on the model from the rules in README.md and
-// NOTES.md. It shares no code with the agenda that it checks.
+// NOTES.md.
 
-import /core/item { Id, Item }
 import /core/model { Model, is_under }
-import /core/operation { Operation }
+import /core/trees/item { Id, Item }
+import /core/trees/operation { Operation }
 import ./judge { destination, differences, is_on_cycle, is_temporary, stays, waits_for }
 
 pub data Situation {

@@ -2,10 +2,10 @@
 // order, and they're reported in another, while edits, failures and restarts go on.
 
 import random
-import /core/item { Item }
+import /core/asks/under_way { Job }
 import /core/model { Model, World, random_operation, random_tree, worlds }
-import /core/operation { Operation }
-import /core/under_way { Job }
+import /core/trees/item { Item }
+import /core/trees/operation { Operation }
 import /pending { SyncedFolder }
 import ./helpers { report_done_as, report_edit }
 import ./work_judge { Situation, paths_of, sends_file }
