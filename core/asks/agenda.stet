@@ -282,6 +282,9 @@ fn Agenda.look_at(edit self, id: Id, scene: Scene, turn: Turn) -> Operation? {
   sides = scene.sides
   breaking = @cycles.try_to_break(id, scene, turn, edit @parked)
   @priority.note_look(id, scene, @cycles.has_delete_under(id))
+
+  // A look only stops waiting for an item that has no delete to come.
+  prove @is_true_of(scene)
   if breaking is some(operation) {
     if operation.item_id() != id { @look_later(id) }
     if operation is :delete(file) { @priority.expect_delete(file) }
@@ -300,6 +303,7 @@ fn Agenda.look_at(edit self, id: Id, scene: Scene, turn: Turn) -> Operation? {
 }
 
 fn Agenda.try_to_place(edit self, id: Id, scene: Scene, turn: Turn) -> Operation? {
+  claim @priority.still_awaits(old @priority)
   claim if result is some(operation) { scene.admits(operation) and turn.allows(operation) }
 
   operation = try placing(scene.sides, id)
@@ -324,7 +328,7 @@ fn Agenda.try_to_place(edit self, id: Id, scene: Scene, turn: Turn) -> Operation
 fn Agenda.try_to_delete(edit self, top: Id, scene: Scene) -> Operation? {
   proved require scene.sides.gap().is_doomed_top(top)
   proved require @leftovers.is_true_of(scene.sides)
-  claim @leftovers.is_true_of(scene.sides)
+  claim @leftovers.is_true_of(scene.sides) and @priority.still_awaits(old @priority)
   claim if result is some(operation) { scene.admits(operation) }
   claim if not (old @priority).holds_deletes() { identical(@priority, old @priority) }
 
@@ -353,6 +357,8 @@ fn Agenda.look_for_cycles(edit self, scene: Scene) {
 // Says whether an operation is free to start, and parks its item if it clashes or has to wait for
 // room. One that's set aside comes back with its retry, and any other is still queued.
 fn Agenda.may_start(edit self, operation: Operation, scene: Scene, turn: Turn) -> Bool {
+  claim @priority.still_awaits(old @priority)
+
   if scene.set_aside.has(operation) { return false }
   if not turn.allows(operation) {
     if operation.takes_room() { @priority.hold_file(operation.item_id()) }
