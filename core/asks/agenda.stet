@@ -244,11 +244,7 @@ pub fn Agenda.note_change(edit self, operation: Operation, sides: Sides) {
 fn Agenda.wake_for_change(edit self, changed: Id) {
   claim @priority.still_awaits(old @priority)
 
-  for waiter in reverse @parked.release_for_change(changed) {
-    invariant @priority.still_awaits(old @priority)
-
-    @look_soon(waiter)
-  }
+  for waiter in reverse @parked.release_for_change(changed) { @look_soon(waiter) }
 }
 
 fn Agenda.look_soon(edit self, id: Id) {

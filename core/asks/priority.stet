@@ -49,7 +49,6 @@ pub fn Priority.short_of_room(doomed: [Id], scene: Scene) -> Priority {
   var to_be_deleted = Set.of(doomed)
   jobs = scene.under_way.jobs()
   for at, job in jobs {
-    invariant every id in doomed { to_be_deleted.has(id) }
     invariant every earlier in jobs[..at] {
       if earlier.operation is :delete(id) { to_be_deleted.has(id) }
     }

@@ -54,6 +54,7 @@ proof fn plain_waits_go_lower(chain: Chain, gap: Gap, from: Int) {
     or any at in from..chain.waits.size { chain.waits[at].obstacle is not none }
   decreases chain.waits.size - from
 
+  // Each wait with no obstacle is a step down, so a run of them never comes back to its start.
   if chain.waits[from].obstacle is none { plain_wait_goes_lower(chain.waits[from], gap) }
   if from + 1 < chain.waits.size { plain_waits_go_lower(chain, gap, from + 1) }
 }
