@@ -275,31 +275,43 @@ fn Agenda.look_at(edit self, id: Id, scene: Scene, turn: Turn) -> Operation? {
     @priority.count_held() == (old @priority).count_held()
   }
 
-  sides = scene.sides
   breaking = @cycles.try_to_break(id, scene, turn, edit @parked)
   @priority.note_look(id, scene, @cycles.has_delete_under(id))
-
-  // A look only stops waiting for an item that has no delete to come.
-  prove @is_true_of(scene)
   if breaking is some(operation) {
     if operation.item_id() != id { @look_later(id) }
     if operation is :delete(file) { @priority.expect_delete(file) }
     return operation
   }
 
+  @try_own_operation(id, scene, turn)
+}
+
+// Returns an operation that an item needs for its own sake, and not to break a cycle.
+fn Agenda.try_own_operation(edit self, id: Id, scene: Scene, turn: Turn) -> Operation? {
+  proved require @leftovers.is_true_of(scene.sides)
+  claim @leftovers.is_true_of(scene.sides) and @priority.still_awaits(old @priority)
+  claim if result is some(operation) { scene.admits(operation) and turn.allows(operation) }
+  claim if result is some(:delete(top)) { top == id and scene.has_delete_to_come(id) }
+
+  // `look_at` needs these for its claims about the lines.
+  claim @priority.count_delete_candidates() == (old @priority).count_delete_candidates()
+  claim if turn == :anything and not (old @priority).is_holding() {
+    identical(@priority, old @priority)
+  }
+
   // The job's report will bring the item back.
   if scene.under_way.operation_on(id) is not none { return none }
-  if is_doomed_top(sides, id) { return @try_to_delete(id, scene) }
+  if is_doomed_top(scene.sides, id) { return @try_to_delete(id, scene) }
 
   // Even a look for deletes goes this far, since it may notice a wait that closes a cycle.
   if @try_to_place(id, scene, turn) is some(operation) { return operation }
 
-  upload = try uploading(sides, id)
+  upload = try uploading(scene.sides, id)
   if @may_start(upload, scene, turn) { upload } else { none }
 }
 
 fn Agenda.try_to_place(edit self, id: Id, scene: Scene, turn: Turn) -> Operation? {
-  claim @priority.still_awaits(old @priority)
+  claim @priority.still_awaits(old @priority) and result is not some(:delete(_))
   claim if result is some(operation) { scene.admits(operation) and turn.allows(operation) }
 
   operation = try placing(scene.sides, id)
@@ -325,7 +337,10 @@ fn Agenda.try_to_delete(edit self, top: Id, scene: Scene) -> Operation? {
   proved require scene.sides.gap().is_doomed_top(top)
   proved require @leftovers.is_true_of(scene.sides)
   claim @leftovers.is_true_of(scene.sides) and @priority.still_awaits(old @priority)
-  claim if result is some(operation) { scene.admits(operation) }
+  claim if result is some(operation) {
+    operation == :delete(top) and scene.admits(operation) and not scene.set_aside.has(operation)
+  }
+
   claim if not (old @priority).holds_deletes() { identical(@priority, old @priority) }
 
   sides = scene.sides

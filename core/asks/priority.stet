@@ -129,6 +129,13 @@ pub fn Priority.expect_delete(edit self, id: Id) {
 
 // Notes a look at an item, and stops waiting for it if there's no more reason to.
 pub fn Priority.note_look(edit self, id: Id, scene: Scene, has_delete_on_cycle: Bool) {
+  claim @is_short_of_room() == (old self).is_short_of_room()
+  claim every other: Id {
+    if (old self).awaits_delete(other) and (other != id or scene.has_delete_to_come(id)) {
+      @awaits(other)
+    }
+  }
+
   match edit self {
     :deletes_last(last) => if needs_at_most_a_delete(id, scene) { last.unfinished.swap_remove(id) }
     :deletes_first(first) => {
