@@ -3,8 +3,8 @@
 //! - large_lists.rs, if it plans or confirms one large change.
 //! - large_asks.rs, if it asks for the work of one large change, and reports on that.
 //! - repeated_changes.rs, if it repeats a small change thousands of times along a chain.
-//! - mass_edits.rs, if it edits thousands of items at once in the middle of a sync, or times another
-//!   call along the way.
+//! - mass_edits.rs, if it edits thousands of items at once in the middle of a sync, or times
+//!   another call along the way.
 //!
 //! test/hosts.sh runs the first two, and test/growth.sh runs all the rest.
 
